@@ -1,0 +1,14 @@
+# Notes
+
+## Open questions about the spec
+- **What if an unfinished search already fits better than the only good solution?** It can't count as a solution, but it shows that the solution isn't the minimum. The program then accepts nothing.
+- **Is a flat valley of equally good fits one solution or many?** Many: the program refuses, as it does for a lone station. Sources with no volume change are the exception. They're one solution wherever they are, and no place is reported for it.
+- **When can't the data determine the covariance?** Here, when its matrix is singular, when a bound and not the data stops the fit, or when the depth's standard deviation is as large as the depth.
+
+## Rules that must always hold
+1. The misfit that I'm shown is the spec's misfit for that source, and the source is inside my bounds.
+2. I'm never handed one answer when a search found a better one, or a distinct one within my margin. I'm shown every such rival.
+3. Searches that reach the same solution count once, so a solution is never its own rival.
+4. An unfinished search is never my answer or a rival. A search has only finished if no small move within my bounds would fit better.
+5. An accepted fit tells me how uncertain depth and volume are and how they trade off, or says that the data can't determine it. It never makes up a number.
+6. A damaged survey is refused, and no station is silently left out.
