@@ -1,0 +1,89 @@
+// Made-up surveys for the tests, and a plain version of the spec that calls none of the program.
+import random
+import ./model { Problem, Source }
+import ./survey { Reading, Station }
+
+pub const elastic = 0.25
+pub const chamber = Source { east: 300.0, north: -200.0, depth: 2500.0, volume: 2e6 }
+
+// This works from a bearing and an angle of climb, so that it shares no formula with the program.
+pub fn plain_movement(source: Source, east: F64, north: F64) -> [F64; 3] {
+  across = (east - source.east).hypot(north - source.north)
+  size = source.volume * elastic / across.hypot(source.depth).powi(2)
+  bearing = (east - source.east).atan2(north - source.north)
+  climb = source.depth.atan2(across)
+  [size * climb.cos() * bearing.sin(), size * climb.cos() * bearing.cos(), size * climb.sin()]
+}
+
+pub fn plain_errors(problem: Problem, source: Source) -> List<F64> {
+  var errors = List<F64>()
+  for station in problem.stations {
+    predicted = plain_movement(source, station.east, station.north)
+    for axis, reading in station.readings {
+      errors.push((predicted[axis] - reading.movement) / reading.uncertainty)
+    }
+  }
+
+  errors
+}
+
+pub fn plain_misfit(problem: Problem, source: Source) -> F64 {
+  plain_errors(problem, source).sum(error => error * error)
+}
+
+pub const network: List<(F64, F64)> = [
+  (0.0, 0.0),
+  (2000.0, 500.0),
+  (-1500.0, 1800.0),
+  (-2500.0, -1000.0),
+  (900.0, -3200.0),
+  (4500.0, 4000.0),
+]
+
+// Returns a survey whose stations moved exactly as this source predicts.
+pub fn exact_survey(source: Source, places: [(F64, F64)], uncertainty: F64 = 0.002) -> Problem {
+  stations = places.map(((east, north)) => {
+    [a, b, c] = plain_movement(source, east, north)
+    readings = [
+      Reading { movement: a, uncertainty },
+      Reading { movement: b, uncertainty },
+      Reading { movement: c, uncertainty },
+    ]
+
+    Station { name: "{east}/{north}", east, north, readings }
+  })
+
+  Problem { stations, elastic }
+}
+
+fn between(edit rng: random.Rng, low: F64, high: F64) -> F64 { low + (high - low) * rng.float() }
+
+pub fn any_source(edit rng: random.Rng) -> Source {
+  Source {
+    east: between(edit rng, -3000.0, 3000.0),
+    north: between(edit rng, -3000.0, 3000.0),
+    depth: between(edit rng, 500.0, 6000.0),
+    volume: between(edit rng, -5e6, 5e6),
+  }
+}
+
+// Returns a survey of this source with scattered stations, uneven uncertainties and noise.
+pub fn noisy_survey(edit rng: random.Rng, source: Source, station_count: Int) -> Problem {
+  places = List.filled_by(station_count, _ => {
+    (between(edit rng, -6000.0, 6000.0), between(edit rng, -6000.0, 6000.0))
+  })
+
+  var problem = exact_survey(source, places)
+  for edit station in problem.stations {
+    for edit reading in station.readings {
+      reading.uncertainty = between(edit rng, 0.001, 0.008)
+      reading.movement += reading.uncertainty * rng.normal()
+    }
+  }
+
+  problem
+}
+
+pub fn is_close(actual: F64, expected: F64, fraction: F64) -> Bool {
+  actual.is_near(expected, expected.abs() * fraction)
+}

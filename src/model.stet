@@ -1,0 +1,62 @@
+// A point source under flat ground, and how badly it explains a survey.
+import ./survey { Positive, Station, Survey }
+
+// The depth is positive downward, and `volume` is the change in volume.
+pub data Source { east: F64, north: F64, depth: F64, volume: F64 }
+
+pub data Problem { stations: Survey, elastic: Positive }
+
+// An eastward, a northward and an upward component.
+pub type Triple = [F64; 3]
+
+pub fn dot(a: Triple, b: Triple) -> F64 { a[0] * b[0] + a[1] * b[1] + a[2] * b[2] }
+
+pub fn length(offset: Triple) -> F64 { dot(offset, offset).sqrt() }
+
+pub fn Source.offset_to(self, station: Station) -> Triple {
+  [station.east - @east, station.north - @north, @depth]
+}
+
+// A station moves directly away from the source, by volume * elastic / distance squared.
+pub fn Source.movement_at(self, station: Station, elastic: F64) -> Triple {
+  offset = @offset_to(station)
+  distance = length(offset)
+  scale = @volume * elastic / (distance * distance * distance)
+  [offset[0] * scale, offset[1] * scale, offset[2] * scale]
+}
+
+// Returns each prediction error at a station (predicted minus measured), over its uncertainty.
+pub fn Problem.errors_at(self, station: Station, source: Source) -> Triple {
+  var errors = source.movement_at(station, @elastic)
+  for axis, reading in station.readings {
+    errors[axis] = (errors[axis] - reading.movement) / reading.uncertainty
+  }
+
+  errors
+}
+
+pub fn Problem.misfit_at(self, station: Station, source: Source) -> F64 {
+  errors = @errors_at(station, source)
+  dot(errors, errors)
+}
+
+pub fn Problem.misfit(self, source: Source) -> F64 {
+  @stations.sum(station => @misfit_at(station, source))
+}
+
+// Returns the volume change that fits best at this source's position. Movement is proportional to
+// it, so it needs no search.
+pub fn Problem.best_volume(self, source: Source) -> F64 {
+  unit_source = Source { ..source, volume: 1.0 }
+  var overlap = 0.0, strength = 0.0
+  for station in @stations {
+    movement = unit_source.movement_at(station, @elastic)
+    for axis, reading in station.readings {
+      predicted = movement[axis] / reading.uncertainty
+      overlap += predicted * (reading.movement / reading.uncertainty)
+      strength += predicted * predicted
+    }
+  }
+
+  overlap / strength
+}
