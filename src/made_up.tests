@@ -87,3 +87,9 @@ pub fn noisy_survey(edit rng: random.Rng, source: Source, station_count: Int) ->
 pub fn is_close(actual: F64, expected: F64, fraction: F64) -> Bool {
   actual.is_near(expected, expected.abs() * fraction)
 }
+
+pub fn nudged(source: Source, parameter: Int, amount: F64) -> Source {
+  var values = source.to_vector()
+  values[parameter] += amount
+  Source.from_vector(values)
+}

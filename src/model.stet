@@ -1,8 +1,18 @@
 // A point source under flat ground, and how badly it explains a survey.
+import ./matrix { Vector }
 import ./survey { Positive, Station, Survey }
 
 // The depth is positive downward, and `volume` is the change in volume.
 pub data Source { east: F64, north: F64, depth: F64, volume: F64 }
+
+// A source's four numbers, in the order that every Vector and Matrix has them.
+pub type Parameter = east | north | depth | volume
+
+pub fn Source.to_vector(self) -> Vector { [@east, @north, @depth, @volume] }
+
+pub fn Source.from_vector(values: Vector) -> Source {
+  Source { east: values[0], north: values[1], depth: values[2], volume: values[3] }
+}
 
 pub data Problem { stations: Survey, elastic: Positive }
 

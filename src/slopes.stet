@@ -1,0 +1,88 @@
+// The misfit's exact first and second derivatives by a source's four parameters.
+import ./matrix { Matrix, Vector }
+import ./model { Problem, Source, Triple, dot, length }
+import ./survey { Station }
+
+// The gradient and the Hessian are those of half the misfit. The information is the part of the
+// Hessian that doesn't depend on the prediction errors, and its inverse is the covariance.
+pub data Slopes {
+  gradient: Vector = [0.0; 4],
+  hessian: Matrix = [[0.0; 4]; 4],
+  information: Matrix = [[0.0; 4]; 4],
+}
+
+// How the offset from a source to a station changes as the source goes east, north and deeper.
+const offset_sign: Triple = [-1.0, -1.0, 1.0]
+
+pub fn Slopes.at(problem: Problem, source: Source) -> Slopes {
+  var slopes = Slopes {}
+  for station in problem.stations {
+    errors = problem.errors_at(station, source)
+    view = View.of(source, station, problem.elastic)
+    var weights = [0.0; 3]
+    for axis, reading in station.readings {
+      slopes.add_reading(view.derivatives(axis, reading.uncertainty), errors[axis])
+      weights[axis] = errors[axis] / reading.uncertainty
+    }
+
+    view.add_second_derivatives(edit slopes.hessian, weights)
+  }
+
+  slopes
+}
+
+fn Slopes.add_reading(edit self, derivatives: Vector, error: F64) {
+  for row in 0..4 {
+    @gradient[row] += derivatives[row] * error
+    for column in 0..4 {
+      product = derivatives[row] * derivatives[column]
+      @information[row][column] += product
+      @hessian[row][column] += product
+    }
+  }
+}
+
+// A station as seen from a source. It moves by `volume * response` along the unit `direction`.
+type View { direction: Triple, distance: F64, volume: F64, response: F64 }
+
+fn View.of(source: Source, station: Station, elastic: F64) -> View {
+  offset = source.offset_to(station)
+  distance = length(offset)
+  direction = [offset[0] / distance, offset[1] / distance, offset[2] / distance]
+  View { direction, distance, volume: source.volume, response: elastic / (distance * distance) }
+}
+
+fn identity(row: Int, column: Int) -> F64 {
+  if row == column { 1.0 } else { 0.0 }
+}
+
+// Returns the derivatives of the station's movement along one axis, over its uncertainty.
+fn View.derivatives(self, axis: Int, uncertainty: F64) -> Vector {
+  scale = @response / uncertainty
+  var derivatives = [0.0, 0.0, 0.0, scale * @direction[axis]]
+  for along in 0..3 {
+    change = identity(axis, along) - 3.0 * @direction[axis] * @direction[along]
+    derivatives[along] = offset_sign[along] * change * (scale * @volume / @distance)
+  }
+
+  derivatives
+}
+
+// Adds the second derivatives of the dot product of `weights` and the station's movement.
+fn View.add_second_derivatives(self, edit hessian: Matrix, weights: Triple) {
+  outward = dot(weights, @direction)
+  scale = @response / @distance
+  for row in 0..3 {
+    with_volume = offset_sign[row] * scale * (weights[row] - 3.0 * outward * @direction[row])
+    hessian[row][3] += with_volume
+    hessian[3][row] += with_volume
+    for column in 0..3 {
+      crossed = weights[row] * @direction[column] + weights[column] * @direction[row]
+      bend = 15.0 * outward * @direction[row] * @direction[column]
+        - 3.0 * (crossed + outward * identity(row, column))
+
+      sign = offset_sign[row] * offset_sign[column]
+      hessian[row][column] += sign * bend * (scale * @volume / @distance)
+    }
+  }
+}
