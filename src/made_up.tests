@@ -1,10 +1,20 @@
 // Made-up surveys for the tests, and a plain version of the spec that calls none of the program.
 import random
+import ./bounds { Bounds, Interval }
 import ./model { Problem, Source }
 import ./survey { Reading, Station }
 
 pub const elastic = 0.25
 pub const chamber = Source { east: 300.0, north: -200.0, depth: 2500.0, volume: 2e6 }
+
+pub fn span(low: F64, high: F64) -> Interval { Interval { low, high } }
+
+pub const roomy = Bounds {
+  east: span(-8000.0, 8000.0),
+  north: span(-8000.0, 8000.0),
+  depth: span(200.0, 10000.0),
+  volume: span(-1e8, 1e8),
+}
 
 // This works from a bearing and an angle of climb, so that it shares no formula with the program.
 pub fn plain_movement(source: Source, east: F64, north: F64) -> [F64; 3] {

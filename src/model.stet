@@ -55,8 +55,8 @@ pub fn Problem.misfit(self, source: Source) -> F64 {
 }
 
 // Returns the volume change that fits best at this source's position. Movement is proportional to
-// it, so it needs no search.
-pub fn Problem.best_volume(self, source: Source) -> F64 {
+// it, so it needs no search. Returns none if the sums are too large or small for floating point.
+pub fn Problem.best_volume(self, source: Source) -> F64? {
   unit_source = Source { ..source, volume: 1.0 }
   var overlap = 0.0, strength = 0.0
   for station in @stations {
@@ -68,5 +68,5 @@ pub fn Problem.best_volume(self, source: Source) -> F64 {
     }
   }
 
-  overlap / strength
+  if 0.0 < strength < F64.infinity() { overlap / strength } else { none }
 }

@@ -31,7 +31,7 @@ test "no other volume change fits as well as the best" (seed: u32) {
   truth = any_source(edit rng)
   problem = noisy_survey(edit rng, truth, 7)
   guess = any_source(edit rng)
-  volume = problem.best_volume(guess)
+  volume = problem.best_volume(guess) else panic("these numbers are ordinary")
   expect plain_misfit(problem, Source { ..guess, volume })
     < plain_misfit(problem, Source { ..guess, volume: volume + each(-10.0, 10.0) })
 }

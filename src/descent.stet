@@ -1,0 +1,140 @@
+// One search: damped Newton steps downhill from a starting point, within the bounds.
+import math
+import ./bounds { Bounds }
+import ./fit { Fit }
+import ./matrix { Mask, Matrix, Vector }
+import ./model { Problem, Source }
+import ./slopes { Slopes }
+
+// How a search ended. Only one that's `finished` has found a solution.
+pub type Search =
+  | finished(Fit)
+  | out_of_steps(Fit)
+  | stalled(Fit)  // No step helped, but the point couldn't be shown to be a minimum.
+  | overflowed    // The misfit at the starting point is beyond floating point.
+
+// Damping is relative to the information's diagonal. The least is just enough to keep a perfectly
+// flat valley solvable, in spite of rounding.
+const least_damping = 1e-12
+const first_damping = 0.1
+const most_damping = 1e30
+
+// A search has finished when a full Newton step would change the predicted movements by less than
+// this fraction of the measured ones.
+const finish_tolerance = 1e-9
+
+// A generous bound on the relative rounding error in a predicted movement.
+const rounding = 1e-13
+
+pub fn descend(problem: Problem, bounds: Bounds, start: Source, max_steps: Int) -> Search {
+  claim if result is :finished(fit) { fit.is_true_to(problem, bounds) }
+
+  var fit = Fit.near(problem, bounds, start) else return :overflowed
+  signal = problem.misfit(Source { ..fit.source, volume: 0.0 })
+  if not (signal + fit.misfit).is_finite() { return :overflowed }
+
+  var damping = first_damping, steps = 0
+  loop {
+    invariant fit.is_true_to(problem, bounds)
+
+    // With no volume change, nothing moves, so no position nearby is better or worse.
+    if fit.source.volume == 0.0 { return :finished(fit) }
+
+    terrain = Terrain.around(problem, bounds, fit.source)
+    scale = signal + fit.misfit
+    if terrain.is_minimum(scale * finish_tolerance * finish_tolerance) { return :finished(fit) }
+    if steps >= max_steps { return :out_of_steps(fit) }
+
+    // Close to a minimum, the slopes still show the way after rounding hides the misfit's fall.
+    ceiling = fit.misfit + rounding * fit.misfit.sqrt() * scale.sqrt()
+    loop {
+      invariant fit.is_true_to(problem, bounds)
+
+      if terrain.proposal(damping) is some(wanted)
+          and Fit.near(problem, bounds, wanted) is some(next)
+          and next.misfit <= ceiling
+          and next.source != fit.source {
+        fit = next
+        break
+      }
+
+      damping *= 4.0
+      if damping > most_damping { return :stalled(fit) }
+    }
+
+    damping = max(damping / 8.0, least_damping)
+    steps += 1
+  }
+}
+
+// The misfit's shape around a point. A parameter is free unless it's fixed, or the slope presses it
+// against a bound.
+type Terrain { point: Vector, bounds: Bounds, slopes: Slopes, is_free: Mask }
+
+fn Terrain.around(problem: Problem, bounds: Bounds, source: Source) -> Terrain {
+  point = source.to_vector()
+  slopes = Slopes.at(problem, source)
+  var is_free = [true; 4]
+  for index, interval in bounds.intervals() {
+    slope = slopes.gradient[index]
+    is_pressed = (point[index] == interval.low and slope > 0.0)
+      or (point[index] == interval.high and slope < 0.0)
+
+    is_free[index] = not (is_pressed or interval.is_fixed())
+  }
+
+  Terrain { point, bounds, slopes, is_free }
+}
+
+fn Terrain.damped_hessian(self, damping: F64) -> Matrix {
+  var hessian = @slopes.hessian
+  for index in 0..4 {
+    hessian[index][index] += damping * @slopes.information[index][index]
+  }
+
+  hessian
+}
+
+// This ignores the search's own damping, so a search that's merely creeping doesn't pass. Nor does
+// a saddle, whose Hessian isn't positive definite.
+fn Terrain.is_minimum(self, negligible_gain: F64) -> Bool {
+  matrix.solve(@damped_hessian(least_damping), @slopes.gradient, @is_free) is some(uphill)
+    and math.dot(uphill, @slopes.gradient) <= negligible_gain
+}
+
+// Returns where a Newton step leads, or none if it needs more damping. A step that meets a bound
+// stops there, and carries on with the other parameters.
+fn Terrain.proposal(self, damping: F64) -> Source? {
+  hessian = @damped_hessian(damping)
+  var point = @point, gradient = @slopes.gradient, is_free = @is_free
+  loop {
+    uphill = try matrix.solve(hessian, gradient, is_free)
+    obstacle = first_obstacle(@bounds, point, uphill, is_free)
+    fraction = obstacle?.fraction else 1.0
+    for index in 0..4 {
+      point[index] -= fraction * uphill[index]
+      gradient[index] -= fraction * math.dot(hessian[index], uphill)
+    }
+
+    met = obstacle else return Source.from_vector(point)
+    point[met.index] = met.bound
+    is_free[met.index] = false
+  }
+}
+
+// A parameter meets its bound after this fraction of a step.
+type Obstacle { index: Int, bound: F64, fraction: F64 }
+
+fn first_obstacle(bounds: Bounds, point: Vector, uphill: Vector, is_free: Mask) -> Obstacle? {
+  var first: Obstacle? = none
+  for index, interval in bounds.intervals() {
+    target = point[index] - uphill[index]
+    if not is_free[index] or interval.has(target) { continue }
+    bound = interval.nearest(target)
+    fraction = (point[index] - bound) / uphill[index]
+    if first is some(other) and other.fraction <= fraction { continue }
+    first = Obstacle { index, bound, fraction }
+  }
+
+  first
+}

@@ -1,0 +1,73 @@
+import random
+import ./made_up {
+  any_source, chamber, exact_survey, is_close, network, noisy_survey, nudged, plain_misfit, roomy,
+  span,
+}
+
+const start = Source { east: -2000.0, north: 3000.0, depth: 6000.0, volume: 0.0 }
+
+fn finish(problem: Problem, bounds: Bounds) -> Fit {
+  :finished(fit) = descend(problem, bounds, start, 200) else panic("the search didn't finish")
+  fit
+}
+
+test "finds the source of exact data, swelling or shrinking" {
+  truth = Source { ..chamber, volume: each(2e6, -2e6) }
+  found = finish(exact_survey(truth, network), roomy).source.to_vector()
+  for index, value in truth.to_vector() { expect is_close(found[index], value, 1e-7) }
+}
+
+test "stops on a bound that keeps it from the source" {
+  problem = exact_survey(chamber, network)
+  expect finish(problem, Bounds { ..roomy, depth: span(3000.0, 9000.0) }).source.depth == 3000.0
+  expect finish(problem, Bounds { ..roomy, volume: span(0.0, 1e6) }).source.volume == 1e6
+  expect finish(problem, Bounds { ..roomy, east: span(50.0, 50.0) }).source.east == 50.0
+}
+
+test "a search that runs out of steps hasn't finished" {
+  expect descend(exact_survey(chamber, network), roomy, start, each(0..3)) is :out_of_steps(_)
+}
+
+test "the saddle between two equal sources isn't a solution" {
+  var problem = exact_survey(chamber, [(-4000.0, 0.0), (4000.0, 0.0)])
+  for edit station in problem.stations {
+    for axis, movement in [0.0, 0.0, 0.05] { station.readings[axis].movement = movement }
+  }
+
+  bounds = Bounds { ..roomy, north: span(0.0, 0.0), depth: span(1000.0, 1000.0) }
+  expect descend(problem, bounds, Source { ..start, east: 0.0 }, 200) is :stalled(_)
+}
+
+test "a misfit that overflows isn't a solution" {
+  expect descend(exact_survey(chamber, network, 1e-200), roomy, start, 200) is :overflowed
+  problem = Problem { ..exact_survey(chamber, network), elastic: each(1e200, 1e-200) }
+  expect descend(problem, roomy, start, 200) is :overflowed
+}
+
+type StationCount = Int where 1 <= it <= 8
+
+// The bounds are drawn without regard to the source, so that searches often end on them.
+test "a search finishes where no small move fits better" (seed: u32, stations: StationCount) {
+  var rng = random.new(seed)
+  truth = any_source(edit rng)
+  problem = noisy_survey(edit rng, truth, stations)
+  a = any_source(edit rng)
+  b = any_source(edit rng)
+  bounds = Bounds {
+    east: span(min(a.east, b.east), max(a.east, b.east)),
+    north: span(min(a.north, b.north), max(a.north, b.north)),
+    depth: span(min(a.depth, b.depth), max(a.depth, b.depth)),
+    volume: span(min(a.volume, b.volume), max(a.volume, b.volume)),
+  }
+
+  fit = finish(problem, bounds)
+  expect bounds.has(fit.source)
+  for _ in 0..50 {
+    var moved = fit.source
+    for index, size in [1.0, 1.0, 1.0, 1000.0] {
+      if rng.chance(0.5) { moved = nudged(moved, index, size * rng.normal()) }
+    }
+
+    expect plain_misfit(problem, bounds.nearest(moved)) >= fit.misfit * (1.0 - 1e-11) - 1e-11
+  }
+}

@@ -1,0 +1,22 @@
+// A source, with how well it explains the survey.
+import ./bounds { Bounds }
+import ./model { Problem, Source }
+
+pub type Misfit = F64 where it >= 0.0 and it.is_finite(), "must be zero or more"
+
+pub data Fit { source: Source, misfit: Misfit }
+
+// Returns the best allowed fit at the allowed position that's nearest to this source's, or none if
+// the arithmetic overflows there.
+pub fn Fit.near(problem: Problem, bounds: Bounds, wanted: Source) -> Fit? {
+  claim if result is some(fit) { fit.is_true_to(problem, bounds) }
+
+  placed = bounds.nearest(wanted)
+  source = Source { ..placed, volume: bounds.volume.nearest(try problem.best_volume(placed)) }
+  if source.to_vector().any(value => value.is_nan()) { return none }
+  Fit { source, misfit: try Misfit.of(problem.misfit(source)) }
+}
+
+pub spec fn Fit.is_true_to(self, problem: Problem, bounds: Bounds) -> Bool {
+  bounds.has(@source) and @misfit == problem.misfit(@source)
+}
