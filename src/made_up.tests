@@ -1,6 +1,7 @@
 // Made-up surveys for the tests, and a plain version of the spec that calls none of the program.
 import random
 import ./bounds { Bounds, Interval }
+import ./fit { Fit }
 import ./model { Problem, Source }
 import ./survey { Reading, Station }
 
@@ -102,4 +103,9 @@ pub fn nudged(source: Source, parameter: Int, amount: F64) -> Source {
   var values = source.to_vector()
   values[parameter] += amount
   Source.from_vector(values)
+}
+
+// Returns a fit of a source that differs from `chamber` only in how far east it is.
+pub fn fit_at(east: F64, misfit: F64) -> Fit {
+  Fit { source: Source { ..chamber, east }, misfit, reach: 3000.0 }
 }

@@ -54,6 +54,13 @@ pub fn Problem.misfit(self, source: Source) -> F64 {
   @stations.sum(station => @misfit_at(station, source))
 }
 
+// Returns the distance from the source to the nearest station.
+pub fn Problem.reach(self, source: Source) -> F64 {
+  var nearest = F64.infinity()
+  for station in @stations { nearest = min(nearest, length(source.offset_to(station))) }
+  nearest
+}
+
 // Returns the volume change that fits best at this source's position. Movement is proportional to
 // it, so it needs no search. Returns none if the sums are too large or small for floating point.
 pub fn Problem.best_volume(self, source: Source) -> F64? {

@@ -16,6 +16,8 @@ test "a case worked by hand" {
   expect source.movement_at(station, 0.5) == [3.0, 4.0, 12.0]
   expect problem.errors_at(station, source) == [1.0, -2.0, 3.0]
   expect problem.misfit(source) == 28.0
+  expect Problem { ..problem, stations: [station, Station { ..station, east: 9.0 }] }.reach(source)
+    == 13.0
 }
 
 test "the misfit matches the plain version" (seed: u32) {
