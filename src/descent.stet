@@ -13,6 +13,14 @@ pub type Search =
   | stalled(Fit)  // No step helped, but the point couldn't be shown to be a minimum.
   | overflowed    // The misfit at the starting point is beyond floating point.
 
+// Returns where an unfinished search had got to.
+pub fn Search.unfinished_fit(self) -> Fit? {
+  match self {
+    :out_of_steps(fit) | :stalled(fit) => fit
+    :finished(_) | :overflowed => none
+  }
+}
+
 // Damping is relative to the information's diagonal. The least is just enough to keep a perfectly
 // flat valley solvable, in spite of rounding.
 const least_damping = 1e-12

@@ -1,0 +1,69 @@
+// Decides whether the searches add up to one answer.
+import ./descent { Search }
+import ./fit { Fit, Misfit }
+import ./solutions { Solution, are_distinct_and_ranked, gather, is_same, stands_for, was_found }
+
+pub type Verdict =
+  | accepted(best: Solution, runner_up: Solution?)
+  | ambiguous(rivals: List<Solution>)  // The best is first.
+  | outdone(best: Solution)            // An unfinished search fits better somewhere else.
+  | nothing_finished
+
+// A misfit that's exactly the margin above the best is within it.
+pub fn is_within_margin(fit: Fit, best: Fit, margin: Misfit) -> Bool {
+  fit.misfit <= best.misfit + margin
+}
+
+fn outdoes(search: Search, best: Fit) -> Bool {
+  search.unfinished_fit() is some(fit) and fit.misfit < best.misfit and not is_same(best, fit)
+}
+
+pub fn decide(searches: [Search], margin: Misfit) -> Verdict {
+  claim (result is :nothing_finished) == every search in searches { search is not :finished(_) }
+
+  // An accepted fit comes from a finished search, and nothing that was found rivals or beats it.
+  claim if result is :accepted(best, _) {
+    is_unrivaled(best.fit, searches, margin) and not is_outdone(best.fit, searches)
+  }
+
+  claim if result is :outdone(best) {
+    is_unrivaled(best.fit, searches, margin) and is_outdone(best.fit, searches)
+  }
+
+  // A refusal has real rivals, and leaves none out.
+  claim if result is :ambiguous(rivals) {
+    rivals.size >= 2
+      and are_distinct_and_ranked(rivals)
+      and every rival in rivals {
+        was_found(rival.fit, searches) and rival.fit.misfit <= rivals[0].fit.misfit + margin
+      }
+      and every search in searches {
+        if search is :finished(fit) and fit.misfit <= rivals[0].fit.misfit + margin {
+          any rival in rivals { stands_for(rival.fit, fit) }
+        }
+      }
+  }
+
+  ranked = gather(searches)
+  best = ranked.first() else return :nothing_finished
+  close_count =
+    ranked.find_where(other => not is_within_margin(other.fit, best.fit, margin)) else ranked.size
+
+  if close_count > 1 { return :ambiguous(copy ranked[..close_count]) }
+  if searches.any(search => outdoes(search, best.fit)) { return :outdone(best) }
+  :accepted(best, ranked.get(1))
+}
+
+spec fn is_unrivaled(best: Fit, searches: [Search], margin: F64) -> Bool {
+  was_found(best, searches) and every search in searches {
+    if search is :finished(fit) and fit.misfit <= best.misfit + margin { stands_for(best, fit) }
+  }
+}
+
+spec fn is_outdone(best: Fit, searches: [Search]) -> Bool {
+  any search in searches {
+    search is :out_of_steps(fit) | :stalled(fit)
+      and fit.misfit < best.misfit
+      and not is_same(best, fit)
+  }
+}
