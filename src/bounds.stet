@@ -4,6 +4,20 @@ import ./model { Parameter, Source }
 // Both ends are allowed. If they're equal, the parameter is fixed.
 pub data Interval { low: F64, high: F64 } where low <= high and (high - low).is_finite()
 
+pub Interval is Shown {
+  fn text(self) -> Text { "{@low}:{@high}" }
+}
+
+pub Interval is FromText {
+  misfit = "must be LOW:HIGH, two numbers with the lower first"
+
+  fn read(text: Str) -> Interval? {
+    (before, after) = text.cut(':')
+    (low, high) = (try before.to_float(), try (try after).to_float())
+    if low <= high and (high - low).is_finite() { Interval { low, high } } else { none }
+  }
+}
+
 pub fn Interval.has(self, value: F64) -> Bool { @low <= value <= @high }
 
 pub fn Interval.is_fixed(self) -> Bool { @low == @high }

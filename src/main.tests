@@ -1,0 +1,98 @@
+// These tests run the real main on a simulated machine.
+import server/scenarios { CommandResult, run_command, write_file }
+
+const caldera: [u8] = embed "../surveys/caldera.csv"
+const twin_peaks: [u8] = embed "../surveys/twin-peaks.csv"
+const huddle: [u8] = embed "../surveys/huddle.csv"
+
+const header = "station,east,north,move_east,move_north,move_up,sigma_east,sigma_north,sigma_up\n"
+
+fn with_tool(scene: fn()) { scenarios.run(main, autostart: false, files: [], scene) }
+
+// An option in `changes` overrides the usual one.
+fn invert(contents: [u8], changes: Str = "") -> CommandResult {
+  write_file("survey.csv", contents)
+  box = "--east -8000:8000 --north -8000:8000 --depth 200:10000 --volume -1e8:1e8"
+  run_command("survey.csv --elastic 0.2387 --margin 4 --starts 32 {box} {changes}".trim())
+}
+
+// The survey was made from a source at (300, -200), 2500 deep, that grew by 2e6.
+test "one clear source is accepted, with its covariance" with scenarios {
+  with_tool(() => {
+    run = invert(caldera)
+    expect run.exit_code == 0
+    expect run.stdout.contains("267.5  -221.2  2562.9    2.04042e+06  19.7672")
+    expect run.stdout.contains("""
+      depth standard deviation        145.051
+      volume standard deviation       177054
+      depth-volume covariance         2.41575e+07
+      depth-volume correlation        0.940646
+      extra volume per unit of depth  1148.18
+      """)
+  })
+}
+
+test "two similar fits are refused, until the margin or the bounds rule one out" with scenarios {
+  with_tool(() => {
+    run = invert(twin_peaks)
+    expect run.exit_code == 3
+    expect run.stdout.starts_with("Refused: 2 distinct solutions")
+    expect run.stdout.contains("-3962.3") and run.stdout.contains(" 3962.1")
+    expect not run.stdout.contains("covariance")
+    expect invert(twin_peaks, "--margin 0.1").exit_code == 0
+    expect invert(twin_peaks, "--east 0:8000").exit_code == 0
+  })
+}
+
+test "stations that are too close together leave the covariance undetermined" with scenarios {
+  with_tool(() => {
+    run = invert(huddle)
+    expect run.exit_code == 0
+    expect run.stdout.contains("The data can't determine the depth-volume covariance")
+  })
+}
+
+test "a lone station fits a whole line of sources, and is refused" with scenarios {
+  with_tool(() => {
+    expect invert("{header}A,0,0,0.01,0.02,0.05,0.002,0.002,0.005").exit_code == 3
+  })
+}
+
+test "ground that didn't move has no source to locate" with scenarios {
+  with_tool(() => {
+    run = invert("{header}A,0,0,0,0,0,1,1,1\nB,900,0,0,0,0,1,1,1")
+    expect run.exit_code == 0
+    expect run.stdout.contains("there's no source to locate")
+  })
+}
+
+test "searches that are cut short give no answer" with scenarios {
+  with_tool(() => {
+    run = invert(caldera, "--max-steps 1")
+    expect run.exit_code == 4
+    expect run.stdout.starts_with("No answer: no search finished.")
+  })
+}
+
+test "bad options are refused" with scenarios {
+  with_tool(() => {
+    for (option, message) in [
+      ("--depth 0:1", "--depth must stay above zero, since the source is underground"),
+      ("--east 2:1", "--east must be LOW:HIGH, two numbers with the lower first"),
+      ("--north 2", "--north must be LOW:HIGH, two numbers with the lower first"),
+      ("--margin -1", "--margin: must be zero or more"),
+      ("--elastic 0", "--elastic: must be above zero"),
+      ("--starts 0", "--starts: must be at least 1"),
+    ] {
+      expect invert(caldera, option)
+        == CommandResult { exit_code: 2, stderr: "mogi: {message} (see --help)\n" }
+    }
+  })
+}
+
+test "a bad survey is refused" with scenarios {
+  with_tool(() => {
+    expect invert("{header}A,0,0,0,0,0,1,1,0")
+      == CommandResult { exit_code: 2, stderr: "mogi: sigma_up: must be above zero, on line 2\n" }
+  })
+}
