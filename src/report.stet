@@ -1,13 +1,15 @@
 // Puts a verdict into words.
+part diagnostics
+
 import printf
 import unicode
 import ./bounds { Bounds }
 import ./covariance { Undetermined, estimate }
 import ./descent { Search }
-import ./fit { Misfit }
+import ./fit { Fit, Misfit }
 import ./model { Problem, Source }
-import ./solutions { Solution }
-import ./verdict { Verdict }
+import ./solutions { Solution, is_same }
+import ./verdict { Verdict, is_within_margin }
 
 pub data Report {
   problem: Problem,
@@ -18,32 +20,55 @@ pub data Report {
 }
 
 pub fn Report.render(self) -> Text {
-  sections: List<Text> = match @verdict {
-    :accepted(best, _) => [
-      "Accepted: no other solution was found within {@margin} of the best misfit.\n",
-      solution_table([best]),
-      @covariance_section(best.fit.source),
-    ]
-    :ambiguous(rivals) => [
-      "Refused: {rivals.size} distinct solutions are within {@margin} of the best misfit.\n",
-      solution_table(rivals),
-    ]
-    :outdone(best) => [
-      "No answer: an unfinished search beats the best solution's misfit of {number(best.fit.misfit)}.\n",
-    ]
-    :nothing_finished => ["No answer: no search finished.\n"]
+  match @verdict {
+    :accepted(best, runner_up) => @acceptance(best, runner_up)
+    :ambiguous(rivals) => @refusal(rivals)
+    :outdone(best) => {
+      misfit = number(best.fit.misfit)
+      @no_answer("an unfinished search beats the best solution's misfit of {misfit}")
+    }
+    :nothing_finished => @no_answer("no search finished")
+  }
+}
+
+fn Report.acceptance(self, best: Solution, runner_up: Solution?) -> Text {
+  var sections: List<Text> = [
+    "Accepted: no other solution was found within {@margin} of the best misfit.\n",
+    solution_table([best]),
+    @covariance_section(best.fit.source),
+    @worst_stations(best.fit.source),
+  ]
+
+  if runner_up is some(other) {
+    sections.push("The next best solution has a misfit of {number(other.fit.misfit)}.\n")
   }
 
+  sections.push(@footer(best.fit))
   sections.join("\n")
+}
+
+fn Report.refusal(self, rivals: [Solution]) -> Text {
+  headline = "Refused: {rivals.size} distinct solutions are within {@margin} of the best misfit."
+  "{headline}\n\n{solution_table(rivals)}\n{@footer(rivals[0].fit)}"
+}
+
+fn Report.no_answer(self, reason: Str) -> Text { "No answer: {reason}.\n\n{@search_summary()}" }
+
+fn Report.footer(self, best: Fit) -> Text {
+  @fit_quality(best) + @search_summary() + @unfinished_warning(best)
 }
 
 // Six significant digits. Adding zero turns a negative zero into a plain one.
 fn number(value: F64) -> Text { printf.format_double(value + 0.0, 'g', 6) }
 
 // Map coordinates can be far larger than the distances that matter, so a position's decimal places
-// go by the distance to the nearest station. That's always enough to tell two solutions apart.
+// go by the distance to the nearest station. That's enough to tell two solutions apart.
 fn coordinate(value: F64, reach: F64) -> Text {
-  places = (4.0 - reach.log10().floor()).to_int_clamped(0, 100)
+  fixed(value, (4.0 - reach.log10().floor()).to_int_clamped(0, 100))
+}
+
+// A value that rounds to zero is shown with no sign.
+fn fixed(value: F64, places: Int) -> Text {
   text = value.to_fixed(places)
   if text.to_float() == 0.0 { text.trim_prefix("-") } else { text }
 }

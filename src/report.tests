@@ -1,8 +1,8 @@
 import ./made_up { chamber, exact_survey, fit_at, network, roomy }
 
-fn render(take verdict: Verdict) -> Text {
+fn render(take verdict: Verdict, take searches: List<Search>) -> Text {
   problem = exact_survey(chamber, network)
-  Report { problem, bounds: roomy, margin: 4.0, searches: [], verdict }.render()
+  Report { problem, bounds: roomy, margin: 4.0, searches, verdict }.render()
 }
 
 expect coordinate(4_150_003.26, 2500.0) == "4150003.3"
@@ -17,17 +17,51 @@ test "a refusal shows each rival, and no place for one with no volume change" {
     Solution { fit: fit_at(-900.0, 10.0), searches: 7 },
     Solution { fit: nothing, searches: 2 },
   ]
-  expect render(:ambiguous(rivals)) == """
+  expect render(:ambiguous(rivals), List.filled(9, Search.finished(nothing))) == """
     Refused: 2 distinct solutions are within 4 of the best misfit.
 
       east   north   depth  volume change  misfit  searches
     -900.0  -200.0  2500.0          2e+06      10         7
        any     any     any              0    12.5         2
 
+    Noise alone would give a misfit of about 14.
+    Searches: 9 finished.
+
     """
 }
 
-test "an outdone solution isn't shown" {
-  expect render(:outdone(Solution { fit: fit_at(0.0, 12.5), searches: 1 }))
-    == "No answer: an unfinished search beats the best solution's misfit of 12.5.\n"
+test "an outdone solution isn't shown, but how each search ended is" {
+  fit = fit_at(0.0, 12.5)
+  searches: List<Search> = [:finished(fit), :out_of_steps(fit), :stalled(fit_at(900.0, 1.0))]
+  expect render(:outdone(Solution { fit, searches: 1 }), searches) == """
+    No answer: an unfinished search beats the best solution's misfit of 12.5.
+
+    Searches: 1 finished, 1 ran out of steps (see --max-steps), 1 stalled.
+
+    """
+}
+
+expect render(:nothing_finished, [:overflowed]).contains("1 overflowed (check the units)")
+
+test "an accepted fit warns of an unfinished search that came close" {
+  accepted = Verdict.accepted(Solution { fit: fit_at(0.0, 10.0), searches: 1 }, none)
+  expect render(accepted, [:stalled(fit_at(900.0, 14.0))]).contains("Warning: 1 unfinished search ")
+  harmless = each(fit_at(900.0, 14.1), fit_at(0.1, 10.1))
+  expect not render(accepted, [:stalled(harmless)]).contains("Warning")
+}
+
+// Tables give 36.12 as the 99.9th percentile for 14 degrees of freedom.
+test "a misfit that noise can't explain gets a warning" {
+  misfit = each(35.5, 36.7)
+  text = render(:accepted(Solution { fit: fit_at(0.0, misfit), searches: 1 }, none), [])
+  expect text.contains("far above") == (misfit > 36.12)
+}
+
+test "the station that fits worst is listed first" {
+  var problem = exact_survey(chamber, network)
+  problem.stations[3].name = "BUMPED"
+  problem.stations[3].readings[2].movement += 0.01
+  report = Report { problem, bounds: roomy, margin: 4.0, searches: [], verdict: :nothing_finished }
+  text = report.worst_stations(chamber)
+  expect text.lines()[2].words().list() == ["BUMPED", "0.00", "0.00", "-5.00"]
 }

@@ -1,0 +1,64 @@
+// The parts of a report that help the user judge a verdict.
+part of report
+
+fn Report.search_summary(self) -> Text {
+  endings: List<(Int, Text)> = [
+    (@searches.count(search => search is :finished(_)), "finished"),
+    (@searches.count(search => search is :out_of_steps(_)), "ran out of steps (see --max-steps)"),
+    (@searches.count(search => search is :stalled(_)), "stalled"),
+    (@searches.count(search => search is :overflowed), "overflowed (check the units)"),
+  ]
+
+  counts = endings.filter(ending => ending.0 > 0).map(((count, ending)) => "{count} {ending}")
+  "Searches: {counts.join(", ")}.\n"
+}
+
+// Unfinished searches aren't rivals, but these ones might have become rivals.
+fn Report.unfinished_warning(self, best: Fit) -> Text {
+  count = @searches.count(search => {
+    search.unfinished_fit() is some(fit)
+      and is_within_margin(fit, best, @margin)
+      and not is_same(best, fit)
+  })
+
+  if count == 0 { return "" }
+  searches = count.with_noun("unfinished search", "unfinished searches")
+  "Warning: {searches} stopped elsewhere with a misfit low enough to rival the best.\n"
+}
+
+fn Report.fit_quality(self, best: Fit) -> Text {
+  free_count = @bounds.intervals().count(interval => not interval.is_fixed())
+  freedom = 3 * @problem.stations.size - free_count
+  if freedom <= 0 {
+    return "Warning: there are too few measurements to test the model.\n"
+  }
+
+  var text = "Noise alone would give a misfit of about {freedom}.\n"
+  if best.misfit > largest_likely_misfit(freedom) {
+    text += "Warning: the best misfit is far above that. Check the model, bounds and uncertainties.\n"
+  }
+
+  text
+}
+
+// Returns the 99.9th percentile of the chi-squared distribution, by Wilson and Hilferty's formula.
+fn largest_likely_misfit(freedom: Int) -> F64 {
+  normal_percentile = 3.0902
+  variance = 2.0 / (9.0 * F64(freedom))
+  F64(freedom) * (1.0 - variance + normal_percentile * variance.sqrt()).powi(3)
+}
+
+const worst_station_count = 3
+
+fn Report.worst_stations(self, source: Source) -> Text {
+  ranked = @problem.stations.sorted_by(station => -@problem.misfit_at(station, source))
+  var rows: List<List<Text>> = [["station", "east", "north", "up"]]
+  for station in ranked.first_items(worst_station_count) {
+    var row: List<Text> = [station.name]
+    for error in @problem.errors_at(station, source) { row.push(fixed(error, 2)) }
+    rows.push(row)
+  }
+
+  "Stations that fit worst, as (predicted - measured) / uncertainty:\n"
+    + unicode.format_table(rows, [:left, :right, :right, :right])
+}
