@@ -107,7 +107,21 @@ fn Terrain.damped_hessian(self, damping: F64) -> Matrix {
 // a saddle, whose Hessian isn't positive definite.
 fn Terrain.is_minimum(self, negligible_gain: F64) -> Bool {
   matrix.solve(@damped_hessian(least_damping), @slopes.gradient, @is_free) is some(uphill)
-    and math.dot(uphill, @slopes.gradient) <= negligible_gain
+    and math.dot(uphill, @slopes.gradient) <= negligible_gain + @unreachable_gain()
+}
+
+// Returns the gain from a step that's too small to change the point's digits. That matters for a
+// very shallow source at large map coordinates.
+fn Terrain.unreachable_gain(self) -> F64 {
+  var gain = 0.0
+  for index, value in @point {
+    spacing = value * F64.epsilon()
+    if @is_free[index] {
+      gain += @slopes.information[index][index] * spacing * spacing
+    }
+  }
+
+  gain
 }
 
 // Returns where a Newton step leads, or none if it needs more damping. A step that meets a bound

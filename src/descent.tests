@@ -71,3 +71,12 @@ test "a search finishes where no small move fits better" (seed: u32, stations: S
     expect plain_misfit(problem, bounds.nearest(moved)) >= fit.misfit * (1.0 - 1e-11) - 1e-11
   }
 }
+
+test "finishes where map coordinates are too coarse to reach the exact minimum" {
+  places = network.map(((east, north)) => (5e5 + east * 1e-5, 9e6 + north * 1e-5))
+  truth = Source { east: 5e5, north: 9e6, depth: 0.025, volume: 2e-4 }
+  var problem = exact_survey(truth, places)
+  problem.stations[0].readings[1].movement += 0.001
+  bounds = Bounds { ..roomy, east: span(4e5, 6e5), north: span(8e6, 1e7), depth: span(0.001, 1.0) }
+  expect descend(problem, bounds, truth, 200) is :finished(_)
+}
