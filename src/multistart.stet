@@ -13,6 +13,11 @@ pub data Effort { starts: Count, max_steps: Count, seed: Int }
 pub const default_effort = Effort { starts: 256, max_steps: 500, seed: 1 }
 
 pub fn search_all(problem: Problem, bounds: Bounds, effort: Effort) -> List<Search> {
+  claim result.size == effort.starts
+  claim every search in result {
+    if search is :finished(fit) { fit.is_true_to(problem, bounds) }
+  }
+
   parallel.filled_by(effort.starts, index => {
     start = starting_point(problem.stations, bounds, effort.seed, index)
     descend(problem, bounds, start, effort.max_steps)

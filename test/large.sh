@@ -1,0 +1,34 @@
+#!/bin/sh
+# Runs the built program on an exact survey of 10,000 stations in map coordinates.
+set -e
+
+awk 'BEGIN {
+  print "station,east,north,move_east,move_north,move_up,sigma_east,sigma_north,sigma_up"
+  for (row = 0; row < 100; row++) for (column = 0; column < 100; column++) {
+    east = 495000 + 100 * column
+    north = 4145000 + 100 * row
+    x = east - 500300
+    y = north - 4149800
+    scale = 2e6 * 0.25 / (x * x + y * y + 2500 * 2500) ^ 1.5
+    printf "S%d-%d,%d,%d,%.12g,%.12g,%.12g,0.002,0.002,0.005\n",
+      row, column, east, north, scale * x, scale * y, scale * 2500
+  }
+}' > survey.csv
+
+invert() {
+  "$PROGRAM" "$1" --elastic 0.25 --margin 4 \
+    --east 490000:510000 --north 4140000:4160000 --depth 200:10000 --volume 0:1e8
+}
+
+invert survey.csv > first
+cat first
+grep -q '^500300.0  4149800.0  2500.0  *2e+06 ' first
+
+# The searches run on several cores, which mustn't change the report.
+invert survey.csv > second
+cmp first second
+
+code=0
+invert missing.csv 2> errors || code=$?
+[ "$code" = 2 ]
+grep -q 'missing.csv.*no such file' errors
