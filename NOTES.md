@@ -12,3 +12,13 @@
 4. An unfinished search is never my answer or a rival. A search has only finished if no small move within my bounds would fit better.
 5. An accepted fit tells me how uncertain depth and volume are and how they trade off, or says that the data can't determine it. It never makes up a number.
 6. A damaged survey is refused, and no station is silently left out.
+
+## Other rules that a user would notice
+- The same survey and options always give the same report. More `--starts` keeps the earlier searches and adds others.
+- A volume change may be negative if the bounds allow it. The elastic constant must be above zero.
+- A minimum on a bound is a solution like any other.
+- An unfinished search that ends at a distinct fit within the margin, but no better than the best, only brings a warning.
+- So does a best misfit above the 99.9th percentile of what noise would give, or a survey with no more measurements than free parameters.
+- Every station needs all three movements. To leave one out, give it a huge sigma.
+- Extra columns are ignored. Rows with the same name or place count as separate measurements.
+- If an option is repeated, the last one wins.
