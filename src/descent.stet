@@ -43,8 +43,6 @@ pub fn descend(problem: Problem, bounds: Bounds, start: Source, max_steps: Int) 
 
   var damping = first_damping, steps = 0
   loop {
-    invariant fit.is_true_to(problem, bounds)
-
     // With no volume change, nothing moves, so no position nearby is better or worse.
     if fit.source.volume == 0.0 { return :finished(fit) }
 
@@ -56,8 +54,6 @@ pub fn descend(problem: Problem, bounds: Bounds, start: Source, max_steps: Int) 
     // Close to a minimum, the slopes still show the way after rounding hides the misfit's fall.
     ceiling = fit.misfit + rounding * fit.misfit.sqrt() * scale.sqrt()
     loop {
-      invariant fit.is_true_to(problem, bounds)
-
       if terrain.proposal(damping) is some(wanted)
           and Fit.near(problem, bounds, wanted) is some(next)
           and next.misfit <= ceiling

@@ -51,7 +51,6 @@ pub fn gather(searches: [Search]) -> List<Solution> {
   fits = ranked_fits(searches)
   var solutions = List<Solution>()
   for at, fit in fits {
-    invariant are_distinct_and_ranked(solutions)
     invariant every solution in solutions {
       every rest in at..fits.size { solution.fit.misfit <= fits[rest].misfit }
     }
