@@ -22,3 +22,4 @@
 - Every station needs all three movements. To leave one out, give it a huge sigma.
 - Extra columns are ignored. Rows with the same name or place count as separate measurements.
 - If an option is repeated, the last one wins.
+- `--starts` has no upper limit. Every search's result is kept, so billions of starts would run out of memory.
