@@ -3,7 +3,7 @@ import math
 import ./bounds { Bounds }
 import ./fit { Fit }
 import ./matrix { Mask, Matrix, Vector }
-import ./model { Problem, Source }
+import ./model { Parameter, Problem, Source }
 import ./slopes { Slopes }
 
 // How a search ended. Only one that's `finished` has found a solution.
@@ -34,8 +34,17 @@ const finish_tolerance = 1e-9
 // A generous bound on the relative rounding error in a predicted movement.
 const rounding = 1e-13
 
+// A foothold is a position where the best allowed volume change isn't zero.
+pub fn is_foothold(problem: Problem, bounds: Bounds, position: Source) -> Bool {
+  Fit.near(problem, bounds, position) is some(fit) and fit.source.volume != 0.0
+}
+
 pub fn descend(problem: Problem, bounds: Bounds, start: Source, max_steps: Int) -> Search {
   claim if result is :finished(fit) { fit.is_true_to(problem, bounds) }
+  claim if result.unfinished_fit() is some(fit) { fit.is_true_to(problem, bounds) }
+  claim if result is :finished(fit) and is_foothold(problem, bounds, start) {
+    fit.source.volume != 0.0
+  }
 
   var fit = Fit.near(problem, bounds, start) else return :overflowed
   signal = problem.misfit(Source { ..fit.source, volume: 0.0 })
@@ -43,10 +52,15 @@ pub fn descend(problem: Problem, bounds: Bounds, start: Source, max_steps: Int) 
 
   var damping = first_damping, steps = 0
   loop {
-    // With no volume change, nothing moves, so no position nearby is better or worse.
-    if fit.source.volume == 0.0 { return :finished(fit) }
-
     terrain = Terrain.around(problem, bounds, fit.source)
+
+    // With no volume change, every position fits alike. That's a minimum if a bound holds the
+    // volume there. Otherwise it may be a saddle, where some volume change would help just to one
+    // side.
+    if fit.source.volume == 0.0 {
+      return if terrain.is_free[Int(Parameter.volume)] { :stalled(fit) } else { :finished(fit) }
+    }
+
     scale = signal + fit.misfit
     if terrain.is_minimum(scale * finish_tolerance * finish_tolerance) { return :finished(fit) }
     if steps >= max_steps { return :out_of_steps(fit) }
@@ -57,6 +71,7 @@ pub fn descend(problem: Problem, bounds: Bounds, start: Source, max_steps: Int) 
       if terrain.proposal(damping) is some(wanted)
           and Fit.near(problem, bounds, wanted) is some(next)
           and next.misfit <= ceiling
+          and next.source.volume != 0.0
           and next.source != fit.source {
         fit = next
         break

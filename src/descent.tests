@@ -1,7 +1,7 @@
 import random
 import ./made_up {
-  any_source, chamber, exact_survey, is_close, network, noisy_survey, nudged, plain_misfit, roomy,
-  span,
+  any_bounds, any_source, chamber, exact_survey, is_close, network, noisy_survey, nudged,
+  plain_misfit, roomy, span,
 }
 
 const start = Source { east: -2000.0, north: 3000.0, depth: 6000.0, volume: 0.0 }
@@ -38,6 +38,14 @@ test "the saddle between two equal sources isn't a solution" {
   expect descend(problem, bounds, Source { ..start, east: 0.0 }, 200) is :stalled(_)
 }
 
+test "no volume change is a minimum against a bound, and not on a saddle" {
+  var problem = exact_survey(Source { ..chamber, volume: 0.0 }, [(0.0, 0.0)])
+  problem.stations[0].readings[0].movement = 0.05
+  bounds = Bounds { ..roomy, volume: span(0.0, 1e8) }
+  expect descend(problem, bounds, Source { ..start, east: 900.0 }, 200) is :finished(_)
+  expect descend(problem, bounds, Source { ..start, east: 0.0 }, 200) is :stalled(_)
+}
+
 test "a misfit that overflows isn't a solution" {
   expect descend(exact_survey(chamber, network, 1e-200), roomy, start, 200) is :overflowed
   problem = Problem { ..exact_survey(chamber, network), elastic: each(1e200, 1e-200) }
@@ -46,20 +54,12 @@ test "a misfit that overflows isn't a solution" {
 
 type StationCount = Int where 1 <= it <= 8
 
-// The bounds are drawn without regard to the source, so that searches often end on them.
 test "a search finishes where no small move fits better" (seed: u32, stations: StationCount) {
   var rng = random.new(seed)
   truth = any_source(edit rng)
   problem = noisy_survey(edit rng, truth, stations)
-  a = any_source(edit rng)
-  b = any_source(edit rng)
-  bounds = Bounds {
-    east: span(min(a.east, b.east), max(a.east, b.east)),
-    north: span(min(a.north, b.north), max(a.north, b.north)),
-    depth: span(min(a.depth, b.depth), max(a.depth, b.depth)),
-    volume: span(min(a.volume, b.volume), max(a.volume, b.volume)),
-  }
-
+  var bounds = any_bounds(edit rng)
+  bounds.volume = [bounds.volume, span(0.0, 5e6), span(-5e6, 0.0)][each(0..3)]
   fit = finish(problem, bounds)
   expect bounds.has(fit.source)
   for _ in 0..50 {

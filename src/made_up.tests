@@ -78,6 +78,18 @@ pub fn any_source(edit rng: random.Rng) -> Source {
   }
 }
 
+// Returns bounds that are drawn without regard to any source, so that searches often end on them.
+pub fn any_bounds(edit rng: random.Rng) -> Bounds {
+  a = any_source(edit rng)
+  b = any_source(edit rng)
+  Bounds {
+    east: span(min(a.east, b.east), max(a.east, b.east)),
+    north: span(min(a.north, b.north), max(a.north, b.north)),
+    depth: span(min(a.depth, b.depth), max(a.depth, b.depth)),
+    volume: span(min(a.volume, b.volume), max(a.volume, b.volume)),
+  }
+}
+
 // Returns a survey of this source with scattered stations, uneven uncertainties and noise.
 pub fn noisy_survey(edit rng: random.Rng, source: Source, station_count: Int) -> Problem {
   places = List.filled_by(station_count, _ => {

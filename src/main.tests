@@ -66,6 +66,22 @@ test "ground that didn't move has no source to locate" with scenarios {
   })
 }
 
+test "a start where no swelling helps doesn't make the answer no source" with scenarios {
+  with_tool(() => {
+    run = invert(caldera, "--volume 0:1e8 --starts 1 --seed 2")
+    expect run.exit_code == 0
+    expect run.stdout.contains("267.5  -221.2  2562.9    2.04042e+06  19.7672")
+  })
+}
+
+test "no source is a rival if it's a minimum within the margin" with scenarios {
+  with_tool(() => {
+    run = invert(caldera, "--volume 0:1e8 --margin 2000")
+    expect run.exit_code == 3
+    expect run.stdout.contains("any              0  1173.05")
+  })
+}
+
 test "searches that are cut short give no answer" with scenarios {
   with_tool(() => {
     run = invert(caldera, "--max-steps 1")

@@ -2,7 +2,7 @@
 import parallel
 import random
 import ./bounds { Bounds }
-import ./descent { Search, descend }
+import ./descent { Search, descend, is_foothold }
 import ./model { Problem, Source }
 import ./survey { Survey }
 
@@ -18,10 +18,74 @@ pub fn search_all(problem: Problem, bounds: Bounds, effort: Effort) -> List<Sear
     if search is :finished(fit) { fit.is_true_to(problem, bounds) }
   }
 
-  parallel.filled_by(effort.starts, index => {
-    start = starting_point(problem.stations, bounds, effort.seed, index)
-    descend(problem, bounds, start, effort.max_steps)
-  })
+  // However few searches there are, one doesn't settle for no source if a probe shows a better fit.
+  claim if result[0] is :finished(fit) and fit.source.volume == 0.0 {
+    no_probe_helps(problem, bounds, effort.seed)
+  }
+
+  foothold = find_foothold(problem, bounds, effort.seed)
+  parallel.filled_by(effort.starts, index => search_one(problem, bounds, effort, index, foothold))
+}
+
+// A search has no slope to follow from a start where no volume change helps. The first search then
+// moves to the foothold, and so does any that may be on a saddle. The rest stay, so that "no
+// source" is still a rival if it's within the margin.
+fn search_one(
+  problem: Problem,
+  bounds: Bounds,
+  effort: Effort,
+  index: Int,
+  foothold: Source?,
+) -> Search {
+  proved require if foothold is some(position) { is_foothold(problem, bounds, position) }
+  claim if result is :finished(fit) { fit.is_true_to(problem, bounds) }
+  claim if index == 0 and result is :finished(fit) and fit.source.volume == 0.0 { foothold is none }
+
+  start = starting_point(problem.stations, bounds, effort.seed, index)
+  search = descend(problem, bounds, start, effort.max_steps)
+  no_source = match search {
+    :finished(fit) if fit.source.volume == 0.0 and index == 0 => fit
+    :stalled(fit) if fit.source.volume == 0.0 => fit
+    else => return search
+  }
+
+  better_start = foothold else return :finished(no_source)
+  descend(problem, bounds, better_start, effort.max_steps)
+}
+
+const probe_count = 1024
+
+pub spec fn no_probe_helps(problem: Problem, bounds: Bounds, seed: Int) -> Bool {
+  every index in 0..probe_count {
+    not is_foothold(problem, bounds, probe(problem.stations, bounds, seed, index))
+  }
+}
+
+fn find_foothold(problem: Problem, bounds: Bounds, seed: Int) -> Source? {
+  claim if result is some(position) { is_foothold(problem, bounds, position) }
+  claim (result is none) == no_probe_helps(problem, bounds, seed)
+
+  for index in 0..probe_count {
+    position = probe(problem.stations, bounds, seed, index)
+    if is_foothold(problem, bounds, position) { return position }
+  }
+
+  none
+}
+
+// The best volume change has the sign of a harmonic function of the position, whose extremes are on
+// the surface of the bounds. So if there's any foothold, there's one on a face, an edge or a
+// corner, and most probes go there.
+fn probe(stations: Survey, bounds: Bounds, seed: Int, index: Int) -> Source {
+  var point = starting_point(stations, bounds, seed, index).to_vector()
+  var rng = random.stream(seed, probe_count + index)
+  for axis, interval in [bounds.east, bounds.north, bounds.depth] {
+    if rng.chance(0.5) {
+      point[axis] = if rng.chance(0.5) { interval.low } else { interval.high }
+    }
+  }
+
+  Source.from_vector(point)
 }
 
 // Half the points are spread evenly through the bounds. The rest lie close under stations and favor

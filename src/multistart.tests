@@ -1,6 +1,7 @@
 import ./made_up {
-  any_source, chamber, exact_survey, network, noisy_survey, plain_misfit, roomy, span,
+  any_bounds, any_source, chamber, exact_survey, network, noisy_survey, plain_misfit, roomy, span,
 }
+import ./fit { Fit }
 
 test "starting points lie within the bounds" (seed: Int, index: u16) {
   bounds = Bounds { ..roomy, east: span(-10.0, 30.0), north: span(7.0, 7.0) }
@@ -34,4 +35,62 @@ test "some search fits as well as the true source" (seed: u32, stations: Station
   target = plain_misfit(problem, truth)
   searches = search_all(problem, roomy, Effort { ..default_effort, starts: 32 })
   expect searches.any(search => search is :finished(fit) and fit.misfit <= target)
+}
+
+const swelling_only = Bounds { ..roomy, volume: span(0.0, 1e8) }
+
+fn finish_alone(problem: Problem, bounds: Bounds, seed: Int) -> Fit {
+  searches = search_all(problem, bounds, Effort { ..default_effort, starts: 1, seed })
+  [:finished(fit)] = searches else panic("the search didn't finish")
+  fit
+}
+
+test "a lone search finds that the ground swelled, wherever it starts" (seed: Int) {
+  expect finish_alone(exact_survey(chamber, network), swelling_only, seed).source.volume > 0.0
+}
+
+test "a lone search finds a source that only helps in one corner of the bounds" (seed: Int) {
+  var problem = exact_survey(chamber, [(0.0, 0.0)])
+  for axis, movement in [0.001, 0.001, -0.0799] {
+    problem.stations[0].readings[axis].movement = movement
+  }
+
+  found = finish_alone(problem, swelling_only, seed).source
+  expect (found.east, found.north, found.depth) == (-8000.0, -8000.0, 200.0)
+  expect found.volume > 0.0
+}
+
+test "there's no source if the bounds allow none that helps" (seed: u8) {
+  sinking = exact_survey(Source { ..chamber, volume: -2e6 }, network)
+  deep = Bounds { ..swelling_only, depth: span(8000.0, 10000.0) }
+  expect finish_alone(sinking, deep, seed).source.volume == 0.0
+  expect finish_alone(sinking, Bounds { ..roomy, volume: span(0.0, 0.0) }, seed).source.volume
+    == 0.0
+}
+
+test "a lone search only finishes with no source if a small one helps nowhere" (
+  seed: u32,
+  stations: StationCount,
+) {
+  var rng = random.new(seed)
+  truth = any_source(edit rng)
+  problem = noisy_survey(edit rng, truth, stations)
+  sign = each(-1.0, 1.0)
+  volume = span(min(0.0, sign * 1e8), max(0.0, sign * 1e8))
+  bounds = Bounds { ..any_bounds(edit rng), volume }
+  fit = finish_alone(problem, bounds, seed)
+  if fit.source.volume != 0.0 { return }
+  for _ in 0..50 {
+    small = bounds.nearest(Source { ..any_source(edit rng), volume: sign })
+    expect plain_misfit(problem, small) >= fit.misfit * (1.0 - 1e-11)
+  }
+}
+
+// Starts that are clamped to east = 0 are on the saddle, since the station only moved east.
+test "no search stays on a saddle with no volume change" {
+  var problem = exact_survey(Source { ..chamber, volume: 0.0 }, [(0.0, 0.0)])
+  problem.stations[0].readings[0].movement = 0.05
+  bounds = Bounds { ..each(roomy, swelling_only), east: span(-8000.0, 0.0) }
+  searches = search_all(problem, bounds, Effort { ..default_effort, starts: 16 })
+  expect searches.all(search => search is :finished(fit) and fit.source.volume > 0.0)
 }
