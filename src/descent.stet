@@ -3,7 +3,7 @@ import math
 import ./bounds { Bounds }
 import ./fit { Fit }
 import ./matrix { Mask, Matrix, Vector }
-import ./model { Parameter, Problem, Source }
+import ./model { Parameter, Problem, Source, rounding }
 import ./slopes { Slopes }
 
 // How a search ended. Only one that's `finished` has found a solution.
@@ -30,9 +30,6 @@ const most_damping = 1e30
 // A search has finished when a full Newton step would change the predicted movements by less than
 // this fraction of the measured ones.
 const finish_tolerance = 1e-9
-
-// A generous bound on the relative rounding error in a predicted movement.
-const rounding = 1e-13
 
 // A foothold is a position where the best allowed volume change isn't zero.
 pub fn is_foothold(problem: Problem, bounds: Bounds, position: Source) -> Bool {

@@ -66,6 +66,14 @@ test "ground that didn't move has no source to locate" with scenarios {
   })
 }
 
+test "movements that cancel out are one solution, whatever rounding leaves" with scenarios {
+  with_tool(() => {
+    run = invert("{header}A,0,0,5,1,3,0.2,0.2,0.2\nA,0,0,-5,-1,-3,0.2,0.2,0.2")
+    expect run.exit_code == 0
+    expect run.stdout.contains("any              0    1750        32")
+  })
+}
+
 test "a start where no swelling helps doesn't make the answer no source" with scenarios {
   with_tool(() => {
     run = invert(caldera, "--volume 0:1e8 --starts 1 --seed 2")

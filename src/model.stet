@@ -61,19 +61,27 @@ pub fn Problem.reach(self, source: Source) -> F64 {
   nearest
 }
 
+// A generous bound on the relative rounding error in a predicted movement.
+pub const rounding = 1e-13
+
 // Returns the volume change that fits best at this source's position. Movement is proportional to
 // it, so it needs no search. Returns none if the sums are too large or small for floating point.
 pub fn Problem.best_volume(self, source: Source) -> F64? {
   unit_source = Source { ..source, volume: 1.0 }
-  var overlap = 0.0, strength = 0.0
+  var overlap = 0.0, gross_overlap = 0.0, strength = 0.0
   for station in @stations {
     movement = unit_source.movement_at(station, @elastic)
     for axis, reading in station.readings {
       predicted = movement[axis] / reading.uncertainty
-      overlap += predicted * (reading.movement / reading.uncertainty)
+      term = predicted * (reading.movement / reading.uncertainty)
+      overlap += term
+      gross_overlap += term.abs()
       strength += predicted * predicted
     }
   }
 
-  if 0.0 < strength < F64.infinity() { overlap / strength } else { none }
+  if not (0.0 < strength < F64.infinity()) { return none }
+
+  // What rounding leaves of terms that cancel would pass for a distinct source at every position.
+  if overlap.abs() < rounding * gross_overlap { 0.0 } else { overlap / strength }
 }
