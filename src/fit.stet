@@ -19,5 +19,5 @@ pub fn Fit.near(problem: Problem, bounds: Bounds, wanted: Source) -> Fit? {
 }
 
 pub spec fn Fit.is_true_to(self, problem: Problem, bounds: Bounds) -> Bool {
-  bounds.has(@source) and @misfit == problem.misfit(@source)
+  bounds.has(@source) and @misfit == problem.misfit(@source) and problem.is_reach(@source, @reach)
 }

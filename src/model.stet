@@ -14,6 +14,10 @@ pub fn Source.from_vector(values: Vector) -> Source {
   Source { east: values[0], north: values[1], depth: values[2], volume: values[3] }
 }
 
+pub spec fn Source.is_finite(self) -> Bool {
+  @east.is_finite() and @north.is_finite() and @depth.is_finite() and @volume.is_finite()
+}
+
 pub data Problem { stations: Survey, elastic: Positive }
 
 // An eastward, a northward and an upward component.
@@ -54,10 +58,31 @@ pub fn Problem.misfit(self, source: Source) -> F64 {
   @stations.sum(station => @misfit_at(station, source))
 }
 
+pub spec fn Problem.is_reach(self, source: Source, reach: F64) -> Bool {
+  (every station in @stations { reach <= length(source.offset_to(station)) })
+    and any station in @stations { reach == length(source.offset_to(station)) }
+}
+
 // Returns the distance from the source to the nearest station.
 pub fn Problem.reach(self, source: Source) -> F64 {
+  claim if source.is_finite() { @is_reach(source, result) }
+
   var nearest = F64.infinity()
-  for station in @stations { nearest = min(nearest, length(source.offset_to(station))) }
+  for at, station in @stations {
+    invariant if source.is_finite() {
+      every done in 0..at { nearest <= length(source.offset_to(@stations[done])) }
+    }
+
+    invariant if at == 0 {
+      nearest == F64.infinity()
+    } else if source.is_finite() {
+      any done in 0..at { nearest == length(source.offset_to(@stations[done])) }
+    }
+
+    prove if source.is_finite() { length(source.offset_to(station)) >= 0.0 }
+    nearest = min(nearest, length(source.offset_to(station)))
+  }
+
   nearest
 }
 

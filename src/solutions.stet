@@ -1,7 +1,10 @@
 // Gathers the finished searches into distinct solutions.
+part sameness
+
+import ./bounds { Bounds }
 import ./descent { Search }
 import ./fit { Fit }
-import ./model
+import ./model { Problem, Source }
 
 // The best fit among the searches that reached one solution, and how many they were.
 pub data Solution { fit: Fit, searches: Int }
