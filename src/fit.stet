@@ -6,6 +6,7 @@ pub type Misfit = F64 where it >= 0.0 and it.is_finite(), "must be zero or more"
 
 // `reach` is the distance from the source to the nearest station.
 pub data Fit { source: Source, misfit: Misfit, reach: F64 }
+  where source.is_finite() and reach >= 0.0
 
 // Returns the best allowed fit at the allowed position that's nearest to this source's, or none if
 // the arithmetic overflows there.
@@ -14,7 +15,7 @@ pub fn Fit.near(problem: Problem, bounds: Bounds, wanted: Source) -> Fit? {
 
   placed = bounds.nearest(wanted)
   source = Source { ..placed, volume: bounds.volume.nearest(try problem.best_volume(placed)) }
-  if source.to_vector().any(value => value.is_nan()) { return none }
+  if not source.is_finite() { return none }
   Fit { source, misfit: try Misfit.of(problem.misfit(source)), reach: problem.reach(source) }
 }
 

@@ -14,7 +14,7 @@ pub fn Source.from_vector(values: Vector) -> Source {
   Source { east: values[0], north: values[1], depth: values[2], volume: values[3] }
 }
 
-pub spec fn Source.is_finite(self) -> Bool {
+pub fn Source.is_finite(self) -> Bool {
   @east.is_finite() and @north.is_finite() and @depth.is_finite() and @volume.is_finite()
 }
 

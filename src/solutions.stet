@@ -1,5 +1,5 @@
 // Gathers the finished searches into distinct solutions.
-part sameness
+part sameness, counting
 
 import ./bounds { Bounds }
 import ./descent { Search }
@@ -40,6 +40,25 @@ pub spec fn are_distinct_and_ranked(solutions: [Solution]) -> Bool {
   }
 }
 
+// Returns the rank of the one solution that a fit counts under: the best that it's the same as.
+pub spec fn rank_of(fit: Fit, bests: [Fit]) -> Int? { bests.find_where(best => is_same(best, fit)) }
+
+pub spec fn fits_of(solutions: [Solution]) -> [Fit] { solutions.map(solution => solution.fit) }
+
+pub spec fn finished_fits(searches: [Search]) -> [Fit] {
+  searches.flat_map(search => if search is :finished(fit) { [fit] } else { [] })
+}
+
+pub spec fn tally(fits: [Fit], bests: [Fit], rank: Int) -> Int {
+  fits.count(fit => rank_of(fit, bests) == rank)
+}
+
+pub spec fn are_counted(solutions: [Solution], fits: [Fit]) -> Bool {
+  every rank in 0..solutions.size {
+    solutions[rank].searches == tally(fits, fits_of(solutions), rank)
+  }
+}
+
 // Returns the solutions, best first. A fit is only compared with each solution's best, so a chain
 // of near neighbors can't join two distant fits.
 pub fn gather(searches: [Search]) -> List<Solution> {
@@ -50,6 +69,11 @@ pub fn gather(searches: [Search]) -> List<Solution> {
       any solution in result { stands_for(solution.fit, fit) }
     }
   }
+
+  // Each finished search counts under exactly one solution, and no other search counts at all.
+  claim are_counted(result, finished_fits(searches))
+  claim result.sum(solution => solution.searches)
+    == searches.count(search => search is :finished(_))
 
   fits = ranked_fits(searches)
   var solutions = List<Solution>()
@@ -62,17 +86,28 @@ pub fn gather(searches: [Search]) -> List<Solution> {
       any solution in solutions { stands_for(solution.fit, fits[done]) }
     }
 
+    invariant are_counted(solutions, fits[..at])
+    invariant solutions.sum(solution => solution.searches) == at
+
+    spec earlier = solutions
     if solutions.find_where(solution => is_same(solution.fit, fit)) is some(index) {
       solutions[index].searches += 1
+      proof joining_keeps_counts(earlier, solutions, fits[..at], fit, index)
     } else {
       solutions.push(Solution { fit, searches: 1 })
+      proof founding_keeps_counts(earlier, solutions, fits[..at], fit)
     }
+
+    prove identical(fits[..at + 1], fits[..at] + [fit])
   }
 
+  proof order_keeps_counts(solutions, fits, finished_fits(searches))
   solutions
 }
 
 fn ranked_fits(searches: [Search]) -> List<Fit> {
+  claim is_permutation(result, finished_fits(searches))
+  claim result.size == searches.count(search => search is :finished(_))
   claim every fit in result { was_found(fit, searches) }
   claim every search in searches {
     if search is :finished(fit) {

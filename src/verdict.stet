@@ -1,7 +1,10 @@
 // Decides whether the searches add up to one answer.
 import ./descent { Search }
 import ./fit { Fit, Misfit }
-import ./solutions { Solution, are_distinct_and_ranked, gather, is_same, stands_for, was_found }
+import ./solutions {
+  Solution, are_counted, are_distinct_and_ranked, finished_fits, gather, is_same, stands_for,
+  was_found,
+}
 
 pub type Verdict =
   | accepted(best: Solution, runner_up: Solution?)
@@ -44,11 +47,22 @@ pub fn decide(searches: [Search], margin: Misfit) -> Verdict {
       }
   }
 
+  // The counts that the user is shown are those of the finished searches that reached each
+  // solution.
+  claim if result is :accepted(best, _) { are_counted([best], finished_fits(searches)) }
+  claim if result is :ambiguous(rivals) { are_counted(rivals, finished_fits(searches)) }
+
   ranked = gather(searches)
   best = ranked.first() else return :nothing_finished
   close_count =
     ranked.find_where(other => not is_within_margin(other.fit, best.fit, margin)) else ranked.size
 
+  proof solutions.dropping_the_worst_keeps_counts(
+    ranked,
+    finished_fits(searches),
+    max(close_count, 1),
+  )
+  prove identical(ranked[..1], [best])
   if close_count > 1 { return :ambiguous(copy ranked[..close_count]) }
   if searches.any(search => outdoes(search, best.fit)) { return :outdone(best) }
   :accepted(best, ranked.get(1))
