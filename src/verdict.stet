@@ -29,6 +29,21 @@ pub fn decide(searches: [Search], margin: Misfit) -> Verdict {
     is_unrivaled(best.fit, searches, margin) and not is_outdone(best.fit, searches)
   }
 
+  // The next best solution is the best fit that's distinct from the accepted one, if there is one.
+  claim if result is :accepted(best, runner_up) {
+    every search in searches {
+      if search is :finished(fit) and not is_same(best.fit, fit) {
+        runner_up is some(next) and next.fit.misfit <= fit.misfit
+      }
+    }
+  }
+
+  claim if result is :accepted(best, some(next)) {
+    was_found(next.fit, searches)
+      and not is_same(best.fit, next.fit)
+      and next.fit.misfit > best.fit.misfit + margin
+  }
+
   claim if result is :outdone(best) {
     is_unrivaled(best.fit, searches, margin) and is_outdone(best.fit, searches)
   }

@@ -25,6 +25,15 @@ test "the margin is measured from the best, and not from the last rival" {
     == :ambiguous([once(best), once(near)])
 }
 
+test "the next best is neither a repeat of the best, nor unfinished, nor the worst" {
+  (repeat, next, worst) = (fit_at(1.0, 15.0), fit_at(900.0, 20.0), fit_at(1800.0, 30.0))
+  unfinished = Search.stalled(fit_at(2700.0, 16.0))
+  expect decide(
+    [:finished(worst), :finished(repeat), unfinished, :finished(next), :finished(best)],
+    4.0,
+  ) == :accepted(Solution { fit: best, searches: 2 }, once(next))
+}
+
 test "an unfinished search is never a rival" {
   fit = each(fit_at(900.0, 10.0), fit_at(900.0, 11.0), fit_at(0.01, 9.999))
   unfinished = each(Search.out_of_steps(fit), Search.stalled(fit), Search.overflowed)
