@@ -22,5 +22,7 @@
 - So does a best misfit above the 99.9th percentile of what noise would give, or a survey with no more measurements than free parameters.
 - Every station needs all three movements. To leave one out, give it a huge sigma.
 - Extra columns are ignored. Rows with the same name or place count as separate measurements.
+- Blank lines and rows of empty cells are skipped.
+- A quoted cell with a line break and eight or more commas is refused, since stray quotes may have swallowed a station.
 - If an option is repeated, the last one wins.
 - `--starts` has no upper limit. Every search's result is kept, so billions of starts would run out of memory.

@@ -18,6 +18,14 @@ pub NoStations is Shown {
   fn text(self) -> LogLine { "the survey has no stations" }
 }
 
+pub data HiddenStation { line: Int }
+
+pub HiddenStation is Shown {
+  fn text(self) -> LogLine {
+    "a quote takes in what looks like another station, on line {@line}"
+  }
+}
+
 data Row {
   station: Text,
   east: Finite,
@@ -43,6 +51,50 @@ fn Row.to_station(self) -> Station {
 }
 
 pub fn parse(text: Str) -> Survey {
+  // Each row after the header gives one station, unless all of its cells are empty.
+  spec file = csv.without_bom(text, true)
+  claim if succeeds {
+    csv.filled_rows(csv.after_records(file, ',', false, 1), ',')
+      <= result.size
+      < csv.table_of(file, ',').size
+  }
+
+  claim if succeeds { hides_no_station(csv.table_of(file, ',')) }
+
   rows = csv.decode<Row>(text, ',', csv.RecordOptions { trim_cells: true })
+  refuse_hidden_stations(text)
   Survey.of(rows.map(row => row.to_station())) else fail NoStations {}
+}
+
+// Two stray quotes, such as ditto marks in a column of notes, make valid CSV in which two stations
+// are one row. The cell between them then has a line break, and a whole station's commas.
+const commas_per_station = 8
+
+pub spec fn could_hide_a_station(cell: [u8]) -> Bool {
+  cell.has('\n') and cell.count(byte => byte == ',') >= 8
+}
+
+pub spec fn hides_no_station(rows: [List<List<u8>>]) -> Bool {
+  every row in rows {
+    every cell in row { not could_hide_a_station(cell) }
+  }
+}
+
+fn refuse_hidden_stations(text: Str) {
+  spec all_rows = csv.table_of(csv.without_bom(text, true), ',')
+  claim if succeeds { hides_no_station(all_rows) }
+
+  var reader = csv.reader(text, ',')
+  while reader.next() {
+    invariant reader.separator_byte() == ',' and not reader.is_exact()
+    invariant if hides_no_station(csv.table_of(reader.remaining(), ',')) {
+      hides_no_station(all_rows)
+    }
+
+    if reader.row.any(
+      cell => cell.has('\n') and cell.bytes.count(byte => byte == ',') >= commas_per_station
+    ) {
+      fail HiddenStation { line: reader.line }
+    }
+  }
 }

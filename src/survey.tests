@@ -39,6 +39,40 @@ test "one damaged row spoils the survey, and its line is named" {
   expect complaint("{header}A,0,0,1,1,1,1,1,1\n{row}\n").contains("line 3")
 }
 
+const noted_header = header.replace("\n", ",note\n")
+
+test "two stray quotes can't swallow a station" {
+  numbers = "0,0,1,1,1,1,1,1"
+  message = "a quote takes in what looks like another station, on line"
+  expect complaint("{noted_header}A,{numbers},gps\nB,{numbers},\"\nC,{numbers},\"\n")
+    == "{message} 3"
+  expect complaint("{header}\",{numbers}\r\n\",{numbers}\r\n") == "{message} 2"
+  expect complaint("{header.trim()},\"\nA,{numbers},\"\nB,{numbers},gps") == "{message} 1"
+}
+
+test "a quoted note may have many commas, or several lines" {
+  note = each("a,b,c,d,e,f,g,h,i,j", "rebuilt,\nthen moved")
+  expect parse("{noted_header}A,0,0,1,1,1,1,1,1,\"{note}\"").size == 1
+}
+
+test "no number may be missing or anything but finite" {
+  var cells: List<Text> = List.filled(9, "1")
+  cells[each(1..9)] = each("", "nan", "inf", "-inf", "1e999", "1 2", "2mm")
+  expect complaint("{header}{cells.join(",")}").ends_with("on line 2")
+}
+
+test "every station is read back, in order, repeats included" (first: Row, others: List<Row>) {
+  rows = [first] + others + [first]
+  ending = each("\n", "\r\n", "\n\n", "\n,,,,,,,,\n")
+  var text = "{each("", "\u{feff}")}{header}"
+  for row in rows {
+    text += "A,{row.east},{row.north},{row.move_east},{row.move_north},{row.move_up},"
+    text += "{row.sigma_east},{row.sigma_north},{row.sigma_up}{ending}"
+  }
+
+  expect parse(text) == rows.map(row => Row { ..row, station: "A" }.to_station())
+}
+
 expect complaint(header) == "the survey has no stations"
 expect complaint("") == "station: there's no column with this name, on line 1"
 expect complaint("station,east,north\nA,0,0").contains("move_east")
