@@ -34,6 +34,41 @@ const max_variance_inflation = 1e10
 // Returns the covariance of the model as linearized at this source. It allows for the uncertainty
 // in east and north unless they're fixed, and takes the survey's uncertainties as given.
 pub fn estimate(problem: Problem, bounds: Bounds, source: Source) -> Covariance {
+  require bounds.has(source)
+
+  // No number is given that couldn't be a covariance, or that a bound and not the data decided.
+  claim if succeeds {
+    -1.0 <= result.correlation() <= 1.0
+      and result.depth_volume.is_finite()
+      and result.volume_per_depth().is_finite()
+      and 0.0 < result.depth_deviation() < source.depth
+      and 0.0 < result.volume_deviation() < F64.infinity()
+  }
+
+  claim if succeeds {
+    source.volume != 0.0
+      and is_inside(bounds, source, :depth)
+      and is_inside(bounds, source, :volume)
+      and (is_inside(bounds, source, :east) or bounds.east.is_fixed())
+      and (is_inside(bounds, source, :north) or bounds.north.is_fixed())
+  }
+
+  // The numbers are entries of the information's inverse, taken over all that isn't fixed.
+  spec information = Slopes.at(problem, source).information
+  spec unknowns = [not bounds.east.is_fixed(), not bounds.north.is_fixed(), true, true]
+  claim if succeeds {
+    matrix.solve(information, [0.0, 0.0, 1.0, 0.0], unknowns) is some(by_depth)
+      and matrix.solve(information, [0.0, 0.0, 0.0, 1.0], unknowns) is some(by_volume)
+      and result.depth_variance == by_depth[2]
+      and result.depth_volume == by_depth[3]
+      and result.volume_variance == by_volume[3]
+  }
+
+  // The source and the bounds are never blamed falsely.
+  claim (fails :no_source) == (source.volume == 0.0)
+  claim if fails :fixed(parameter) { bounds.intervals()[Int(parameter)].is_fixed() }
+  claim if fails :on_bound(parameter) { not is_inside(bounds, source, parameter) }
+
   if source.volume == 0.0 { fail Undetermined.no_source }
 
   is_free = free_parameters(bounds, source)
@@ -45,8 +80,20 @@ pub fn estimate(problem: Problem, bounds: Bounds, source: Source) -> Covariance 
     depth_volume: inverse[depth][volume],
   }
 
+  if not covariance.is_possible() { fail Undetermined.singular }
   if covariance.depth_deviation() >= source.depth { fail Undetermined.depth_unresolved }
   covariance
+}
+
+// True if the parameter is strictly between its bounds.
+pub spec fn is_inside(bounds: Bounds, source: Source, parameter: Parameter) -> Bool {
+  interval = bounds.intervals()[Int(parameter)]
+  interval.low < source.to_vector()[Int(parameter)] < interval.high
+}
+
+// Only rounding or overflow could make this false.
+fn Covariance.is_possible(self) -> Bool {
+  @correlation().abs() <= 1.0 and @volume_per_depth().is_finite()
 }
 
 fn free_parameters(bounds: Bounds, source: Source) -> Mask {

@@ -1,6 +1,10 @@
+import math
 import random
 import ./descent { descend }
-import ./made_up { chamber, exact_survey, is_close, network, plain_misfit, roomy, span }
+import ./made_up {
+  chamber, exact_survey, is_close, network, noisy_survey, nudged, plain_errors, plain_misfit, roomy,
+  span,
+}
 
 fn refit(problem: Problem, bounds: Bounds) -> Source {
   :finished(fit) = descend(problem, bounds, chamber, 200) else panic("the search didn't finish")
@@ -46,6 +50,83 @@ test "one standard deviation deeper costs a misfit of one, and the stated volume
   expect is_close(plain_misfit(problem, deeper), 1.0, 1e-3)
   expect is_close(extra_volume, covariance.volume_per_depth() * covariance.depth_deviation(), 1e-3)
   expect is_close(extra_volume, covariance.correlation() * covariance.volume_deviation(), 1e-3)
+}
+
+// Returns how each prediction error changes with one parameter, by finite differences.
+fn effect_of(parameter: Parameter, problem: Problem, source: Source) -> List<F64> {
+  nudge = if parameter is :volume { 1000.0 } else { 0.01 }
+  above = plain_errors(problem, nudged(source, Int(parameter), nudge))
+  below = plain_errors(problem, nudged(source, Int(parameter), -nudge))
+  List.filled_by(above.size, at => (above[at] - below[at]) / (2.0 * nudge))
+}
+
+// Returns the part of an effect that another can't mimic.
+fn apart_from(effect: [F64], other: [F64]) -> List<F64> {
+  share = math.dot(effect, other) / math.dot(other, other)
+  List.filled_by(effect.size, at => effect[at] - share * other[at])
+}
+
+// This uses neither the program's derivatives nor its solver.
+fn plain_covariance(problem: Problem, source: Source, unknown_place: [Parameter]) -> Covariance {
+  var effects = unknown_place.map(parameter => effect_of(parameter, problem, source))
+  var depth = effect_of(:depth, problem, source), volume = effect_of(:volume, problem, source)
+  while effects.pop() is some(other) {
+    effects = effects.map(effect => apart_from(effect, other))
+    depth = apart_from(depth, other)
+    volume = apart_from(volume, other)
+  }
+
+  determinant = math.dot(depth, depth) * math.dot(volume, volume) - math.dot(depth, volume).powi(2)
+  Covariance {
+    depth_variance: math.dot(volume, volume) / determinant,
+    volume_variance: math.dot(depth, depth) / determinant,
+    depth_volume: -math.dot(depth, volume) / determinant,
+  }
+}
+
+test "it matches a plain version, with uneven sigmas and any part of the place fixed" (seed: u32) {
+  var rng = random.new(seed)
+  source = made_up.any_source(edit rng)
+  problem = noisy_survey(edit rng, source, 5)
+  var bounds = roomy, unknown_place = List<Parameter>()
+  if each(false, true) {
+    bounds.east = span(source.east, source.east)
+  } else {
+    unknown_place.push(:east)
+  }
+
+  if each(false, true) {
+    bounds.north = span(source.north, source.north)
+  } else {
+    unknown_place.push(:north)
+  }
+
+  plain = plain_covariance(problem, source, unknown_place)
+  if plain.depth_variance >= source.depth * source.depth {
+    expect estimate(problem, bounds, source) fails :depth_unresolved
+    return
+  }
+
+  covariance = estimate(problem, bounds, source)
+  scale = (plain.depth_variance * plain.volume_variance).sqrt()
+  expect is_close(covariance.depth_variance, plain.depth_variance, 1e-5)
+  expect is_close(covariance.volume_variance, plain.volume_variance, 1e-5)
+  expect covariance.depth_volume.is_near(plain.depth_volume, scale * 1e-5)
+}
+
+test "either end of any parameter's bounds leaves it undetermined" {
+  parameter = each(Parameter.all)
+  value = chamber.to_vector()[Int(parameter)]
+  var intervals = roomy.intervals()
+  intervals[Int(parameter)] = each(span(value, value + 1.0), span(value - 1.0, value))
+  [east, north, depth, volume] = intervals
+  bounds = Bounds { east, north, depth, volume }
+  _ = estimate(exact_survey(chamber, network), bounds, chamber) catch reason {
+    expect reason == :on_bound(parameter)
+    return
+  }
+
+  panic("it gave a covariance")
 }
 
 test "stations in one place can't determine it" (seed: u32, is_repeated: Bool) {

@@ -4,7 +4,7 @@ part diagnostics
 import printf
 import unicode
 import ./bounds { Bounds }
-import ./covariance { Undetermined, estimate }
+import ./covariance { Covariance, Undetermined, estimate }
 import ./descent { Search }
 import ./fit { Fit, Misfit }
 import ./model { Problem, Source }
@@ -20,6 +20,8 @@ pub data Report {
 }
 
 pub fn Report.render(self) -> Text {
+  claim if @verdict is :accepted(best, _) { result.contains(@covariance_section(best.fit.source)) }
+
   match @verdict {
     :accepted(best, runner_up) => @acceptance(best, runner_up)
     :ambiguous(rivals) => @refusal(rivals)
@@ -91,10 +93,20 @@ fn solution_table(solutions: [Solution]) -> Text {
 }
 
 fn Report.covariance_section(self, source: Source) -> Text {
+  claim if estimate(@problem, @bounds, source) returns covariance {
+    result == covariance_table(covariance)
+  } else {
+    result.starts_with("The data can't determine the depth-volume covariance")
+  }
+
   covariance = estimate(@problem, @bounds, source) catch reason {
     return "The data can't determine the depth-volume covariance:\n{explain(reason)}.\n"
   }
 
+  covariance_table(covariance)
+}
+
+fn covariance_table(covariance: Covariance) -> Text {
   rows: List<List<Text>> = [
     ["depth standard deviation", number(covariance.depth_deviation())],
     ["volume standard deviation", number(covariance.volume_deviation())],

@@ -10,6 +10,13 @@ expect coordinate(4150.00326, 2.5) == "4150.0033"
 expect coordinate(-0.001, 2500.0) == "0.0"
 expect number(-0.0) == "0"
 
+test explain {
+  :fixed(:depth)    => "--depth fixes the depth"
+  :on_bound(:north) => "the fit rests on a bound of --north"
+  :singular         => "some change of the source leaves the predictions all but unchanged"
+  :depth_unresolved => "the depth's standard deviation would exceed the depth itself"
+}
+
 test "a refusal shows each rival, and no place for one with no volume change" {
   var nothing = fit_at(0.0, 12.5)
   nothing.source.volume = 0.0
