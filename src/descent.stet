@@ -21,6 +21,13 @@ pub fn Search.unfinished_fit(self) -> Fit? {
   }
 }
 
+pub spec fn Search.is_true_to(self, problem: Problem, bounds: Bounds) -> Bool {
+  match self {
+    :finished(fit) | :out_of_steps(fit) | :stalled(fit) => fit.is_true_to(problem, bounds)
+    :overflowed => true
+  }
+}
+
 // Damping is relative to the information's diagonal. The least is just enough to keep a perfectly
 // flat valley solvable, in spite of rounding.
 const least_damping = 1e-12
@@ -37,8 +44,7 @@ pub fn is_foothold(problem: Problem, bounds: Bounds, position: Source) -> Bool {
 }
 
 pub fn descend(problem: Problem, bounds: Bounds, start: Source, max_steps: Int) -> Search {
-  claim if result is :finished(fit) { fit.is_true_to(problem, bounds) }
-  claim if result.unfinished_fit() is some(fit) { fit.is_true_to(problem, bounds) }
+  claim result.is_true_to(problem, bounds)
   claim if result is :finished(fit) and is_foothold(problem, bounds, start) {
     fit.source.volume != 0.0
   }

@@ -6,7 +6,7 @@ import ./fit { Misfit }
 import ./model { Problem }
 import ./multistart { Count, Effort, default_effort, search_all }
 import ./report { Report }
-import ./survey { Positive }
+import ./survey { Positive, Survey }
 import ./verdict { Verdict, decide }
 
 // Estimates a buried pressure source from measured ground movement.
@@ -43,7 +43,40 @@ table exit_code(verdict: Verdict) -> u8 {
   :outdone(_) or :nothing_finished => 4
 }
 
+// True if the report is the verdict on these stations, under the user's own options.
+spec fn answers(report: Report, options: Options, stations: Survey) -> Bool {
+  identical(report.problem.stations, stations)
+    and report.problem.elastic == options.elastic
+    and report.bounds.intervals() == [options.east, options.north, options.depth, options.volume]
+    and report.margin == options.margin
+    and report.searches.size == options.starts
+    and identical(report.verdict, decide(report.searches, options.margin))
+    and every search in report.searches { search.is_true_to(report.problem, report.bounds) }
+}
+
 fn main() -> u8 {
+  // There's no report unless the survey was read whole, and accepted.
+  claim before Report.render(report) {
+    any cli.read<Options>(_, _, _, _, _) returned options {
+      any io.read_text(path, _) returned text {
+        path == options.survey.path()
+          and survey.parse(text) returns stations
+          and answers(report, options, stations)
+      }
+    }
+  }
+
+  // Unless the input is refused, a report is printed, and the exit code agrees with it.
+  claim if result != 2 {
+    after cli.read(_, _, _, _, _) returned _ {
+      any Report.render(report) returned text {
+        (result == 0) == (report.verdict is :accepted(_, _))
+          and (result == 3) == (report.verdict is :ambiguous(_))
+          and any Console.print(line) returned _ { line == text.trim_end() }
+      }
+    }
+  }
+
   options = cli.read<Options>("mogi") catch e { return cli.report(e) }
   stations = survey.parse(io.read_text(options.survey.path())) catch e {
     return io.report(2, "mogi: {system.unquoted_line("{e}")}")

@@ -14,9 +14,7 @@ pub const default_effort = Effort { starts: 256, max_steps: 500, seed: 1 }
 
 pub fn search_all(problem: Problem, bounds: Bounds, effort: Effort) -> List<Search> {
   claim result.size == effort.starts
-  claim every search in result {
-    if search is :finished(fit) { fit.is_true_to(problem, bounds) }
-  }
+  claim every search in result { search.is_true_to(problem, bounds) }
 
   // However few searches there are, one doesn't settle for no source if a probe shows a better fit.
   claim if result[0] is :finished(fit) and fit.source.volume == 0.0 {
@@ -38,7 +36,7 @@ fn search_one(
   foothold: Source?,
 ) -> Search {
   proved require if foothold is some(position) { is_foothold(problem, bounds, position) }
-  claim if result is :finished(fit) { fit.is_true_to(problem, bounds) }
+  claim result.is_true_to(problem, bounds)
   claim if index == 0 and result is :finished(fit) and fit.source.volume == 0.0 { foothold is none }
 
   start = starting_point(problem.stations, bounds, effort.seed, index)

@@ -21,6 +21,8 @@ pub data Report {
 
 pub fn Report.render(self) -> Text {
   claim if @verdict is :accepted(best, _) { result.contains(@covariance_section(best.fit.source)) }
+  claim if @verdict is :accepted(best, _) { result.contains(solution_table([best])) }
+  claim if @verdict is :ambiguous(rivals) { result.contains(solution_table(rivals)) }
 
   match @verdict {
     :accepted(best, runner_up) => @acceptance(best, runner_up)
