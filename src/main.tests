@@ -1,5 +1,8 @@
 // These tests run the real main on a simulated machine.
+import random
 import server/scenarios { CommandResult, run_command, write_file }
+import ./made_up { any_bounds, any_source, noisy_survey, plain_misfit, roomy, span }
+import ./model { Source }
 
 const caldera: [u8] = embed "../surveys/caldera.csv"
 const twin_peaks: [u8] = embed "../surveys/twin-peaks.csv"
@@ -118,5 +121,77 @@ test "a bad survey is refused" with scenarios {
   with_tool(() => {
     expect invert("{header}A,0,0,0,0,0,1,1,0")
       == CommandResult { exit_code: 2, stderr: "mogi: sigma_up: must be above zero, on line 2\n" }
+  })
+}
+
+fn invert_problem(problem: Problem, bounds: Bounds, margin: F64) -> CommandResult {
+  var text = "{header}"
+  for station in problem.stations {
+    movements = station.readings.map(reading => "{reading.movement}").join(",")
+    sigmas = station.readings.map(reading => "{reading.uncertainty}").join(",")
+    text += "A,{station.east},{station.north},{movements},{sigmas}\n"
+  }
+
+  place = "--east {bounds.east} --north {bounds.north} --depth {bounds.depth}"
+  invert(text, "{place} --volume {bounds.volume} --elastic {problem.elastic} --margin {margin}")
+}
+
+type ShownFit { source: Source, misfit: F64 }
+
+// Reads a report's table of solutions. A position of "any" is read as a corner of the bounds.
+fn shown_fits(report: Str, bounds: Bounds) -> List<ShownFit> {
+  var fits = List<ShownFit>()
+  for line in report.lines()[3..] {
+    if line.is_empty() { break }
+    var values = List<F64>()
+    for column, word in line.words().list() {
+      value = if word == "any" {
+        bounds.intervals()[column].low
+      } else {
+        word.to_float() else panic("it's a number")
+      }
+
+      values.push(value)
+    }
+
+    [east, north, depth, volume, misfit, _] = values else panic("a row has six columns")
+    fits.push(ShownFit { source: Source { east, north, depth, volume }, misfit })
+  }
+
+  fits
+}
+
+type StationCount = Int where 1 <= it <= 6
+
+test "what's shown is in bounds, within the margin, and has the spec's misfit" (
+  seed: u32,
+  stations: StationCount,
+) with scenarios {
+  var rng = random.new(seed)
+  truth = any_source(edit rng)
+  problem = noisy_survey(edit rng, truth, stations)
+  var bounds = if rng.chance(0.5) { roomy } else { any_bounds(edit rng) }
+  bounds.volume = [bounds.volume, span(0.0, 1e8), span(-1e8, 0.0)][rng.below(3)]
+  margin = [0.0, 4.0, 1000.0][rng.below(3)]
+  signal = plain_misfit(problem, Source { ..truth, volume: 0.0 })
+  with_tool(() => {
+    run = invert_problem(problem, bounds, margin)
+    fits = shown_fits(run.stdout, bounds)
+    expect run.exit_code == if fits.size == 1 { 0 } else { 3 }
+    for fit in fits {
+      expect bounds.has(fit.source)
+
+      // A misfit is shown to six digits, and a position to five, which shifts the predictions.
+      expect fits[0].misfit <= fit.misfit <= (fits[0].misfit + margin) * (1.0 + 1e-5)
+      rounding = 3e-4 * (signal.sqrt() + fit.misfit.sqrt())
+      expect plain_misfit(problem, fit.source).sqrt().is_near(fit.misfit.sqrt(), rounding)
+    }
+  })
+}
+
+test "a depth on a very shallow bound isn't shown as zero" with scenarios {
+  with_tool(() => {
+    run = invert(caldera, "--depth 0.001:0.002 --east 8000:8000 --north 0:0")
+    expect shown_fits(run.stdout, roomy)[0].source.depth >= 0.001
   })
 }

@@ -3,7 +3,7 @@ part diagnostics
 
 import printf
 import unicode
-import ./bounds { Bounds }
+import ./bounds { Bounds, Interval }
 import ./covariance { Covariance, Undetermined, estimate }
 import ./descent { Search }
 import ./fit { Fit, Misfit }
@@ -21,8 +21,8 @@ pub data Report {
 
 pub fn Report.render(self) -> Text {
   claim if @verdict is :accepted(best, _) { result.contains(@covariance_section(best.fit.source)) }
-  claim if @verdict is :accepted(best, _) { result.contains(solution_table([best])) }
-  claim if @verdict is :ambiguous(rivals) { result.contains(solution_table(rivals)) }
+  claim if @verdict is :accepted(best, _) { result.contains(@solution_table([best])) }
+  claim if @verdict is :ambiguous(rivals) { result.contains(@solution_table(rivals)) }
 
   match @verdict {
     :accepted(best, runner_up) => @acceptance(best, runner_up)
@@ -38,7 +38,7 @@ pub fn Report.render(self) -> Text {
 fn Report.acceptance(self, best: Solution, runner_up: Solution?) -> Text {
   var sections: List<Text> = [
     "Accepted: no other solution was found within {@margin} of the best misfit.\n",
-    solution_table([best]),
+    @solution_table([best]),
     @covariance_section(best.fit.source),
     @worst_stations(best.fit.source),
   ]
@@ -53,7 +53,7 @@ fn Report.acceptance(self, best: Solution, runner_up: Solution?) -> Text {
 
 fn Report.refusal(self, rivals: [Solution]) -> Text {
   headline = "Refused: {rivals.size} distinct solutions are within {@margin} of the best misfit."
-  "{headline}\n\n{solution_table(rivals)}\n{@footer(rivals[0].fit)}"
+  "{headline}\n\n{@solution_table(rivals)}\n{@footer(rivals[0].fit)}"
 }
 
 fn Report.no_answer(self, reason: Str) -> Text { "No answer: {reason}.\n\n{@search_summary()}" }
@@ -77,20 +77,29 @@ fn fixed(value: F64, places: Int) -> Text {
   if text.to_float() == 0.0 { text.trim_prefix("-") } else { text }
 }
 
-fn solution_row(solution: Solution) -> List<Text> {
+// Returns the rounded text, or all of the value's digits if rounding took it out of its bounds.
+fn kept_inside(interval: Interval, value: F64, take rounded: Text) -> Text {
+  if rounded.to_float() is some(shown) and interval.has(shown) { rounded } else { "{value}" }
+}
+
+fn solution_row(solution: Solution, bounds: Bounds) -> List<Text> {
   (fit, source) = (solution.fit, solution.fit.source)
   position: List<Text> = if source.volume == 0.0 {
     ["any", "any", "any"]
   } else {
-    [source.east, source.north, source.depth].map(value => coordinate(value, fit.reach))
+    List.filled_by(3, axis => {
+      value = source.to_vector()[axis]
+      kept_inside(bounds.intervals()[axis], value, coordinate(value, fit.reach))
+    })
   }
 
-  position + [number(source.volume), number(fit.misfit), "{solution.searches}"]
+  volume = kept_inside(bounds.volume, source.volume, number(source.volume))
+  position + [volume, number(fit.misfit), "{solution.searches}"]
 }
 
-fn solution_table(solutions: [Solution]) -> Text {
+fn Report.solution_table(self, solutions: [Solution]) -> Text {
   var rows: List<List<Text>> = [["east", "north", "depth", "volume change", "misfit", "searches"]]
-  for solution in solutions { rows.push(solution_row(solution)) }
+  for solution in solutions { rows.push(solution_row(solution, @bounds)) }
   unicode.format_table(rows, [unicode.Align.right; 6])
 }
 
