@@ -1,4 +1,6 @@
 import ./made_up { chamber, exact_survey, fit_at, network, roomy }
+import ./multistart { Effort, search_all }
+import ./verdict { decide }
 
 fn render(take verdict: Verdict, take searches: List<Search>) -> Text {
   problem = exact_survey(chamber, network)
@@ -71,4 +73,17 @@ test "the station that fits worst is listed first" {
   report = Report { problem, bounds: roomy, margin: 4.0, searches: [], verdict: :nothing_finished }
   text = report.worst_stations(chamber)
   expect text.lines()[2].words().list() == ["BUMPED", "0.00", "0.00", "-5.00"]
+}
+
+test "no numbers are so extreme that the report has one that isn't finite" (
+  problem: Problem,
+  bounds: Bounds,
+  margin: Misfit,
+) {
+  var unnamed = copy problem
+  for edit station in unnamed.stations { station.name = "A" }
+  searches = search_all(unnamed, bounds, Effort { starts: 2, max_steps: 30, seed: 1 })
+  verdict = decide(searches, margin)
+  text = Report { problem: unnamed, bounds, margin, searches, verdict }.render().lower_ascii()
+  expect not text.contains("nan") and not text.contains("inf")
 }

@@ -1,4 +1,8 @@
-import ./made_up { fit_at }
+import random
+import ./bounds { Bounds, Interval }
+import ./made_up { any_source, chamber, fit_at, is_close, noisy_survey, plain_misfit, roomy, span }
+import ./model { Problem, Source }
+import ./multistart { Effort, default_effort, search_all }
 
 fn once(fit: Fit) -> Solution { Solution { fit, searches: 1 } }
 
@@ -46,3 +50,75 @@ test "an unfinished search that fits better elsewhere leaves no answer" {
 
 expect decide([], 4.0) == :nothing_finished
 expect decide([:out_of_steps(best), :stalled(best), :overflowed], 4.0) == :nothing_finished
+
+// The margin is so wide that every solution is a rival.
+fn all_solutions(problem: Problem, bounds: Bounds) -> List<Solution> {
+  match decide(search_all(problem, bounds, Effort { ..default_effort, starts: 16 }), 1e300) {
+    :accepted(only, _) => [only]
+    :ambiguous(rivals) => rivals
+    :outdone(_) | :nothing_finished => panic("the searches didn't finish")
+  }
+}
+
+// Returns the worst misfit on the straight way from one source to another. It looks most closely
+// near the first, since a shallow hollow is also narrow.
+fn ridge(problem: Problem, from: Source, to: Source) -> F64 {
+  var worst = 0.0
+  for step in 1..100 {
+    var point = from.to_vector()
+    for axis, goal in to.to_vector() { point[axis] += (goal - point[axis]) * 0.9.powi(step) }
+    worst = max(worst, plain_misfit(problem, Source.from_vector(point)))
+  }
+
+  worst
+}
+
+// This doesn't use the test for distinctness. Two stops in one hollow have no ridge between them.
+fn expect_ridges_between_rivals(seed: u32, volume: Interval) {
+  var rng = random.new(seed)
+  truth = any_source(edit rng)
+  problem = noisy_survey(edit rng, truth, 4)
+  bounds = Bounds { ..roomy, volume }
+  fits = all_solutions(problem, bounds).map(solution => solution.fit)
+  expect fits.count(fit => fit.source.volume == 0.0) <= 1
+
+  located = fits.filter(fit => fit.source.volume != 0.0)
+  for rank, worse in located {
+    for better in located[..rank] {
+      expect ridge(problem, worse.source, better.source) > worse.misfit * (1.0 + 1e-9)
+    }
+  }
+}
+
+test "real searches never make one minimum its own rival" (seed: u32) {
+  expect_ridges_between_rivals(seed, each(roomy.volume, span(0.0, 1e8)))
+}
+
+test "a rival may be behind a very low ridge" {
+  expect_ridges_between_rivals(17340279, span(0.0, 1e8))
+}
+
+test "the solutions don't depend on the units or the origin" (seed: u8) {
+  var rng = random.new(seed)
+  problem = noisy_survey(edit rng, chamber, 6)
+  (scale, origin) = each((0.001, 0.0), (1000.0, 0.0), (1.0, 4e6))
+  var moved = copy problem
+  for edit station in moved.stations {
+    station.east = origin + station.east * scale
+    station.north = origin + station.north * scale
+    for edit reading in station.readings {
+      reading.movement *= scale
+      reading.uncertainty *= scale
+    }
+  }
+
+  across = span(origin - 8000.0 * scale, origin + 8000.0 * scale)
+  volume = span(-1e8 * scale.powi(3), 1e8 * scale.powi(3))
+  bounds = Bounds { east: across, north: across, depth: span(200.0 * scale, 1e4 * scale), volume }
+  (usual, found) = (all_solutions(problem, roomy), all_solutions(moved, bounds))
+  expect found.size == usual.size
+  for rank, solution in usual {
+    expect is_close(found[rank].fit.misfit, solution.fit.misfit, 1e-8)
+    expect is_close(found[rank].fit.source.depth, solution.fit.source.depth * scale, 1e-5)
+  }
+}
