@@ -129,6 +129,16 @@ test "either end of any parameter's bounds leaves it undetermined" {
   panic("it gave a covariance")
 }
 
+test "precise stations a meter apart determine it, but not a millimeter apart" {
+  expect estimate(exact_survey(chamber, made_up.huddle(0.5), 1e-12), roomy, chamber).correlation()
+    > 0.999
+  expect estimate(
+    exact_survey(chamber, made_up.huddle(0.0005), 1e-12),
+    roomy,
+    chamber,
+  ) fails :singular
+}
+
 test "stations in one place can't determine it" (seed: u32, is_repeated: Bool) {
   var rng = random.new(seed)
   source = made_up.any_source(edit rng)

@@ -52,6 +52,16 @@ test "a misfit that overflows isn't a solution" {
   expect descend(problem, roomy, start, 200) is :overflowed
 }
 
+test "a close fit to movements that overflow isn't a solution" {
+  near = Source { ..chamber, depth: 2510.0 }
+  expect descend(exact_survey(chamber, network, 1e-156), roomy, near, 200) is :overflowed
+}
+
+test "a search hasn't finished partway along a nearly flat valley" {
+  problem = exact_survey(chamber, made_up.huddle(0.1))
+  expect descend(problem, roomy, Source { ..chamber, depth: 2525.0 }, 0) is :out_of_steps(_)
+}
+
 type StationCount = Int where 1 <= it <= 8
 
 test "a search finishes where no small move fits better" (seed: u32, stations: StationCount) {

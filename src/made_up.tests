@@ -51,6 +51,13 @@ pub const network: List<(F64, F64)> = [
   (4500.0, 4000.0),
 ]
 
+// Returns four places that are this far from the point above `chamber`.
+pub fn huddle(radius: F64) -> List<(F64, F64)> {
+  [(radius, 0.0), (-radius, 0.0), (0.0, radius), (0.0, -radius)].map(((east, north)) => {
+    (chamber.east + east, chamber.north + north)
+  })
+}
+
 // Returns a survey whose stations moved exactly as this source predicts.
 pub fn exact_survey(source: Source, places: [(F64, F64)], uncertainty: F64 = 0.002) -> Problem {
   stations = places.map(((east, north)) => {

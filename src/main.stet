@@ -77,6 +77,10 @@ fn main() -> u8 {
     }
   }
 
+  claim every Report.render(report) returned _ {
+    (result == 4) == (report.verdict is :outdone(_) | :nothing_finished)
+  }
+
   options = cli.read<Options>("mogi") catch e { return cli.report(e) }
   stations = survey.parse(io.read_text(options.survey.path())) catch e {
     return io.report(2, "mogi: {system.unquoted_line("{e}")}")

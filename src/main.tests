@@ -35,6 +35,44 @@ test "one clear source is accepted, with its covariance" with scenarios {
   })
 }
 
+test "README.md's example prints what it says" with scenarios {
+  with_tool(() => {
+    expect invert(caldera, "--volume 0:1e8 --starts {default_effort.starts}").stdout == """
+      Accepted: no other solution was found within 4 of the best misfit.
+
+       east   north   depth  volume change   misfit  searches
+      267.5  -221.2  2562.9    2.04042e+06  19.7672       198
+
+      depth standard deviation        145.051
+      volume standard deviation       177054
+      depth-volume covariance         2.41575e+07
+      depth-volume correlation        0.940646
+      extra volume per unit of depth  1148.18
+
+      Stations that fit worst, as (predicted - measured) / uncertainty:
+      station   east  north     up
+      PASS     -0.55  -0.31  -2.37
+      LAKE      1.28   1.42  -0.14
+      FARM      0.09   0.20   1.60
+
+      The next best solution has a misfit of 1127.64.
+
+      Noise alone would give a misfit of about 20.
+      Searches: 256 finished.
+
+      """
+  })
+}
+
+test "the seed chooses the starting points" with scenarios {
+  with_tool(() => {
+    lone = "{header}A,0,0,0.01,0.02,0.05,0.002,0.002,0.005"
+    usual = invert(lone)
+    expect invert(lone, "--seed 1") == usual
+    expect invert(lone, "--seed 2") != usual
+  })
+}
+
 test "two similar fits are refused, until the margin or the bounds rule one out" with scenarios {
   with_tool(() => {
     run = invert(twin_peaks)
@@ -178,6 +216,7 @@ test "what's shown is in bounds, within the margin, and has the spec's misfit" (
     run = invert_problem(problem, bounds, margin)
     fits = shown_fits(run.stdout, bounds)
     expect run.exit_code == if fits.size == 1 { 0 } else { 3 }
+    expect run.stdout.starts_with(if fits.size == 1 { "Accepted" } else { "Refused: {fits.size} " })
     for fit in fits {
       expect bounds.has(fit.source)
 

@@ -37,3 +37,10 @@ test "no other volume change fits as well as the best" (seed: u32) {
   expect plain_misfit(problem, Source { ..guess, volume })
     < plain_misfit(problem, Source { ..guess, volume: volume + each(-10.0, 10.0) })
 }
+
+test "a faint source isn't taken for rounding error" {
+  var problem = made_up.exact_survey(made_up.chamber, [(0.0, 0.0), (0.0, 0.0)])
+  for edit reading in problem.stations[1].readings { reading.movement *= -1.0 + 1e-9 }
+  volume = problem.best_volume(made_up.chamber) else panic("these numbers are ordinary")
+  expect is_close(volume, 0.001, 1e-4)
+}

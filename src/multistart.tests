@@ -18,6 +18,15 @@ test "starting points reach every corner of the bounds" {
   })
 }
 
+test "some starting point is close under each station, however wide the bounds" {
+  stations = exact_survey(chamber, network).stations
+  vast = Bounds { ..roomy, east: span(-1e7, 1e7), north: span(-1e7, 1e7) }
+  points = List.filled_by(default_effort.starts, index => starting_point(stations, vast, 1, index))
+  for station in stations {
+    expect points.any(point => model.length(point.offset_to(station)) < 700.0)
+  }
+}
+
 test "more starts repeat the earlier searches, and another seed doesn't" {
   problem = exact_survey(chamber, network)
   effort = Effort { starts: 4, max_steps: 1, seed: 1 }

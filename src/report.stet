@@ -98,6 +98,12 @@ fn solution_row(solution: Solution, bounds: Bounds) -> List<Text> {
 }
 
 fn Report.solution_table(self, solutions: [Solution]) -> Text {
+  claim any unicode.format_table(cells, _) returned text {
+    result == text
+      and cells.size == solutions.size + 1
+      and every at, solution in solutions { cells[at + 1] == solution_row(solution, @bounds) }
+  }
+
   var rows: List<List<Text>> = [["east", "north", "depth", "volume change", "misfit", "searches"]]
   for solution in solutions { rows.push(solution_row(solution, @bounds)) }
   unicode.format_table(rows, [unicode.Align.right; 6])

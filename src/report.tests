@@ -66,6 +66,20 @@ test "a misfit that noise can't explain gets a warning" {
   expect text.contains("far above") == (misfit > 36.12)
 }
 
+test "a refusal's warning goes by its best rival" {
+  rivals = [fit_at(0.0, 35.0), fit_at(900.0, 38.0)].map(fit => Solution { fit, searches: 1 })
+  expect not render(:ambiguous(rivals), []).contains("Warning")
+}
+
+test "a lone station only tests the model if two parameters are fixed" {
+  problem = exact_survey(chamber, network[..1])
+  bounds = Bounds { ..roomy, east: made_up.span(0.0, 0.0) }
+  var report = Report { problem, bounds, margin: 4.0, searches: [], verdict: :nothing_finished }
+  expect report.fit_quality(fit_at(0.0, 1.0)).starts_with("Warning: there are too few measurements")
+  report.bounds.north = made_up.span(-200.0, -200.0)
+  expect report.fit_quality(fit_at(0.0, 1.0)) == "Noise alone would give a misfit of about 1.\n"
+}
+
 test "the station that fits worst is listed first" {
   var problem = exact_survey(chamber, network)
   problem.stations[3].name = "BUMPED"

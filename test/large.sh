@@ -24,6 +24,9 @@ invert survey.csv > first
 cat first
 grep -q '^500300.0  4149800.0  2500.0  *2e+06 ' first
 
+# Every station counts: 30,000 measurements, less four parameters.
+grep -q 'misfit of about 29996\.' first
+
 # The searches run on several cores, which mustn't change the report.
 invert survey.csv > second
 cmp first second
