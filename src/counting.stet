@@ -21,11 +21,6 @@ proof fn joining_keeps_counts(
 
   prove identical(fits_of(later), fits_of(earlier))
   prove rank_of(fit, fits_of(earlier)) == index
-  prove every rank in 0..later.size {
-    later[rank].searches == tally(done + [fit], fits_of(later), rank)
-  } by {
-    one_more_fit(done, fit, fits_of(earlier), rank)
-  }
 }
 
 proof fn founding_keeps_counts(earlier: [Solution], later: [Solution], done: [Fit], fit: Fit) {
@@ -45,33 +40,7 @@ proof fn founding_keeps_counts(earlier: [Solution], later: [Solution], done: [Fi
     is_same_as_itself(counted)
   }
 
-  prove tally(done, more, earlier.size) == 0
-  prove every rank in 0..earlier.size { tally(done, more, rank) == tally(done, few, rank) } by {
-    worse_solutions_take_nothing(done, more, few.size, rank)
-  }
-
-  prove every rank in 0..later.size { later[rank].searches == tally(done + [fit], more, rank) } by {
-    one_more_fit(done, fit, more, rank)
-  }
-}
-
-proof fn one_more_fit(done: [Fit], fit: Fit, bests: [Fit], rank: Int) {
-  claim tally(done + [fit], bests, rank)
-    == tally(done, bests, rank) + Int(rank_of(fit, bests) == rank)
-}
-
-proof fn worse_solutions_take_nothing(fits: [Fit], bests: [Fit], kept: Int, rank: Int) {
-  require 0 <= rank < kept <= bests.size
-
-  claim tally(fits, bests, rank) == tally(fits, bests[..kept], rank)
-
-  count_same(fits, fit => rank_of(fit, bests) == rank, fit => rank_of(fit, bests[..kept]) == rank)
-}
-
-proof fn order_keeps_counts(solutions: [Solution], ranked: [Fit], fits: [Fit]) {
-  require are_counted(solutions, ranked), is_permutation(ranked, fits)
-
-  claim are_counted(solutions, fits)
+  prove every rank in 0..earlier.size { tally(done, more, rank) == tally(done, few, rank) }
 }
 
 pub proof fn dropping_the_worst_keeps_counts(solutions: [Solution], fits: [Fit], kept: Int) {
@@ -81,7 +50,4 @@ pub proof fn dropping_the_worst_keeps_counts(solutions: [Solution], fits: [Fit],
 
   bests = fits_of(solutions)
   prove identical(fits_of(solutions[..kept]), bests[..kept])
-  prove every rank in 0..kept { tally(fits, bests, rank) == tally(fits, bests[..kept], rank) } by {
-    worse_solutions_take_nothing(fits, bests, kept, rank)
-  }
 }

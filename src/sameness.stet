@@ -23,8 +23,17 @@ pub proof fn same_means_alike(problem: Problem, bounds: Bounds, a: Fit, b: Fit) 
 
   (one, other) = (a.source, b.source)
   apart = model.length([one.east - other.east, one.north - other.north, one.depth - other.depth])
+
+  // A shift is slight beside every station's distance if it's slight beside the nearest one's.
   nearest_station_decides(problem, one, a.reach, apart)
-  nearest_station_decides(problem, other, b.reach, apart)
+  nearest_station_decides(problem, other, b.reach, apart)  // The same goes for the other source.
+  shorter_reach_decides(a.reach, b.reach, apart)
+}
+
+proof fn shorter_reach_decides(a: F64, b: F64, shift: F64) {
+  require a >= 0.0, b >= 0.0
+
+  claim (shift <= 0.001 * min(a, b)) == (shift <= 0.001 * a and shift <= 0.001 * b)
 }
 
 proof fn nearest_station_decides(problem: Problem, source: Source, reach: F64, shift: F64) {

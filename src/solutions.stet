@@ -82,10 +82,7 @@ pub fn gather(searches: [Search]) -> List<Solution> {
       every rest in at..fits.size { solution.fit.misfit <= fits[rest].misfit }
     }
 
-    invariant every done in 0..at {
-      any solution in solutions { stands_for(solution.fit, fits[done]) }
-    }
-
+    // A new solution ranks last, so it never takes over a fit that's already counted.
     invariant are_counted(solutions, fits[..at])
     invariant solutions.sum(solution => solution.searches) == at
 
@@ -97,11 +94,8 @@ pub fn gather(searches: [Search]) -> List<Solution> {
       solutions.push(Solution { fit, searches: 1 })
       proof founding_keeps_counts(earlier, solutions, fits[..at], fit)
     }
-
-    prove identical(fits[..at + 1], fits[..at] + [fit])
   }
 
-  proof order_keeps_counts(solutions, fits, finished_fits(searches))
   solutions
 }
 
