@@ -96,13 +96,16 @@ pub fn Problem.best_volume(self, source: Source) -> F64? {
   var overlap = 0.0, gross_overlap = 0.0, strength = 0.0
   for station in @stations {
     movement = unit_source.movement_at(station, @elastic)
+    var predicted = [0.0; 3], terms = [0.0; 3]
     for axis, reading in station.readings {
-      predicted = movement[axis] / reading.uncertainty
-      term = predicted * (reading.movement / reading.uncertainty)
-      overlap += term
-      gross_overlap += term.abs()
-      strength += predicted * predicted
+      predicted[axis] = movement[axis] / reading.uncertainty
+      terms[axis] = predicted[axis] * (reading.movement / reading.uncertainty)
     }
+
+    // Adding a whole station at a time is faster than adding each reading.
+    overlap += terms[0] + terms[1] + terms[2]
+    gross_overlap += terms[0].abs() + terms[1].abs() + terms[2].abs()
+    strength += dot(predicted, predicted)
   }
 
   if not (0.0 < strength < F64.infinity()) { return none }
