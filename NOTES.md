@@ -18,6 +18,7 @@
 - The same survey and options always give the same report. More `--starts` keeps the earlier searches and adds others.
 - A volume change may be negative if the bounds allow it. The elastic constant must be above zero.
 - A source is shown rounded, with the misfit of the unrounded one. A value that rounding would take out of its bounds is shown in full.
+- A volume change that is only rounding error, left by movements that cancel out, counts as none.
 - A minimum on a bound is a solution like any other.
 - An unfinished search that ends at a distinct fit within the margin, but no better than the best, only brings a warning.
 - So does a best misfit above the 99.9th percentile of what noise would give, or a survey with no more measurements than free parameters.

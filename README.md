@@ -57,21 +57,44 @@ The surveys are made up. With the options above:
 
 ## How it works
 - **Searching.** Half the starting points are spread through the bounds, and half lie under stations. Each search takes damped Newton steps, and has finished only when the slopes and curvature show a minimum. 250,000 stations take about 16 seconds on four cores.
+- **No source.** Where no allowed volume change helps, a search has no slope to follow. So up to 1,024 positions are probed for one where some does, and the first search moves there, as does any that may be on a saddle. Other searches that a bound holds at zero finish with no source, which can be a rival.
 - **Distinctness.** Two fits are the same if their positions differ by at most 0.1% of the distance to the nearest station, and their volume changes by at most 0.1%. Fits with no volume change are all the same.
 - **Covariance.** It comes from the model as linearized at the fit, and allows for the uncertainty in east and north. It takes your sigmas as given, and isn't rescaled by the misfit.
 
 ## What's proved and what's tested
-Proved:
-- A finished search's source is within your bounds, and its misfit is the one that the program's formula gives for that source.
-- Every accepted fit and every rival comes from a finished search.
-- When a fit is accepted, no finished search did better, or found a distinct fit within the margin. No unfinished search ended at a better, distinct fit.
-- A refusal has at least two rivals, all distinct and within the margin of the best. Every finished search within the margin is the same as one of them.
+The numbers are those of the rules in NOTES.md. The proofs cover runs that end, and rely on the libraries' own claims. That the program ends, and doesn't crash, is only tested.
 
-Only tested:
-- That the movement and misfit formulas are the ones above, against a separate plain version.
-- That a finished search is at a minimum, and that the searches find the true source.
-- The test for distinctness, which the proofs take as the meaning of "distinct" and "the same".
-- The covariance, against the scatter of 4,000 noisy refits, and when it's undetermined.
-- Reading surveys and options, and the printed report, diagnostics and exit codes.
+**1. The fit that you're shown**
+- Proved: every search's source is within the bounds that you gave, and its misfit is the one that the program's formula gives for that source, your stations and your elastic constant.
+- Only tested: that the formula is the one above, against a separate plain version. Also that the rounded numbers in the printed table are in bounds, and agree with it.
+
+**2. Accepting and refusing**
+- Proved: when a fit is accepted, no finished search did better, or found a distinct fit within your margin. No unfinished search ended at a better, distinct fit.
+- Proved: the next best solution is the best finished fit that's distinct from the accepted one, and there's one whenever such a fit was found.
+- Proved: a refusal has at least two rivals, all distinct and within the margin of the best. Every finished search within the margin is the same as one of them.
+- Proved: the printed report has a table with a row for the accepted fit, or for each rival. Exit codes 0, 3 and 4 agree with the verdict.
+- Only tested: what each row says, and the report's other words and diagnostics.
+
+**3. Counting a solution once**
+- Proved: two fits count as the same exactly when they pass the test for distinctness above, measured to the survey's own stations. Two fits of one source are never distinct. A swelling source is never the same as a shrinking one or as no source, for volume changes of 1e-50 to 1e50.
+- Proved: each finished search is counted under exactly one solution, the best that it's the same as. No unfinished search is counted.
+- Only tested: the formula for a distance, which the proofs share with the code. Also that 0.1% is wide enough for real searches that reach one minimum, in other units and at other origins too.
+
+**4. Finishing**
+- Proved: every accepted fit and every rival comes from a finished search.
+- Proved: the first search only finishes with no source if the program works out no other volume change at any of its probes.
+- Only tested: that a finished search is at a minimum, that the searches find the true source, and that the probes find a position where a source helps.
+
+**5. The covariance**
+- Proved: an accepted fit's report has the covariance's table, or says that the data can't determine it.
+- Proved: there are no numbers for a fit with no volume change, a fixed depth or volume, or a free parameter on a bound. None of those is given as the reason unless it's true.
+- Proved: the variances and covariance are the depth and volume entries of the inverse that the program's solver gives, with east and north as unknowns unless they're fixed.
+- Checked on every call, and otherwise reported as undetermined: the numbers are finite, the deviations are above zero, the correlation is from −1 to 1, and the depth's deviation is less than the depth.
+- Only tested: the derivatives and the solver, and so the numbers themselves, against a plain version and the scatter of 4,000 noisy refits. Also when the matrix counts as singular or the depth as unresolved.
+
+**6. Reading the survey**
+- Proved: there's no report unless the survey was accepted, and then the report uses all of its stations. There are as many as the rows after the header, apart from rows whose cells are all empty.
+- Checked on every call: each number is finite, each sigma is above zero, and no cell has a line break and enough commas to be a station that stray quotes swallowed.
+- Only tested: that each number is read from the right cell, that other damage and bad options are refused, and that a sound survey is accepted.
 
 Nothing guarantees that the searches find every minimum. If only a few reached a solution that matters, raise `--starts`.
