@@ -65,11 +65,18 @@ pub fn descend(problem: Problem, bounds: Bounds, start: Source, max_steps: Int) 
     }
 
     scale = signal + fit.misfit
-    if terrain.is_minimum(scale * finish_tolerance * finish_tolerance) { return :finished(fit) }
+    noise = rounding * fit.misfit.sqrt() * scale.sqrt()
+    if terrain.is_minimum(scale * finish_tolerance * finish_tolerance) {
+      fit = step_off_bound(problem, bounds, fit, noise) else return :finished(fit)
+      steps += 1
+      if steps > max_steps { return :out_of_steps(fit) }
+      continue
+    }
+
     if steps >= max_steps { return :out_of_steps(fit) }
 
     // Close to a minimum, the slopes still show the way after rounding hides the misfit's fall.
-    ceiling = fit.misfit + rounding * fit.misfit.sqrt() * scale.sqrt()
+    ceiling = fit.misfit + noise
     loop {
       if terrain.proposal(damping) is some(wanted)
           and Fit.near(problem, bounds, wanted) is some(next)
@@ -87,6 +94,28 @@ pub fn descend(problem: Problem, bounds: Bounds, start: Source, max_steps: Int) 
     damping = max(damping / 8.0, least_damping)
     steps += 1
   }
+}
+
+// A small move, as a fraction of the distance to the nearest station.
+const small_move = 0.001
+
+// A bound that's just past the crest of a ridge makes a minimum too narrow to be a solution.
+// Returns a better fit that's a small move in from such a bound, if there is one.
+fn step_off_bound(problem: Problem, bounds: Bounds, fit: Fit, noise: F64) -> Fit? {
+  claim if result is some(next) {
+    next.is_true_to(problem, bounds) and next.source.volume != 0.0
+  }
+
+  for axis, interval in [bounds.east, bounds.north, bounds.depth] {
+    var point = fit.source.to_vector()
+    if interval.is_fixed() or interval.low < point[axis] < interval.high { continue }
+    inward = if point[axis] == interval.low { 1.0 } else { -1.0 }
+    point[axis] += inward * small_move * fit.reach
+    next = Fit.near(problem, bounds, Source.from_vector(point)) else continue
+    if next.misfit < fit.misfit - noise and next.source.volume != 0.0 { return next }
+  }
+
+  none
 }
 
 // The misfit's shape around a point. A parameter is free unless it's fixed, or the slope presses it

@@ -1,4 +1,5 @@
 import random
+import ./bounds { Interval }
 import ./made_up {
   any_bounds, any_source, chamber, exact_survey, is_close, network, noisy_survey, nudged,
   plain_misfit, roomy, span,
@@ -64,12 +65,12 @@ test "a search hasn't finished partway along a nearly flat valley" {
 
 type StationCount = Int where 1 <= it <= 8
 
-test "a search finishes where no small move fits better" (seed: u32, stations: StationCount) {
+fn expect_no_better_small_move(seed: u32, stations: StationCount, volume: Interval?) {
   var rng = random.new(seed)
   truth = any_source(edit rng)
   problem = noisy_survey(edit rng, truth, stations)
   var bounds = any_bounds(edit rng)
-  bounds.volume = [bounds.volume, span(0.0, 5e6), span(-5e6, 0.0)][each(0..3)]
+  bounds.volume = volume else bounds.volume
   fit = finish(problem, bounds)
   expect bounds.has(fit.source)
   for _ in 0..50 {
@@ -80,6 +81,16 @@ test "a search finishes where no small move fits better" (seed: u32, stations: S
 
     expect plain_misfit(problem, bounds.nearest(moved)) >= fit.misfit * (1.0 - 1e-11) - 1e-11
   }
+}
+
+test "a search finishes where no small move fits better" (seed: u32, stations: StationCount) {
+  expect_no_better_small_move(seed, stations, none)
+  expect_no_better_small_move(seed, stations, span(0.0, 5e6))
+  expect_no_better_small_move(seed, stations, span(-5e6, 0.0))
+}
+
+test "a search doesn't finish on a bound that's centimeters past a crest" {
+  expect_no_better_small_move(2878918979, 1, none)
 }
 
 test "finishes where map coordinates are too coarse to reach the exact minimum" {

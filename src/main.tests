@@ -201,31 +201,51 @@ fn shown_fits(report: Str, bounds: Bounds) -> List<ShownFit> {
 
 type StationCount = Int where 1 <= it <= 6
 
-test "what's shown is in bounds, within the margin, and has the spec's misfit" (
-  seed: u32,
-  stations: StationCount,
-) with scenarios {
+fn expect_true_table(seed: u32, stations: StationCount) {
   var rng = random.new(seed)
   truth = any_source(edit rng)
   problem = noisy_survey(edit rng, truth, stations)
   var bounds = if rng.chance(0.5) { roomy } else { any_bounds(edit rng) }
   bounds.volume = [bounds.volume, span(0.0, 1e8), span(-1e8, 0.0)][rng.below(3)]
   margin = [0.0, 4.0, 1000.0][rng.below(3)]
-  signal = plain_misfit(problem, Source { ..truth, volume: 0.0 })
-  with_tool(() => {
-    run = invert_problem(problem, bounds, margin)
-    fits = shown_fits(run.stdout, bounds)
-    expect run.exit_code == if fits.size == 1 { 0 } else { 3 }
-    expect run.stdout.starts_with(if fits.size == 1 { "Accepted" } else { "Refused: {fits.size} " })
-    for fit in fits {
-      expect bounds.has(fit.source)
+  run = invert_problem(problem, bounds, margin)
+  fits = shown_fits(run.stdout, bounds)
+  expect run.exit_code == if fits.size == 1 { 0 } else { 3 }
+  expect run.stdout.starts_with(if fits.size == 1 { "Accepted" } else { "Refused: {fits.size} " })
+  for fit in fits {
+    expect bounds.has(fit.source)
 
-      // A misfit is shown to six digits, and a position to five, which shifts the predictions.
-      expect fits[0].misfit <= fit.misfit <= (fits[0].misfit + margin) * (1.0 + 1e-5)
-      rounding = 3e-4 * (signal.sqrt() + fit.misfit.sqrt())
-      expect plain_misfit(problem, fit.source).sqrt().is_near(fit.misfit.sqrt(), rounding)
-    }
-  })
+    // A misfit is shown to six digits.
+    expect fits[0].misfit <= fit.misfit <= (fits[0].misfit + margin) * (1.0 + 1e-5)
+    rounding = 3e-6 * fit.misfit.sqrt() + shift_from_rounding(problem, fit.source)
+    expect plain_misfit(problem, fit.source).sqrt().is_near(fit.misfit.sqrt(), rounding)
+  }
+}
+
+// Returns how far the rounding of a shown source can shift the square root of its misfit. Each
+// coordinate is off by at most 5e-5 of the distance to a station, so a movement is off by less than
+// 2e-4 of its size, though perhaps along the axis that's measured best.
+fn shift_from_rounding(problem: Problem, source: Source) -> F64 {
+  var total = 0.0
+  for station in problem.stations {
+    movement = made_up.plain_movement(source, station.east, station.north)
+    [a, b, c] = station.readings
+    sigma = min(a.uncertainty, min(b.uncertainty, c.uncertainty))
+    total += movement.sum(part => (2e-4 * part / sigma).powi(2))
+  }
+
+  total.sqrt()
+}
+
+test "what's shown is in bounds, within the margin, and has the spec's misfit" (
+  seed: u32,
+  stations: StationCount,
+) with scenarios {
+  with_tool(() => expect_true_table(seed, stations))
+}
+
+test "what's shown is true where uneven sigmas magnify its rounding" with scenarios {
+  with_tool(() => expect_true_table(79693546, 1))
 }
 
 test "a depth on a very shallow bound isn't shown as zero" with scenarios {
