@@ -93,6 +93,20 @@ test "stations that are too close together leave the covariance undetermined" wi
   })
 }
 
+// Only the upward movements of a source 1,500 deep and 2,000 north of the line were measured.
+test "a straight line of levels leaves the covariance undetermined" with scenarios {
+  with_tool(() => {
+    var levels = "{header}"
+    for at, up in [0.0048, 0.0122, 0.0383, 0.094, 0.0543, 0.0168, 0.0062] {
+      levels += "L{at},{2000 * at - 6000},0,0,0,{up},1,1,0.002\n"
+    }
+
+    run = invert(levels)
+    expect run.exit_code == 0
+    expect run.stdout.contains("The data can't determine the depth-volume covariance")
+  })
+}
+
 test "a lone station fits a whole line of sources, and is refused" with scenarios {
   with_tool(() => {
     expect invert("{header}A,0,0,0.01,0.02,0.05,0.002,0.002,0.005").exit_code == 3
