@@ -5,6 +5,7 @@ import ./made_up {
   chamber, exact_survey, is_close, network, noisy_survey, nudged, plain_errors, plain_misfit, roomy,
   span,
 }
+import ./multistart { Effort, default_effort, search_all }
 
 fn refit(problem: Problem, bounds: Bounds) -> Source {
   :finished(fit) = descend(problem, bounds, chamber, 200) else panic("the search didn't finish")
@@ -50,6 +51,44 @@ test "one standard deviation deeper costs a misfit of one, and the stated volume
   expect is_close(plain_misfit(problem, deeper), 1.0, 1e-3)
   expect is_close(extra_volume, covariance.volume_per_depth() * covariance.depth_deviation(), 1e-3)
   expect is_close(extra_volume, covariance.correlation() * covariance.volume_deviation(), 1e-3)
+}
+
+// Returns an exact survey of `chamber` from stations that may be all but in a line, and whose
+// sideways movements may be all but unmeasured.
+fn lopsided_survey(edit rng: random.Rng) -> Problem {
+  width = 10.0.pow(4.0 * rng.float())
+  (offset, bearing) = (10.0.pow(3.5 * rng.float()), each(0.0, 0.5, math.pi / 2.0))
+  places = List.filled_by(7, at => {
+    (along, across) = (2000.0 * (F64(at - 3) + rng.float()), offset + width * rng.float())
+    (
+      chamber.east + along * bearing.sin() + across * bearing.cos(),
+      chamber.north + along * bearing.cos() - across * bearing.sin(),
+    )
+  })
+
+  var problem = exact_survey(chamber, places, 0.0002)
+  sideways = 0.0002 * 10.0.pow(4.0 * rng.float())
+  for edit station in problem.stations {
+    for axis in 0..2 { station.readings[axis].uncertainty = sideways }
+  }
+
+  problem
+}
+
+// This searches the misfit itself, so it doesn't share the linear estimate's blind spots.
+test "no source that's ten deviations shallower fits within a misfit of one" (seed: u32) {
+  var rng = random.new(seed)
+  problem = lopsided_survey(edit rng)
+  covariance = estimate(problem, roomy, chamber) catch _ { return }
+  depth = chamber.depth - 10.0 * covariance.depth_deviation()
+  if not roomy.depth.has(depth) { return }
+
+  bounds = Bounds { ..roomy, depth: span(depth, depth) }
+  for search in search_all(problem, bounds, Effort { ..default_effort, starts: 4 }) {
+    if search is :finished(fit) | :out_of_steps(fit) | :stalled(fit) {
+      expect plain_misfit(problem, fit.source) > 1.0
+    }
+  }
 }
 
 // Returns how each prediction error changes with one parameter, by finite differences.
