@@ -90,7 +90,7 @@ The numbers are those of the rules in NOTES.md. The proofs cover runs that end, 
 - Proved: there are no numbers for a fit with no volume change, a fixed depth or volume, or a free parameter on a bound. None of those is given as the reason unless it's true.
 - Proved: the variances and covariance are the depth and volume entries of the inverse that the program's solver gives, with east and north as unknowns unless they're fixed.
 - Checked on every call, and otherwise reported as undetermined: the numbers are finite, the deviations are above zero, the correlation is from −1 to 1, and the depth's deviation is less than the depth.
-- Only tested: the derivatives and the solver, and so the numbers themselves, against a plain version and the scatter of 4,000 noisy refits. Also when the matrix counts as singular or the depth as unresolved.
+- Only tested: the derivatives and the solver, and so the numbers themselves, against a plain version and the scatter of 4,000 noisy refits. Also when the matrix counts as singular or the depth or the place as unresolved, and that a source ten deviations shallower fits clearly worse.
 
 **6. Reading the survey**
 - Proved: there's no report unless the survey was accepted, and then the report uses all of its stations. There are as many as the rows after the header, apart from rows whose cells are all empty.

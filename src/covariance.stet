@@ -26,6 +26,8 @@ pub type Undetermined =
   | singular
   // One standard deviation reaches the surface, so a linear estimate is no guide.
   | depth_unresolved
+  // The source could lie so far to one side that a linear estimate understates the depth's doubt.
+  | place_unresolved
 
 // A variance that's this many times what it would be with the other parameters known has lost ten
 // of its sixteen digits to rounding.
@@ -82,7 +84,19 @@ pub fn estimate(problem: Problem, bounds: Bounds, source: Source) -> Covariance 
 
   if not covariance.is_possible() { fail Undetermined.singular }
   if covariance.depth_deviation() >= source.depth { fail Undetermined.depth_unresolved }
+  if sideways_rise(inverse, problem.reach(source)) > covariance.depth_deviation() {
+    fail Undetermined.place_unresolved
+  }
+
   covariance
+}
+
+// A source that moves sideways has to rise to keep its distance from the stations. A linear
+// estimate can't see that, as it goes by the square of the move. Returns about how far the source
+// rises for a move of one standard deviation.
+fn sideways_rise(inverse: Matrix, reach: F64) -> F64 {
+  (east, north) = (Int(Parameter.east), Int(Parameter.north))
+  (inverse[east][east] + inverse[north][north]) / (2.0 * reach)
 }
 
 // True if the parameter is strictly between its bounds.

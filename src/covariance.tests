@@ -123,6 +123,21 @@ fn plain_covariance(problem: Problem, source: Source, unknown_place: [Parameter]
   }
 }
 
+// Returns the variance of east plus that of north, from what no other unknown can mimic of each.
+fn plain_place_variance(problem: Problem, source: Source, unknown_place: [Parameter]) -> F64 {
+  unknown_place.sum(parameter => {
+    others = unknown_place.filter(other => other != parameter) + [:depth, :volume]
+    var effects = others.map(other => effect_of(other, problem, source))
+    var own = effect_of(parameter, problem, source)
+    while effects.pop() is some(other) {
+      effects = effects.map(effect => apart_from(effect, other))
+      own = apart_from(own, other)
+    }
+
+    1.0 / math.dot(own, own)
+  })
+}
+
 test "it matches a plain version, with uneven sigmas and any part of the place fixed" (seed: u32) {
   var rng = random.new(seed)
   source = made_up.any_source(edit rng)
@@ -140,9 +155,35 @@ test "it matches a plain version, with uneven sigmas and any part of the place f
     unknown_place.push(:north)
   }
 
+  expect_plain_answer(problem, bounds, source, unknown_place)
+}
+
+test "under a line of stations, it's given until the sideways movements are too uncertain" {
+  places = List.filled_by(7, at => (2000.0 * F64(at - 3), chamber.north))
+  var problem = exact_survey(chamber, places)
+  sideways = 0.005 * 1.2.powi(each(0..20))
+  for edit station in problem.stations {
+    for axis in 0..2 { station.readings[axis].uncertainty = sideways }
+  }
+
+  expect_plain_answer(problem, roomy, chamber, [:east, :north])
+}
+
+fn expect_plain_answer(
+  problem: Problem,
+  bounds: Bounds,
+  source: Source,
+  unknown_place: [Parameter],
+) {
   plain = plain_covariance(problem, source, unknown_place)
   if plain.depth_variance >= source.depth * source.depth {
     expect estimate(problem, bounds, source) fails :depth_unresolved
+    return
+  }
+
+  rise = plain_place_variance(problem, source, unknown_place) / (2.0 * problem.reach(source))
+  if rise > plain.depth_variance.sqrt() {
+    expect estimate(problem, bounds, source) fails :place_unresolved
     return
   }
 

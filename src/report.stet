@@ -142,5 +142,6 @@ fn explain(reason: Undetermined) -> Text {
     :on_bound(parameter) => "the fit rests on a bound of --{parameter.name}"
     :singular => "some change of the source leaves the predictions all but unchanged"
     :depth_unresolved => "the depth's standard deviation would exceed the depth itself"
+    :place_unresolved => "the source could lie well to one side, at quite another depth"
   }
 }

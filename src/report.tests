@@ -17,6 +17,7 @@ test explain {
   :on_bound(:north) => "the fit rests on a bound of --north"
   :singular         => "some change of the source leaves the predictions all but unchanged"
   :depth_unresolved => "the depth's standard deviation would exceed the depth itself"
+  :place_unresolved => "the source could lie well to one side, at quite another depth"
 }
 
 test "a refusal shows each rival, and no place for one with no volume change" {
