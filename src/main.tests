@@ -113,6 +113,12 @@ test "a lone station fits a whole line of sources, and is refused" with scenario
   })
 }
 
+test "a lone station is refused even with no margin" with scenarios {
+  with_tool(() => {
+    expect invert("{header}A,0,0,0.01,0.02,0.05,0.002,0.002,0.005", "--margin 0").exit_code == 3
+  })
+}
+
 test "ground that didn't move has no source to locate" with scenarios {
   with_tool(() => {
     run = invert("{header}A,0,0,0,0,0,1,1,1\nB,900,0,0,0,0,1,1,1")
