@@ -1,8 +1,10 @@
 import random
 import ./bounds { Bounds, Interval }
+import ./descent { descend }
 import ./made_up { any_source, chamber, fit_at, is_close, noisy_survey, plain_misfit, roomy, span }
 import ./model { Problem, Source }
 import ./multistart { Effort, default_effort, search_all }
+import ./survey { Station }
 
 fn once(fit: Fit) -> Solution { Solution { fit, searches: 1 } }
 
@@ -96,6 +98,41 @@ test "real searches never make one minimum its own rival" (seed: u32) {
 
 test "a rival may be behind a very low ridge" {
   expect_ridges_between_rivals(17340279, span(0.0, 1e8))
+}
+
+// Whatever a source predicts here, its mirror image across east = 0 fits exactly as well.
+fn mirrored_survey(edit rng: random.Rng, pairs: Int) -> Problem {
+  truth = any_source(edit rng)
+  var problem = noisy_survey(edit rng, truth, pairs)
+  for station in copy problem.stations {
+    var image = Station { ..station, east: -station.east }
+    image.readings[0].movement *= -1.0
+    problem.stations.push(image)
+  }
+
+  problem
+}
+
+type PairCount = Int where 1 <= it <= 6
+
+test "no margin is so small that a source is chosen over its mirror image" (
+  seed: u32,
+  pairs: PairCount,
+) {
+  var rng = random.new(seed)
+  problem = mirrored_survey(edit rng, pairs)
+
+  // A deep fit tends to lie on the mirror, where it's its own image.
+  bounds = Bounds { ..roomy, depth: span(200.0, each(300.0, 10000.0)) }
+  searches = search_all(problem, bounds, Effort { ..default_effort, starts: 2 })
+    .flat_map(search => {
+      :finished(fit) = search else return []
+      [search, descend(problem, bounds, Source { ..fit.source, east: -fit.source.east }, 500)]
+    })
+
+  if decide(searches, each(0.0, 1e-20, 1e-14)) is :accepted(only, _) {
+    expect only.fit.source.east.abs() <= 0.001 * only.fit.reach
+  }
 }
 
 test "the solutions don't depend on the units or the origin" (seed: u8) {
