@@ -8,7 +8,7 @@
 
 ## Rules that must always hold
 1. The misfit that I'm shown is the spec's misfit for that source, and the source is inside my bounds.
-2. I'm never handed one answer when a search found a better one, or a distinct one within my margin. I'm shown every such rival.
+2. I'm never handed one answer when a search found a better one, or a distinct one within my margin. I'm shown every such rival, and rounding error never chooses between them.
 3. Searches that reach the same solution count once, so a solution is never its own rival.
 4. An unfinished search is never my answer or a rival. A search has only finished if no small move within my bounds would fit better.
 5. An accepted fit tells me how uncertain depth and volume are and how they trade off, or says that the data can't determine it. It never makes up a number.

@@ -42,7 +42,7 @@ A survey is a CSV file with these columns, in any order. Each sigma is one stand
 |-|-|
 | `--elastic` | The elastic constant. In Mogi's model it's (1 − ν) / π, or 0.2387 for a Poisson's ratio of 0.25. |
 | `--east`, `--north`, `--depth`, `--volume` | Bounds, as `LOW:HIGH`. Equal ends fix a value. Depths must be above zero. |
-| `--margin` | Refuse if a distinct solution's misfit is at most this much above the best. |
+| `--margin` | Refuse if a distinct solution's misfit is at most this much above the best. A tie, which is a gap of at most 1e-9 × (1 + the best misfit), is within any margin. |
 | `--starts`, `--max-steps`, `--seed` | Optional: how many searches (256), how many steps each gets (500), and which starting points (1). |
 
 It exits with 0 for an accepted fit, 2 for bad input, 3 if it refuses to choose between rivals, and 4 if no search finished or an unfinished one beats the only good solution.
@@ -69,11 +69,11 @@ The numbers are those of the rules in NOTES.md. The proofs cover runs that end, 
 - Only tested: that the formula is the one above, against a separate plain version. Also that the rounded numbers in the printed table are in bounds, and agree with it.
 
 **2. Accepting and refusing**
-- Proved: when a fit is accepted, no finished search did better, or found a distinct fit within your margin. No unfinished search ended at a better, distinct fit.
+- Proved: when a fit is accepted, no finished search did better, or found a distinct fit that's within your margin or ties with it. No unfinished search ended at a better, distinct fit.
 - Proved: the next best solution is the best finished fit that's distinct from the accepted one, and there's one whenever such a fit was found.
-- Proved: a refusal has at least two rivals, all distinct and within the margin of the best. Every finished search within the margin is the same as one of them.
+- Proved: a refusal has at least two rivals, all distinct, and within the margin of the best or tied with it. Every such finished search is the same as one of them.
 - Proved: the printed report has a table with a row for the accepted fit, or for each rival. Exit codes 0, 3 and 4 agree with the verdict.
-- Only tested: what each row says, and the report's other words and diagnostics.
+- Only tested: that a tie is wide enough for real searches' rounding, what each row says, and the report's other words and diagnostics.
 
 **3. Counting a solution once**
 - Proved: two fits count as the same exactly when they pass the test for distinctness above, measured to the survey's own stations. Two fits of one source are never distinct. A swelling source is never the same as a shrinking one or as no source, for volume changes of 1e-50 to 1e50.

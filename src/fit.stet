@@ -19,6 +19,10 @@ pub fn Fit.near(problem: Problem, bounds: Bounds, wanted: Source) -> Fit? {
   Fit { source, misfit: try Misfit.of(problem.misfit(source)), reach: problem.reach(source) }
 }
 
+// Misfits that are closer than this are a tie. Rounding, or just where a search happened to stop,
+// could put either one first.
+pub fn Fit.resolution(self) -> F64 { 1e-9 * (1.0 + @misfit) }
+
 pub spec fn Fit.is_true_to(self, problem: Problem, bounds: Bounds) -> Bool {
   bounds.has(@source) and @misfit == problem.misfit(@source) and problem.is_reach(@source, @reach)
 }

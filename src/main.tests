@@ -236,7 +236,8 @@ fn expect_true_table(seed: u32, stations: StationCount) {
     expect bounds.has(fit.source)
 
     // A misfit is shown to six digits.
-    expect fits[0].misfit <= fit.misfit <= (fits[0].misfit + margin) * (1.0 + 1e-5)
+    tie = 1e-9 * (1.0 + fits[0].misfit)
+    expect fits[0].misfit <= fit.misfit <= (fits[0].misfit + max(margin, tie)) * (1.0 + 1e-5)
     rounding = 3e-6 * fit.misfit.sqrt() + shift_from_rounding(problem, fit.source)
     expect plain_misfit(problem, fit.source).sqrt().is_near(fit.misfit.sqrt(), rounding)
   }

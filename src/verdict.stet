@@ -12,9 +12,9 @@ pub type Verdict =
   | outdone(best: Solution)            // An unfinished search fits better somewhere else.
   | nothing_finished
 
-// A misfit that's exactly the margin above the best is within it.
+// A misfit that's exactly the margin above the best is within it, and a tie is within any margin.
 pub fn is_within_margin(fit: Fit, best: Fit, margin: Misfit) -> Bool {
-  fit.misfit <= best.misfit + margin
+  fit.misfit <= best.misfit + margin or fit.misfit <= best.misfit + best.resolution()
 }
 
 fn outdoes(search: Search, best: Fit) -> Bool {
@@ -28,6 +28,9 @@ pub fn decide(searches: [Search], margin: Misfit) -> Verdict {
   claim if result is :accepted(best, _) {
     is_unrivaled(best.fit, searches, margin) and not is_outdone(best.fit, searches)
   }
+
+  // However small the margin, it isn't chosen over a fit that ties with it.
+  claim if result is :accepted(best, _) { is_unrivaled(best.fit, searches, tie_with(best.fit)) }
 
   // The next best solution is the best fit that's distinct from the accepted one, if there is one.
   claim if result is :accepted(best, runner_up) {
@@ -53,10 +56,10 @@ pub fn decide(searches: [Search], margin: Misfit) -> Verdict {
     rivals.size >= 2
       and are_distinct_and_ranked(rivals)
       and every rival in rivals {
-        was_found(rival.fit, searches) and rival.fit.misfit <= rivals[0].fit.misfit + margin
+        was_found(rival.fit, searches) and is_close_to(rival.fit, rivals[0].fit, margin)
       }
       and every search in searches {
-        if search is :finished(fit) and fit.misfit <= rivals[0].fit.misfit + margin {
+        if search is :finished(fit) and is_close_to(fit, rivals[0].fit, margin) {
           any rival in rivals { stands_for(rival.fit, fit) }
         }
       }
@@ -81,6 +84,13 @@ pub fn decide(searches: [Search], margin: Misfit) -> Verdict {
   if close_count > 1 { return :ambiguous(copy ranked[..close_count]) }
   if searches.any(search => outdoes(search, best.fit)) { return :outdone(best) }
   :accepted(best, ranked.get(1))
+}
+
+// This is README.md's width of a tie. Keep it separate from `Fit.resolution`, which it checks.
+spec fn tie_with(best: Fit) -> F64 { 1e-9 * (1.0 + best.misfit) }
+
+spec fn is_close_to(fit: Fit, best: Fit, margin: F64) -> Bool {
+  fit.misfit <= best.misfit + margin or fit.misfit <= best.misfit + tie_with(best)
 }
 
 spec fn is_unrivaled(best: Fit, searches: [Search], margin: F64) -> Bool {

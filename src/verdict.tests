@@ -20,6 +20,13 @@ test "a tie is refused even with no margin" {
   expect decide([:finished(best), :finished(fit_at(900.0, 10.0))], 0.0) is :ambiguous(_)
 }
 
+test "misfits tie if they differ by rounding, and not if they differ by a millionth" {
+  lowest = fit_at(0.0, each(0.0, 10.0, 1e6))
+  gap = each(1e-12, 1e-6)
+  other = fit_at(900.0, lowest.misfit + gap * (1.0 + lowest.misfit))
+  expect (decide([:finished(lowest), :finished(other)], 0.0) is :ambiguous(_)) == (gap < 1e-6)
+}
+
 test "a solution isn't its own rival" {
   expect decide([:finished(fit_at(0.01, 10.001)), :finished(best)], 1e300)
     == :accepted(Solution { fit: best, searches: 2 }, none)
