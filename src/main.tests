@@ -151,6 +151,16 @@ test "no source is a rival if it's a minimum within the margin" with scenarios {
   })
 }
 
+// With sigmas of 1e-6 at RIM, the one solution is (266.6, -109.4), 2715.2 deep.
+test "a station with tiny sigmas doesn't turn one solution into rivals" with scenarios {
+  with_tool(() => {
+    pinned = caldera.replace("0.0401,0.002,0.002,0.005", "0.0401,1e-9,1e-9,1e-9")
+    run = invert(pinned)
+    expect run.exit_code == 0
+    expect run.stdout.contains("266.6  -109.4  2715.2")
+  })
+}
+
 test "searches that are cut short give no answer" with scenarios {
   with_tool(() => {
     run = invert(caldera, "--max-steps 1")
