@@ -2,8 +2,9 @@ import random
 import ./bounds { Interval }
 import ./made_up {
   any_bounds, any_source, chamber, exact_survey, is_close, network, noisy_survey, nudged,
-  plain_misfit, roomy, span,
+  plain_errors, plain_misfit, roomy, span,
 }
+import ./survey { Reading, Station }
 
 const start = Source { east: -2000.0, north: 3000.0, depth: 6000.0, volume: 0.0 }
 
@@ -91,6 +92,52 @@ test "a search finishes where no small move fits better" (seed: u32, stations: S
 
 test "a search doesn't finish on a bound that's centimeters past a crest" {
   expect_no_better_small_move(2878918979, 1, none)
+}
+
+// Returns a survey in which some of the first station's readings are far more precise than the
+// rest.
+fn pinned_survey(edit rng: random.Rng, truth: Source, stations: StationCount) -> Problem {
+  var problem = noisy_survey(edit rng, truth, stations)
+  edit pinned = problem.stations[0]
+  uncertainty = 10.0.pow(-4.0 - 9.0 * rng.float())
+  for axis, movement in made_up.plain_movement(truth, pinned.east, pinned.north) {
+    if rng.chance(0.7) { pinned.readings[axis] = Reading { movement, uncertainty } }
+  }
+
+  problem
+}
+
+// A source that moves along the line to a station, and keeps volume / distance squared, moves that
+// station just as before. So this small move is open however precise the station is.
+fn scaled_about(station: Station, source: Source, factor: F64) -> Source {
+  Source {
+    east: station.east + (source.east - station.east) * factor,
+    north: station.north + (source.north - station.north) * factor,
+    depth: source.depth * factor,
+    volume: source.volume * factor * factor,
+  }
+}
+
+test "no precise reading hides a slope from the finish test" (seed: u32, stations: StationCount) {
+  var rng = random.new(seed)
+  truth = any_source(edit rng)
+  problem = pinned_survey(edit rng, truth, stations)
+  bounds = if rng.chance(0.5) {
+    roomy
+  } else {
+    Bounds { ..roomy, depth: any_bounds(edit rng).depth }
+  }
+
+  :finished(fit) = descend(problem, bounds, any_source(edit rng), 200) else return
+  for factor in [0.999, 1.001] {
+    moved = scaled_about(problem.stations[0], fit.source, factor)
+    if not bounds.has(moved) { continue }
+
+    // The pinned station is left out of both sides, since its share doesn't change.
+    before = plain_errors(problem, fit.source)[3..].sum(error => error * error)
+    after = plain_errors(problem, moved)[3..].sum(error => error * error)
+    expect after >= before - 1e-8 * (1.0 + fit.misfit)
+  }
 }
 
 test "finishes where map coordinates are too coarse to reach the exact minimum" {
