@@ -20,6 +20,7 @@
 - A source is shown rounded, with the misfit of the unrounded one. A value that rounding would take out of its bounds is shown in full.
 - A volume change that is only rounding error, left by movements that cancel out, counts as none.
 - A minimum on a bound is a solution like any other, unless moving in from that bound by 0.1% of the distance to the nearest station fits better.
+- Sigmas that are tens of millions of times smaller than the others can make a valley too narrow to follow. The searches then don't finish, and there's no answer.
 - An unfinished search that ends at a distinct fit within the margin, but no better than the best, only brings a warning.
 - So does a best misfit above the 99.9th percentile of what noise would give, or a survey with no more measurements than free parameters.
 - Every station needs all three movements. To leave one out, give it a huge sigma.

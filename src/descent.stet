@@ -1,6 +1,6 @@
 // One search: damped Newton steps downhill from a starting point, within the bounds.
 import math
-import ./bounds { Bounds }
+import ./bounds { Bounds, Interval }
 import ./fit { Fit }
 import ./matrix { Mask, Matrix, Vector }
 import ./model { Parameter, Problem, Source, rounding }
@@ -38,6 +38,12 @@ const most_damping = 1e30
 // this fraction of the measured ones.
 const finish_tolerance = 1e-9
 
+// With tiny sigmas, even such a step could gain a lot. So the gain also has to be below the
+// misfit's resolution, as far as rounding allows.
+fn negligible_gain(fit: Fit, scale: F64) -> F64 {
+  min(scale * finish_tolerance * finish_tolerance, fit.resolution() + scale * rounding * rounding)
+}
+
 // A foothold is a position where the best allowed volume change isn't zero.
 pub fn is_foothold(problem: Problem, bounds: Bounds, position: Source) -> Bool {
   Fit.near(problem, bounds, position) is some(fit) and fit.source.volume != 0.0
@@ -66,7 +72,7 @@ pub fn descend(problem: Problem, bounds: Bounds, start: Source, max_steps: Int) 
 
     scale = signal + fit.misfit
     noise = rounding * fit.misfit.sqrt() * scale.sqrt()
-    if terrain.is_minimum(scale * finish_tolerance * finish_tolerance) {
+    if terrain.is_minimum(fit, scale) {
       fit = step_off_bound(problem, bounds, fit, noise) else return :finished(fit)
       steps += 1
       if steps > max_steps { return :out_of_steps(fit) }
@@ -127,14 +133,16 @@ fn Terrain.around(problem: Problem, bounds: Bounds, source: Source) -> Terrain {
   slopes = Slopes.at(problem, source)
   var is_free = [true; 4]
   for index, interval in bounds.intervals() {
-    slope = slopes.gradient[index]
-    is_pressed = (point[index] == interval.low and slope > 0.0)
-      or (point[index] == interval.high and slope < 0.0)
-
-    is_free[index] = not (is_pressed or interval.is_fixed())
+    is_free[index] = not is_held(interval, point[index], slopes.gradient[index])
   }
 
   Terrain { point, bounds, slopes, is_free }
+}
+
+fn is_held(interval: Interval, value: F64, slope: F64) -> Bool {
+  interval.is_fixed()
+    or (value == interval.low and slope > 0.0)
+    or (value == interval.high and slope < 0.0)
 }
 
 fn Terrain.damped_hessian(self, damping: F64) -> Matrix {
@@ -148,9 +156,26 @@ fn Terrain.damped_hessian(self, damping: F64) -> Matrix {
 
 // This ignores the search's own damping, so a search that's merely creeping doesn't pass. Nor does
 // a saddle, whose Hessian isn't positive definite.
-fn Terrain.is_minimum(self, negligible_gain: F64) -> Bool {
+fn Terrain.is_minimum(self, fit: Fit, scale: F64) -> Bool {
   matrix.solve(@damped_hessian(least_damping), @slopes.gradient, @is_free) is some(uphill)
-    and math.dot(uphill, @slopes.gradient) <= negligible_gain + @unreachable_gain()
+    and math.dot(uphill, @slopes.gradient) <= negligible_gain(fit, scale) + @unreachable_gain()
+    and @is_level_after(uphill, fit)
+}
+
+// Very precise readings make a valley so narrow that even the least damping all but stops a step
+// along it, and their last errors can press a parameter against a bound. The slope that's left
+// after the step shows whether a small move would still gain.
+fn Terrain.is_level_after(self, uphill: Vector, fit: Fit) -> Bool {
+  sizes = [fit.reach, fit.reach, fit.reach, fit.source.volume.abs()]
+  has_valley = matrix.solve(@damped_hessian(-least_damping), @slopes.gradient, @is_free) is none
+  for index, interval in @bounds.intervals() {
+    if @is_free[index] and not has_valley { continue }
+    slope = @slopes.gradient[index] - math.dot(@slopes.hessian[index], uphill)
+    is_level = slope.abs() * small_move * sizes[index] <= fit.resolution()
+    if not (is_level or is_held(interval, @point[index], slope)) { return false }
+  }
+
+  true
 }
 
 // Returns the gain from a step that's too small to change the point's digits. That matters for a

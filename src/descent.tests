@@ -118,7 +118,7 @@ fn scaled_about(station: Station, source: Source, factor: F64) -> Source {
   }
 }
 
-test "no precise reading hides a slope from the finish test" (seed: u32, stations: StationCount) {
+fn expect_no_hidden_slope(seed: u32, stations: StationCount) {
   var rng = random.new(seed)
   truth = any_source(edit rng)
   problem = pinned_survey(edit rng, truth, stations)
@@ -129,15 +129,31 @@ test "no precise reading hides a slope from the finish test" (seed: u32, station
   }
 
   :finished(fit) = descend(problem, bounds, any_source(edit rng), 200) else return
-  for factor in [0.999, 1.001] {
-    moved = scaled_about(problem.stations[0], fit.source, factor)
-    if not bounds.has(moved) { continue }
+  pinned = problem.stations[0]
+  move = each(-0.001, 0.001) * fit.reach / model.length(fit.source.offset_to(pinned))
+  sources =
+    [-0.01, 0.0, 0.01, 1.0].map(share => scaled_about(pinned, fit.source, 1.0 + share * move))
+  if not bounds.has(sources[3]) { return }
 
-    // The pinned station is left out of both sides, since its share doesn't change.
-    before = plain_errors(problem, fit.source)[3..].sum(error => error * error)
-    after = plain_errors(problem, moved)[3..].sum(error => error * error)
-    expect after >= before - 1e-8 * (1.0 + fit.misfit)
-  }
+  // The pinned station is left out, since its share doesn't change.
+  [just_behind, here, just_ahead, moved] = sources.map(source => {
+    plain_errors(problem, source)[3..].sum(error => error * error)
+  }) else panic("there are four")
+
+  expect just_ahead >= just_behind or moved >= here - 1e-8 * (1.0 + fit.misfit)
+}
+
+test "no precise reading hides a slope from the finish test" (seed: u32, stations: StationCount) {
+  expect_no_hidden_slope(seed, stations)
+}
+
+test "a valley may rise from a bound for a few meters, and then fall" {
+  expect_no_hidden_slope(3176689701, 4)
+}
+
+test "finishes on exact data, however small all of its sigmas are" {
+  problem = exact_survey(chamber, network, 0.1.powi(each(3..30)))
+  expect is_close(finish(problem, roomy).source.depth, chamber.depth, 1e-7)
 }
 
 test "finishes where map coordinates are too coarse to reach the exact minimum" {
