@@ -94,6 +94,10 @@ test "a search doesn't finish on a bound that's centimeters past a crest" {
   expect_no_better_small_move(2878918979, 1, none)
 }
 
+test "a search doesn't finish with no source a meter from where one helps" {
+  expect_no_better_small_move(1813123467, 1, span(0.0, 5e6))
+}
+
 // Returns a survey in which some of the first station's readings are far more precise than the
 // rest.
 fn pinned_survey(edit rng: random.Rng, truth: Source, stations: StationCount) -> Problem {
