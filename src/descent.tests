@@ -98,6 +98,32 @@ test "a search doesn't finish with no source a meter from where one helps" {
   expect_no_better_small_move(1813123467, 1, span(0.0, 5e6))
 }
 
+test "a search finds a source that helps just beside its start" (
+  seed: u32,
+  stations: StationCount,
+) {
+  var rng = random.new(seed)
+  truth = any_source(edit rng)
+  problem = noisy_survey(edit rng, truth, stations)
+  bounds = Bounds { ..roomy, volume: each(span(0.0, 1e8), span(-1e8, 0.0)) }
+  places = List.filled_by(20, _ => any_source(edit rng))
+  var helpful = places.first_where(place => is_foothold(problem, bounds, place)) else return
+  var useless = places.first_where(place => not is_foothold(problem, bounds, place)) else return
+
+  // This brings the two within 20 cm of each other.
+  for _ in 0..16 {
+    var middle = helpful
+    for axis, value in useless.to_vector() {
+      middle = nudged(middle, axis, (value - helpful.to_vector()[axis]) / 2.0)
+    }
+
+    if is_foothold(problem, bounds, middle) { helpful = middle } else { useless = middle }
+  }
+
+  search = descend(problem, bounds, useless, 200)
+  expect not (search is :finished(fit) and fit.source.volume == 0.0)
+}
+
 // Returns a survey in which some of the first station's readings are far more precise than the
 // rest.
 fn pinned_survey(edit rng: random.Rng, truth: Source, stations: StationCount) -> Problem {
