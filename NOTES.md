@@ -3,7 +3,7 @@
 ## Open questions about the spec
 - **What if an unfinished search already fits better than the only good solution?** It can't count as a solution, but it shows that the solution isn't the minimum. The program then accepts nothing.
 - **Is a flat valley of equally good fits one solution or many?** Many: the program refuses, as it does for a lone station. Sources with no volume change are the exception. They're one solution wherever they are, and no place is reported for it.
-- **Is "no source" a rival?** It is if the volume has a bound at zero, a search finishes there, and its misfit is within the margin. It's only meant to be the answer if a volume change helps at no allowed position, so 1,024 positions are probed, however few `--starts` there are.
+- **Is "no source" a rival?** It is if the volume has a bound at zero, a search finishes there because no volume change helps at its start or a small move away, and its misfit is within the margin. It's only meant to be the answer if a volume change helps at no allowed position, so 1,024 positions are probed, however few `--starts` there are.
 - **When can't the data determine the covariance?** Here, when its matrix is singular, when a bound and not the data stops the fit, when the depth's standard deviation is as large as the depth, or when the place is so uncertain that a linear estimate would understate the depth's uncertainty, as under a straight line of levels. That's when (east variance + north variance) / (2 × distance to the nearest station) is above the depth's standard deviation.
 
 ## Rules that must always hold

@@ -63,17 +63,22 @@ pub fn descend(problem: Problem, bounds: Bounds, start: Source, max_steps: Int) 
   loop {
     terrain = Terrain.around(problem, bounds, fit.source)
 
-    // With no volume change, every position fits alike. That's a minimum if a bound holds the
+    // With no volume change, every position fits alike. That can be a minimum if a bound holds the
     // volume there. Otherwise it may be a saddle, where some volume change would help just to one
     // side.
-    if fit.source.volume == 0.0 {
-      return if terrain.is_free[Int(Parameter.volume)] { :stalled(fit) } else { :finished(fit) }
-    }
+    has_no_source = fit.source.volume == 0.0
+    if has_no_source and terrain.is_free[Int(Parameter.volume)] { return :stalled(fit) }
 
     scale = signal + fit.misfit
     noise = rounding * fit.misfit.sqrt() * scale.sqrt()
-    if terrain.is_minimum(fit, scale) {
-      fit = step_off_bound(problem, bounds, fit, noise) else return :finished(fit)
+    if has_no_source or terrain.is_minimum(fit, scale) {
+      nearby = if has_no_source {
+        step_to_foothold(problem, bounds, fit, terrain.slopes)
+      } else {
+        step_off_bound(problem, bounds, fit, noise)
+      }
+
+      fit = nearby else return :finished(fit)
       steps += 1
       if steps > max_steps { return :out_of_steps(fit) }
       continue
@@ -122,6 +127,24 @@ fn step_off_bound(problem: Problem, bounds: Bounds, fit: Fit, noise: F64) -> Fit
   }
 
   none
+}
+
+// Returns a fit with some volume change that's a small move from this one with none, if there is
+// one. The move goes the way that eases the volume's pressure against its bound.
+fn step_to_foothold(problem: Problem, bounds: Bounds, fit: Fit, slopes: Slopes) -> Fit? {
+  claim if result is some(next) {
+    next.is_true_to(problem, bounds) and next.source.volume != 0.0
+  }
+
+  volume = Int(Parameter.volume)
+  var point = fit.source.to_vector()
+  for axis in 0..3 {
+    is_rising = (slopes.hessian[axis][volume] > 0.0) == (slopes.gradient[volume] > 0.0)
+    point[axis] += (if is_rising { -small_move } else { small_move }) * fit.reach
+  }
+
+  next = try Fit.near(problem, bounds, Source.from_vector(point))
+  if next.source.volume != 0.0 { next } else { none }
 }
 
 // The misfit's shape around a point. A parameter is free unless it's fixed, or the slope presses it
