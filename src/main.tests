@@ -161,6 +161,15 @@ test "a station with tiny sigmas doesn't turn one solution into rivals" with sce
   })
 }
 
+test "movements that are left out don't count toward the misfit that noise gives" with scenarios {
+  with_tool(() => {
+    levels = caldera.replace("0.002,0.002,0.005", "1e9,1e9,0.0025")
+    run = invert(levels)
+    expect run.stdout.contains("Noise alone would give a misfit of about 4.")
+    expect run.stdout.contains("Warning: the best misfit is far above that.")
+  })
+}
+
 test "searches that are cut short give no answer" with scenarios {
   with_tool(() => {
     run = invert(caldera, "--max-steps 1")
