@@ -1,3 +1,4 @@
+import random
 import ./made_up { chamber, exact_survey, fit_at, network, roomy }
 import ./multistart { Effort, search_all }
 import ./verdict { decide }
@@ -79,6 +80,34 @@ test "a lone station only tests the model if two parameters are fixed" {
   expect report.fit_quality(fit_at(0.0, 1.0)).starts_with("Warning: there are too few measurements")
   report.bounds.north = made_up.span(-200.0, -200.0)
   expect report.fit_quality(fit_at(0.0, 1.0)) == "Noise alone would give a misfit of about 1.\n"
+}
+
+type StationCount = Int where 1 <= it <= 6
+
+test "the fit is judged by the movements that weren't left out" (
+  seed: u32,
+  stations: StationCount,
+) {
+  var rng = random.new(seed), used = 0
+  var problem = made_up.noisy_survey(edit rng, chamber, stations)
+  for edit station in problem.stations {
+    for edit reading in station.readings {
+      if used == 0 or rng.chance(0.5) {
+        used += 1
+      } else {
+        reading.movement = [reading.movement, 0.0, -9999.0][rng.below(3)]
+        reading.uncertainty = 10.0.pow(8.0 + 200.0 * rng.float())
+      }
+    }
+  }
+
+  report = Report { problem, bounds: roomy, margin: 4.0, searches: [], verdict: :nothing_finished }
+  expect report.fit_quality(fit_at(0.0, 1.0))
+    == if used > 4 {
+      "Noise alone would give a misfit of about {used - 4}.\n"
+    } else {
+      "Warning: there are too few measurements to test the model.\n"
+    }
 }
 
 test "the station that fits worst is listed first" {
