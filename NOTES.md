@@ -23,7 +23,7 @@
 - Sigmas that are tens of millions of times smaller than the others can make a valley too narrow to follow. The searches then don't finish, and there's no answer.
 - An unfinished search that ends at a distinct fit within the margin, but no better than the best, only brings a warning.
 - So does a best misfit above the 99.9th percentile of what noise would give, or a survey with no more measurements than free parameters.
-- Every station needs all three movements. To leave one out, give it a huge sigma.
+- Every station needs all three movements. To leave one out, give it a huge sigma. If that's over 1,000 times both the movement and the survey's smallest sigma, it doesn't count as a measurement for those warnings.
 - Extra columns are ignored. Rows with the same name or place count as separate measurements.
 - Blank lines and rows of empty cells are skipped.
 - A quoted cell with a line break and eight or more commas is refused, since stray quotes may have swallowed a station.

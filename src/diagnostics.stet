@@ -26,9 +26,26 @@ fn Report.unfinished_warning(self, best: Fit) -> Text {
   "Warning: {searches} stopped elsewhere with a misfit low enough to rival the best.\n"
 }
 
+// A movement has been left out if its sigma is over this many times both itself and the survey's
+// smallest sigma.
+const huge_sigma = 1000.0
+
+fn Report.measurement_count(self) -> Int {
+  var smallest = F64.infinity()
+  for station in @problem.stations {
+    for reading in station.readings { smallest = min(smallest, reading.uncertainty) }
+  }
+
+  @problem.stations.sum(station => {
+    station.readings.count(reading => {
+      reading.uncertainty <= huge_sigma * max(reading.movement.abs(), smallest)
+    })
+  })
+}
+
 fn Report.fit_quality(self, best: Fit) -> Text {
   free_count = @bounds.intervals().count(interval => not interval.is_fixed())
-  freedom = 3 * @problem.stations.size - free_count
+  freedom = @measurement_count() - free_count
   if freedom <= 0 {
     return "Warning: there are too few measurements to test the model.\n"
   }

@@ -1,6 +1,7 @@
 import random
 import ./made_up { chamber, exact_survey, fit_at, network, roomy }
 import ./multistart { Effort, search_all }
+import ./survey { Reading }
 import ./verdict { decide }
 
 fn render(take verdict: Verdict, take searches: List<Search>) -> Text {
@@ -108,6 +109,17 @@ test "the fit is judged by the movements that weren't left out" (
     } else {
       "Warning: there are too few measurements to test the model.\n"
     }
+}
+
+test "a movement isn't left out for being zero, or for being less precise than another" {
+  var problem = exact_survey(chamber, network[1..])
+  problem.stations[0].readings[0] = each(
+    Reading { movement: 0.0, uncertainty: 0.002 },
+    Reading { movement: 0.03, uncertainty: 1e-9 },
+  )
+
+  report = Report { problem, bounds: roomy, margin: 4.0, searches: [], verdict: :nothing_finished }
+  expect report.measurement_count() == 15
 }
 
 test "the station that fits worst is listed first" {
