@@ -72,6 +72,7 @@ The numbers are those of the rules in NOTES.md. The proofs cover runs that end, 
 - Proved: when a fit is accepted, no finished search did better, or found a distinct fit that's within your margin or ties with it. No unfinished search ended at a better, distinct fit.
 - Proved: the next best solution is the best finished fit that's distinct from the accepted one, and there's one whenever such a fit was found.
 - Proved: a refusal has at least two rivals, all distinct, and within the margin of the best or tied with it. Every such finished search is the same as one of them.
+- Proved: the verdict is reached on all the searches that were run with your options, just as they ended.
 - Proved: the printed report has a table with a row for the accepted fit, or for each rival. Exit codes 0, 3 and 4 agree with the verdict.
 - Only tested: that a tie is wide enough for real searches' rounding, what each row says, and the report's other words and diagnostics.
 

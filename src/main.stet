@@ -45,11 +45,13 @@ table exit_code(verdict: Verdict) -> u8 {
 
 // True if the report is the verdict on these stations, under the user's own options.
 spec fn answers(report: Report, options: Options, stations: Survey) -> Bool {
+  effort = Effort { starts: options.starts, max_steps: options.max_steps, seed: options.seed }
   identical(report.problem.stations, stations)
     and report.problem.elastic == options.elastic
     and report.bounds.intervals() == [options.east, options.north, options.depth, options.volume]
     and report.margin == options.margin
     and report.searches.size == options.starts
+    and identical(report.searches, search_all(report.problem, report.bounds, effort))
     and identical(report.verdict, decide(report.searches, options.margin))
     and every search in report.searches { search.is_true_to(report.problem, report.bounds) }
 }
