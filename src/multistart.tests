@@ -69,6 +69,28 @@ test "a lone search finds a source that only helps in one corner of the bounds" 
   expect found.volume > 0.0
 }
 
+// Returns a grid of 900 stations over a deep source, one of which also has a shallow source under
+// it.
+fn two_source_survey(deep_volume: F64, shallow: Source) -> Problem {
+  places = List.filled_by(900, at => (600.0 * F64(at / 30 - 15), 600.0 * F64(at % 30 - 15)))
+  var problem = exact_survey(Source { ..chamber, depth: 5000.0, volume: deep_volume }, places)
+  for edit station in problem.stations {
+    for axis, movement in made_up.plain_movement(shallow, station.east, station.north) {
+      station.readings[axis].movement += movement
+    }
+  }
+
+  problem
+}
+
+const middle = Bounds { ..roomy, east: span(-4000.0, 4000.0), north: span(-4000.0, 4000.0) }
+
+test "one station that rose in a wide sinking area isn't answered with no source" {
+  shallow = Source { east: 1200.0, north: 1200.0, depth: 200.0, volume: 5e4 }
+  bounds = Bounds { ..middle, volume: swelling_only.volume }
+  expect finish_alone(two_source_survey(-4e6, shallow), bounds, 1).source.volume > 0.0
+}
+
 test "there's no source if the bounds allow none that helps" (seed: u8) {
   sinking = exact_survey(Source { ..chamber, volume: -2e6 }, network)
   deep = Bounds { ..swelling_only, depth: span(8000.0, 10000.0) }
