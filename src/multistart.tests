@@ -91,6 +91,18 @@ test "one station that rose in a wide sinking area isn't answered with no source
   expect finish_alone(two_source_survey(-4e6, shallow), bounds, 1).source.volume > 0.0
 }
 
+test "there's a source if one helps under any station of a large survey" (seed: u8) {
+  var rng = random.new(seed)
+  sign = each(-1.0, 1.0)
+  (east, north) = (600.0 * F64(rng.below(13) - 6), 600.0 * F64(rng.below(13) - 6))
+  shallow = Source { east, north, depth: 200.0, volume: sign * between(edit rng, 2e4, 5e4) }
+  problem = two_source_survey(-sign * 4e6, shallow)
+  bounds = Bounds { ..middle, volume: span(min(0.0, sign * 1e8), max(0.0, sign * 1e8)) }
+  faint = Source { ..shallow, volume: sign }
+  helps = plain_misfit(problem, faint) < plain_misfit(problem, Source { ..faint, volume: 0.0 })
+  expect not helps or finish_alone(problem, bounds, seed).source.volume != 0.0
+}
+
 test "there's no source if the bounds allow none that helps" (seed: u8) {
   sinking = exact_survey(Source { ..chamber, volume: -2e6 }, network)
   deep = Bounds { ..swelling_only, depth: span(8000.0, 10000.0) }
