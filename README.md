@@ -57,7 +57,7 @@ The surveys are made up. With the options above:
 
 ## How it works
 - **Searching.** Half the starting points are spread through the bounds, and half lie under stations. Each search takes damped Newton steps, and has finished only when the slopes and curvature show a minimum. 250,000 stations take about 16 seconds on four cores.
-- **No source.** Where no allowed volume change helps, a search has no slope to follow. So up to 1,024 positions are probed for one where some does, and the first search moves there, as does any that may be on a saddle. Other searches that a bound holds at zero finish with no source, which can be a rival.
+- **No source.** Where no allowed volume change helps, a search has no slope to follow. So up to 1,024 positions are probed for one where some does, ending with those under the stations that rose and sank most clearly, and the first search moves there, as does any that may be on a saddle. Other searches that a bound holds at zero finish with no source, which can be a rival.
 - **Distinctness.** Two fits are the same if their positions differ by at most 0.1% of the distance to the nearest station, and their volume changes by at most 0.1%. Fits with no volume change are all the same.
 - **Covariance.** It comes from the model as linearized at the fit, and allows for the uncertainty in east and north. It takes your sigmas as given, and isn't rescaled by the misfit.
 

@@ -4,7 +4,7 @@ import random
 import ./bounds { Bounds }
 import ./descent { Search, descend, is_foothold }
 import ./model { Problem, Source }
-import ./survey { Survey }
+import ./survey { Station, Survey }
 
 pub type Count = Int where it >= 1, "must be at least 1"
 
@@ -73,8 +73,12 @@ fn find_foothold(problem: Problem, bounds: Bounds, seed: Int) -> Source? {
 
 // The best volume change has the sign of a harmonic function of the position, whose extremes are on
 // the surface of the bounds. So if there's any foothold, there's one on a face, an edge or a
-// corner, and most probes go there.
+// corner, and most probes go there. Among many stations, they can miss a foothold that's under just
+// one, so the last two go to the likeliest.
 fn probe(stations: Survey, bounds: Bounds, seed: Int, index: Int) -> Source {
+  if index == probe_count - 2 { return under_keenest_station(stations, bounds, 1.0) }
+  if index == probe_count - 1 { return under_keenest_station(stations, bounds, -1.0) }
+
   var point = starting_point(stations, bounds, seed, index).to_vector()
   var rng = random.stream(seed, probe_count + index)
   for axis, interval in [bounds.east, bounds.north, bounds.depth] {
@@ -84,6 +88,26 @@ fn probe(stations: Survey, bounds: Bounds, seed: Int, index: Int) -> Source {
   }
 
   Source.from_vector(point)
+}
+
+// Returns the shallowest allowed position under the station whose own misfit would fall fastest
+// with a volume change of this sign there.
+fn under_keenest_station(stations: Survey, bounds: Bounds, sign: F64) -> Source {
+  keenest = stations.max_by(station => {
+    movement = Source { ..just_under(station, bounds), volume: sign }.movement_at(station, 1.0)
+    var gain = 0.0
+    for axis, reading in station.readings {
+      gain += movement[axis] / reading.uncertainty * (reading.movement / reading.uncertainty)
+    }
+
+    gain
+  }) else panic("a survey has a station")
+
+  just_under(keenest, bounds)
+}
+
+fn just_under(station: Station, bounds: Bounds) -> Source {
+  bounds.nearest(Source { east: station.east, north: station.north, depth: 0.0, volume: 0.0 })
 }
 
 // Half the points are spread evenly through the bounds. The rest lie close under stations and favor
