@@ -4,6 +4,8 @@
 - **What if an unfinished search already fits better than the only good solution?** It can't count as a solution, but it shows that the solution isn't the minimum. The program then accepts nothing.
 - **Is a flat valley of equally good fits one solution or many?** Many: the program refuses, as it does for a lone station. Sources with no volume change are the exception. They're one solution wherever they are, and no place is reported for it.
 - **Is "no source" a rival?** It is if the volume has a bound at zero, a search finishes there because no volume change helps at its start or a small move away, and its misfit is within the margin. It's only meant to be the answer if a volume change helps at no allowed position, so 1,024 positions are probed, however few `--starts` there are.
+- **Should a detection be refused whenever "no source" is within the margin?** Today it isn't if the bounds allow both signs of volume change, or if no search happens to finish there. Always comparing with it would refuse more weak signals.
+- **Should a fit be accepted while unfinished searches are within the margin?** It is, with a warning, since they never count as solutions. That holds even if only one search finished. The alternative is to give no answer.
 - **When can't the data determine the covariance?** Here, when its matrix is singular, when a bound and not the data stops the fit, when the depth's standard deviation is as large as the depth, or when the place is so uncertain that a linear estimate would understate the depth's uncertainty, as under a straight line of levels. That's when (east variance + north variance) / (2 × distance to the nearest station) is above the depth's standard deviation.
 
 ## Rules that must always hold
@@ -20,6 +22,7 @@
 - A source is shown rounded, with the misfit of the unrounded one. A value that rounding would take out of its bounds is shown in full.
 - A volume change that is only rounding error, left by movements that cancel out, counts as none.
 - A minimum on a bound is a solution like any other, unless moving in from that bound by 0.1% of the distance to the nearest station fits better.
+- A depth bound as shallow as a billionth of the survey's width lets a tiny source fit one station alone. That makes a flat valley, and so many rivals if it's within the margin.
 - Sigmas that are tens of millions of times smaller than the others can make a valley too narrow to follow. The searches then don't finish, and there's no answer.
 - An unfinished search that ends at a distinct fit within the margin, but no better than the best, only brings a warning.
 - So does a best misfit above the 99.9th percentile of what noise would give, or a survey with no more measurements than free parameters.

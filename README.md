@@ -45,7 +45,7 @@ A survey is a CSV file with these columns, in any order. Each sigma is one stand
 | `--margin` | Refuse if a distinct solution's misfit is at most this much above the best. A tie, which is a gap of at most 1e-9 × (1 + the best misfit), is within any margin. |
 | `--starts`, `--max-steps`, `--seed` | Optional: how many searches (256), how many steps each gets (500), and which starting points (1). |
 
-It exits with 0 for an accepted fit, 2 for bad input, 3 if it refuses to choose between rivals, and 4 if no search finished or an unfinished one beats the only good solution.
+It exits with 0 for an accepted fit, 2 for bad input, 3 if it refuses to choose between rivals, and 4 if no search finished or an unfinished one beats the only good solution. It exits with 101 if the report can't be written, and 102 if memory runs out.
 
 The surveys are made up. With the options above:
 
@@ -59,7 +59,7 @@ The surveys are made up. With the options above:
 - **Searching.** Half the starting points are spread through the bounds, and half lie under stations. Each search takes damped Newton steps, and has finished only when the slopes and curvature show a minimum. 250,000 stations take about 16 seconds on four cores.
 - **No source.** Where no allowed volume change helps, a search has no slope to follow. So up to 1,024 positions are probed for one where some does, ending with those under the stations that rose and sank most clearly, and the first search moves there, as does any that may be on a saddle. Other searches that a bound holds at zero finish with no source, which can be a rival.
 - **Distinctness.** Two fits are the same if their positions differ by at most 0.1% of the distance to the nearest station, and their volume changes by at most 0.1%. Fits with no volume change are all the same.
-- **Covariance.** It comes from the model as linearized at the fit, and allows for the uncertainty in east and north. It takes your sigmas as given, and isn't rescaled by the misfit.
+- **Covariance.** It comes from the model as linearized at the fit, and allows for the uncertainty in east and north. It takes your sigmas as given, and isn't rescaled by the misfit. With few measurements it can understate the depth's uncertainty severalfold. To check a depth, fix it with `--depth` and compare the misfits.
 
 ## What's proved and what's tested
 The numbers are those of the rules in NOTES.md. The proofs cover runs that end, and rely on the libraries' own claims. That the program ends, and doesn't crash, is only tested.
@@ -73,7 +73,7 @@ The numbers are those of the rules in NOTES.md. The proofs cover runs that end, 
 - Proved: the next best solution is the best finished fit that's distinct from the accepted one, and there's one whenever such a fit was found.
 - Proved: a refusal has at least two rivals, all distinct, and within the margin of the best or tied with it. Every such finished search is the same as one of them.
 - Proved: the verdict is reached on all the searches that were run with your options, just as they ended.
-- Proved: the printed report has a table with a row for the accepted fit, or for each rival. Exit codes 0, 3 and 4 agree with the verdict.
+- Proved: the printed report has a table with a row for the accepted fit, or for each rival. Exit codes 0, 3 and 4 agree with the verdict. That any search finishes, and so that a fit is ever accepted, is only tested.
 - Only tested: that a tie is wide enough for real searches' rounding, what each row says, and the report's other words and diagnostics.
 
 **3. Counting a solution once**
@@ -94,7 +94,7 @@ The numbers are those of the rules in NOTES.md. The proofs cover runs that end, 
 - Only tested: the derivatives and the solver, and so the numbers themselves, against a plain version and the scatter of 4,000 noisy refits. Also when the matrix counts as singular or the depth or the place as unresolved, and that a source ten deviations shallower fits clearly worse.
 
 **6. Reading the survey**
-- Proved: there's no report unless the survey was accepted, and then the report uses all of its stations. There are as many as the rows after the header, apart from rows whose cells are all empty.
+- Proved: there's no report unless the survey was accepted, and then the report uses all of its stations. There are at least as many as the rows after the header that have a filled cell, and no more than all the rows after it.
 - Checked on every call: each number is finite, each sigma is above zero, and no cell has a line break and enough commas to be a station that stray quotes swallowed.
 - Only tested: that each number is read from the right cell, that other damage and bad options are refused, and that a sound survey is accepted.
 
