@@ -160,7 +160,7 @@ fn expect_no_hidden_slope(seed: u32, stations: StationCount) {
 
   :finished(fit) = descend(problem, bounds, any_source(edit rng), 200) else return
   pinned = problem.stations[0]
-  move = each(-0.001, 0.001) * fit.reach / model.length(fit.source.offset_to(pinned))
+  move = each(-0.001, 0.001) * fit.reach / model.length(fit.source.offset_to(pinned.place()))
   sources =
     [-0.01, 0.0, 0.01, 1.0].map(share => scaled_about(pinned, fit.source, 1.0 + share * move))
   if not bounds.has(sources[3]) { return }

@@ -1,6 +1,6 @@
 // A point source under flat ground, and how badly it explains a survey.
 import ./matrix { Vector }
-import ./survey { Positive, Station, Survey }
+import ./survey { Place, Positive, Station, Survey }
 
 // The depth is positive downward, and `volume` is the change in volume.
 pub data Source { east: F64, north: F64, depth: F64, volume: F64 }
@@ -27,13 +27,13 @@ pub fn dot(a: Triple, b: Triple) -> F64 { a[0] * b[0] + a[1] * b[1] + a[2] * b[2
 
 pub fn length(offset: Triple) -> F64 { dot(offset, offset).sqrt() }
 
-pub fn Source.offset_to(self, station: Station) -> Triple {
-  [station.east - @east, station.north - @north, @depth]
+pub fn Source.offset_to(self, place: Place) -> Triple {
+  [place.east - @east, place.north - @north, @depth]
 }
 
-// A station moves directly away from the source, by volume * elastic / distance squared.
-pub fn Source.movement_at(self, station: Station, elastic: F64) -> Triple {
-  offset = @offset_to(station)
+// The ground moves directly away from the source, by volume * elastic / distance squared.
+pub fn Source.movement_at(self, place: Place, elastic: F64) -> Triple {
+  offset = @offset_to(place)
   distance = length(offset)
   scale = @volume * elastic / (distance * distance * distance)
   [offset[0] * scale, offset[1] * scale, offset[2] * scale]
@@ -41,7 +41,7 @@ pub fn Source.movement_at(self, station: Station, elastic: F64) -> Triple {
 
 // Returns each prediction error at a station (predicted minus measured), over its uncertainty.
 pub fn Problem.errors_at(self, station: Station, source: Source) -> Triple {
-  var errors = source.movement_at(station, @elastic)
+  var errors = source.movement_at(station.place(), @elastic)
   for axis, reading in station.readings {
     errors[axis] = (errors[axis] - reading.movement) / reading.uncertainty
   }
@@ -59,8 +59,8 @@ pub fn Problem.misfit(self, source: Source) -> F64 {
 }
 
 pub spec fn Problem.is_reach(self, source: Source, reach: F64) -> Bool {
-  (every station in @stations { reach <= length(source.offset_to(station)) })
-    and any station in @stations { reach == length(source.offset_to(station)) }
+  (every station in @stations { reach <= length(source.offset_to(station.place())) })
+    and any station in @stations { reach == length(source.offset_to(station.place())) }
 }
 
 // Returns the distance from the source to the nearest station.
@@ -70,17 +70,17 @@ pub fn Problem.reach(self, source: Source) -> F64 {
   var nearest = F64.infinity()
   for at, station in @stations {
     invariant if source.is_finite() {
-      every done in 0..at { nearest <= length(source.offset_to(@stations[done])) }
+      every done in 0..at { nearest <= length(source.offset_to(@stations[done].place())) }
     }
 
     invariant if at == 0 {
       nearest == F64.infinity()
     } else if source.is_finite() {
-      any done in 0..at { nearest == length(source.offset_to(@stations[done])) }
+      any done in 0..at { nearest == length(source.offset_to(@stations[done].place())) }
     }
 
-    prove if source.is_finite() { length(source.offset_to(station)) >= 0.0 }
-    nearest = min(nearest, length(source.offset_to(station)))
+    prove if source.is_finite() { length(source.offset_to(station.place())) >= 0.0 }
+    nearest = min(nearest, length(source.offset_to(station.place())))
   }
 
   nearest
@@ -95,7 +95,7 @@ pub fn Problem.best_volume(self, source: Source) -> F64? {
   unit_source = Source { ..source, volume: 1.0 }
   var overlap = 0.0, gross_overlap = 0.0, strength = 0.0
   for station in @stations {
-    movement = unit_source.movement_at(station, @elastic)
+    movement = unit_source.movement_at(station.place(), @elastic)
     var predicted = [0.0; 3], terms = [0.0; 3]
     for axis, reading in station.readings {
       predicted[axis] = movement[axis] / reading.uncertainty

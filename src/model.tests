@@ -13,7 +13,7 @@ test "a case worked by hand" {
 
   station = Station { name: "A", east: 4.0, north: 3.0, readings }
   problem = Problem { stations: [station, station], elastic: 0.5 }
-  expect source.movement_at(station, 0.5) == [3.0, 4.0, 12.0]
+  expect source.movement_at(station.place(), 0.5) == [3.0, 4.0, 12.0]
   expect problem.errors_at(station, source) == [1.0, -2.0, 3.0]
   expect problem.misfit(source) == 28.0
   expect Problem { ..problem, stations: [station, Station { ..station, east: 9.0 }] }.reach(source)

@@ -3,8 +3,8 @@ import parallel
 import random
 import ./bounds { Bounds }
 import ./descent { Search, descend, is_foothold }
-import ./model { Problem, Source }
-import ./survey { Station, Survey }
+import ./model { Problem, Source, Triple }
+import ./survey { Place, Survey }
 
 pub type Count = Int where it >= 1, "must be at least 1"
 
@@ -94,7 +94,7 @@ fn probe(stations: Survey, bounds: Bounds, seed: Int, index: Int) -> Source {
 // with a volume change of this sign there.
 fn under_keenest_station(stations: Survey, bounds: Bounds, sign: F64) -> Source {
   keenest = stations.max_by(station => {
-    movement = Source { ..just_under(station, bounds), volume: sign }.movement_at(station, 1.0)
+    movement = movement_from_under(station.place(), bounds, sign)
     var gain = 0.0
     for axis, reading in station.readings {
       gain += movement[axis] / reading.uncertainty * (reading.movement / reading.uncertainty)
@@ -103,11 +103,15 @@ fn under_keenest_station(stations: Survey, bounds: Bounds, sign: F64) -> Source 
     gain
   }) else panic("a survey has a station")
 
-  just_under(keenest, bounds)
+  just_under(keenest.place(), bounds)
 }
 
-fn just_under(station: Station, bounds: Bounds) -> Source {
-  bounds.nearest(Source { east: station.east, north: station.north, depth: 0.0, volume: 0.0 })
+fn movement_from_under(place: Place, bounds: Bounds, volume: F64) -> Triple {
+  Source { ..just_under(place, bounds), volume }.movement_at(place, 1.0)
+}
+
+fn just_under(place: Place, bounds: Bounds) -> Source {
+  bounds.nearest(Source { east: place.east, north: place.north, depth: 0.0, volume: 0.0 })
 }
 
 // Half the points are spread evenly through the bounds. The rest lie close under stations and favor

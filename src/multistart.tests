@@ -23,7 +23,7 @@ test "some starting point is close under each station, however wide the bounds" 
   vast = Bounds { ..roomy, east: span(-1e7, 1e7), north: span(-1e7, 1e7) }
   points = List.filled_by(default_effort.starts, index => starting_point(stations, vast, 1, index))
   for station in stations {
-    expect points.any(point => model.length(point.offset_to(station)) < 700.0)
+    expect points.any(point => model.length(point.offset_to(station.place())) < 700.0)
   }
 }
 

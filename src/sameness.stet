@@ -13,7 +13,9 @@ pub spec fn are_alike(problem: Problem, a: Source, b: Source) -> Bool {
 }
 
 pub spec fn is_slight(problem: Problem, source: Source, shift: F64) -> Bool {
-  every station in problem.stations { shift <= 0.001 * model.length(source.offset_to(station)) }
+  every station in problem.stations {
+    shift <= 0.001 * model.length(source.offset_to(station.place()))
+  }
 }
 
 pub proof fn same_means_alike(problem: Problem, bounds: Bounds, a: Fit, b: Fit) {

@@ -1,7 +1,7 @@
 // The misfit's exact first and second derivatives by a source's four parameters.
 import ./matrix { Matrix, Vector }
 import ./model { Problem, Source, Triple, dot, length }
-import ./survey { Station }
+import ./survey { Place }
 
 // The gradient and the Hessian are those of half the misfit. The information is the part of the
 // Hessian that doesn't depend on the prediction errors, and its inverse is the covariance.
@@ -11,14 +11,14 @@ pub data Slopes {
   information: Matrix = [[0.0; 4]; 4],
 }
 
-// How the offset from a source to a station changes as the source goes east, north and deeper.
+// How the offset from a source to a place changes as the source goes east, north and deeper.
 const offset_sign: Triple = [-1.0, -1.0, 1.0]
 
 pub fn Slopes.at(problem: Problem, source: Source) -> Slopes {
   var slopes = Slopes {}
   for station in problem.stations {
     errors = problem.errors_at(station, source)
-    view = View.of(source, station, problem.elastic)
+    view = View.of(source, station.place(), problem.elastic)
     var weights = [0.0; 3]
     for axis, reading in station.readings {
       slopes.add_reading(view.derivatives(axis, reading.uncertainty), errors[axis])
@@ -42,11 +42,11 @@ fn Slopes.add_reading(edit self, derivatives: Vector, error: F64) {
   }
 }
 
-// A station as seen from a source. It moves by `volume * response` along the unit `direction`.
+// A place as seen from a source. It moves by `volume * response` along the unit `direction`.
 type View { direction: Triple, distance: F64, volume: F64, response: F64 }
 
-fn View.of(source: Source, station: Station, elastic: F64) -> View {
-  offset = source.offset_to(station)
+fn View.of(source: Source, place: Place, elastic: F64) -> View {
+  offset = source.offset_to(place)
   distance = length(offset)
   direction = [offset[0] / distance, offset[1] / distance, offset[2] / distance]
   View { direction, distance, volume: source.volume, response: elastic / (distance * distance) }
@@ -56,7 +56,7 @@ fn identity(row: Int, column: Int) -> F64 {
   if row == column { 1.0 } else { 0.0 }
 }
 
-// Returns the derivatives of the station's movement along one axis, over its uncertainty.
+// Returns the derivatives of the place's movement along one axis, over its uncertainty.
 fn View.derivatives(self, axis: Int, uncertainty: F64) -> Vector {
   scale = @response / uncertainty
   var derivatives = [0.0, 0.0, 0.0, scale * @direction[axis]]
@@ -68,7 +68,7 @@ fn View.derivatives(self, axis: Int, uncertainty: F64) -> Vector {
   derivatives
 }
 
-// Adds the second derivatives of the dot product of `weights` and the station's movement.
+// Adds the second derivatives of the dot product of `weights` and the place's movement.
 fn View.add_second_derivatives(self, edit hessian: Matrix, weights: Triple) {
   outward = dot(weights, @direction)
   scale = @response / @distance

@@ -10,6 +10,11 @@ pub data Reading { movement: Finite, uncertainty: Positive }
 // The readings are eastward, northward and upward, in that order.
 pub data Station { name: Text, east: Finite, north: Finite, readings: [Reading; 3] }
 
+// A position on the ground.
+pub data Place { east: F64, north: F64 }
+
+pub fn Station.place(self) -> Place { Place { east: @east, north: @north } }
+
 pub type Survey = List<Station> where it.size > 0
 
 pub type NoStations {}
