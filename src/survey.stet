@@ -85,7 +85,7 @@ pub spec fn hides_no_station(rows: [List<List<u8>>]) -> Bool {
   }
 }
 
-fn refuse_hidden_stations(text: Str) {
+pub fn refuse_hidden_stations(text: Str) {
   spec all_rows = csv.table_of(csv.without_bom(text, true), ',')
   claim if succeeds { hides_no_station(all_rows) }
 

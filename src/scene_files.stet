@@ -1,0 +1,80 @@
+// Reads scenes files, and gathers their rows into scenes.
+import csv
+import unicode
+import ./model { Triple, length }
+import ./scene { Point, Scene }
+import ./survey { Finite, HiddenStation, Positive, Reading, refuse_hidden_stations }
+
+pub type NoPoints {}
+
+pub NoPoints is Shown {
+  fn text(self) -> LogLine { "the file has no points" }
+}
+
+pub data HiddenPoint { line: Int }
+
+pub HiddenPoint is Shown {
+  fn text(self) -> LogLine {
+    "a quote takes in what looks like another point, on line {@line}"
+  }
+}
+
+pub data UselessScene { name: Text }
+
+pub UselessScene is Shown {
+  fn text(self) -> LogLine {
+    "scene {@name} tells nothing, since all of its points share one place and look"
+  }
+}
+
+pub type SceneName = Text where not unicode.trim(it).is_empty(), "can't be blank"
+
+pub data Row {
+  scene: SceneName,
+  point: Text,
+  east: Finite,
+  north: Finite,
+  look_east: Finite,
+  look_north: Finite,
+  look_up: Finite,
+  move: Finite,
+  sigma: Positive,
+} where is_unit([look_east, look_north, look_up]), "the look's length must be from 0.99 to 1.01"
+
+Row is csv.Csv
+
+// The slack lets in a look that's exactly on a limit in decimal, however it rounds.
+fn is_unit(look: Triple) -> Bool { 0.99 - 1e-15 <= length(look) <= 1.01 + 1e-15 }
+
+fn Row.scene_name(self) -> Text { unicode.trim(@scene) }
+
+fn Row.to_point(self) -> Point {
+  Point {
+    name: @point,
+    east: @east,
+    north: @north,
+    look: [@look_east, @look_north, @look_up],
+    reading: Reading { movement: @move, uncertainty: @sigma },
+  }
+}
+
+pub fn parse(text: Str) -> List<Row> {
+  rows = csv.decode<Row>(text, ',', csv.RecordOptions { trim_cells: true })
+
+  // A point has as many columns as a station.
+  refuse_hidden_stations(text) catch HiddenStation { line } { fail HiddenPoint { line } }
+  if rows.is_empty() { fail NoPoints {} }
+  rows
+}
+
+// Takes the rows of all the files, and returns the scenes in order of first appearance.
+pub fn gather(rows: [Row]) -> List<Scene> {
+  var scenes = List<Scene>()
+  for name, group in rows.group_by(row => row.scene_name()) {
+    scene = Scene(name, group.map(row => row.to_point()))
+    if scene.tells_nothing() { fail UselessScene { name } }
+    scenes.push(scene)
+  }
+
+  scenes
+}
