@@ -1,10 +1,10 @@
-// A source, with how well it explains the survey.
+// A source, with how well it explains the measurements.
 import ./bounds { Bounds }
 import ./model { Problem, Source }
 
 pub type Misfit = F64 where it >= 0.0 and it.is_finite(), "must be zero or more"
 
-// `reach` is the distance from the source to the nearest station.
+// `reach` is the distance from the source to the nearest station or point.
 pub data Fit { source: Source, misfit: Misfit, reach: F64 }
   where source.is_finite() and reach >= 0.0
 

@@ -3,6 +3,7 @@ import random
 import ./bounds { Bounds, Interval }
 import ./fit { Fit }
 import ./model { Problem, Source }
+import ./scene { Point, Scene }
 import ./survey { Reading, Station }
 
 pub const elastic = 0.25
@@ -26,6 +27,26 @@ pub fn plain_movement(source: Source, east: F64, north: F64) -> [F64; 3] {
   [size * climb.cos() * bearing.sin(), size * climb.cos() * bearing.cos(), size * climb.sin()]
 }
 
+pub fn plain_look_movement(source: Source, point: Point) -> F64 {
+  [east, north, up] = plain_movement(source, point.east, point.north)
+  east * point.look[0] + north * point.look[1] + up * point.look[2]
+}
+
+// The misfit's slope by the offset is zero here.
+pub fn plain_offset(scene: Scene, source: Source) -> F64 {
+  scene.points.sum(point => {
+    (point.reading.movement - plain_look_movement(source, point))
+      / point.reading.uncertainty.powi(2)
+  }) / scene.points.sum(point => 1.0 / point.reading.uncertainty.powi(2))
+}
+
+pub fn plain_point_errors(scene: Scene, source: Source, offset: F64) -> List<F64> {
+  scene.points.map(point => {
+    predicted = plain_look_movement(source, point) + offset
+    (predicted - point.reading.movement) / point.reading.uncertainty
+  })
+}
+
 pub fn plain_errors(problem: Problem, source: Source) -> List<F64> {
   var errors = List<F64>()
   for station in problem.stations {
@@ -33,6 +54,10 @@ pub fn plain_errors(problem: Problem, source: Source) -> List<F64> {
     for axis, reading in station.readings {
       errors.push((predicted[axis] - reading.movement) / reading.uncertainty)
     }
+  }
+
+  for scene in problem.scenes {
+    errors.append(plain_point_errors(scene, source, plain_offset(scene, source)))
   }
 
   errors
@@ -112,6 +137,66 @@ pub fn noisy_survey(edit rng: random.Rng, source: Source, station_count: Int) ->
   }
 
   problem
+}
+
+pub const upward = [0.0, 0.0, 1.0]
+pub const ascending = [-0.61, -0.11, 0.78]
+
+// Returns a scene whose points moved exactly as this source predicts, with no offset.
+pub fn exact_scene(source: Source, places: [(F64, F64)], look: [F64; 3] = upward) -> Scene {
+  points = places.map(((east, north)) => {
+    reading = Reading { movement: 0.0, uncertainty: 0.002 }
+    var point = Point { name: "{east}/{north}", east, north, look, reading }
+    point.reading.movement = plain_look_movement(source, point)
+    point
+  })
+
+  Scene("exact", points)
+}
+
+pub fn scene_alone(take scene: Scene) -> Problem {
+  Problem { stations: [], scenes: [scene], elastic }
+}
+
+pub fn with_readings(scene: Scene, change: fn(Int, Reading) -> Reading) -> Scene {
+  var points = copy scene.points
+  for at in 0..points.size { points[at].reading = change(at, points[at].reading) }
+  Scene(scene.name, points)
+}
+
+pub fn shifted(scene: Scene, constant: F64) -> Scene {
+  with_readings(scene, (_, reading) => Reading { ..reading, movement: reading.movement + constant })
+}
+
+// Returns levels or a radar scene of this source, with scattered points, uneven looks and
+// uncertainties, noise and an offset.
+pub fn noisy_scene(edit rng: random.Rng, source: Source, name: Str, point_count: Int) -> Scene {
+  (heading, offset) = (between(edit rng, 0.0, 6.0), between(edit rng, -0.1, 0.1))
+  is_levelling = rng.chance(0.3)
+  points = List.filled_by(point_count, at => {
+    (east, north) = (between(edit rng, -6000.0, 6000.0), between(edit rng, -6000.0, 6000.0))
+    tilt = if is_levelling { 0.0 } else { between(edit rng, 0.4, 0.8) }
+    look = [tilt.sin() * heading.sin(), tilt.sin() * heading.cos(), tilt.cos()]
+    reading = Reading { movement: offset, uncertainty: between(edit rng, 0.001, 0.008) }
+    var point = Point { name: "P{at}", east, north, look, reading }
+    point.reading.movement += plain_look_movement(source, point)
+      + reading.uncertainty * rng.normal()
+    point
+  })
+
+  Scene(name, points)
+}
+
+// Returns one to three scenes of this source, and often a station or two.
+pub fn noisy_scenes(edit rng: random.Rng, source: Source, least_points: Int = 2) -> Problem {
+  station_count = max(rng.below(4) - 1, 0)
+  stations = noisy_survey(edit rng, source, 2).stations.first_items(station_count)
+  scenes = List.filled_by(1 + rng.below(3), at => {
+    point_count = least_points + rng.below(6)
+    noisy_scene(edit rng, source, "S{at}", point_count)
+  })
+
+  Problem { stations, scenes, elastic }
 }
 
 pub fn is_close(actual: F64, expected: F64, fraction: F64) -> Bool {

@@ -1,6 +1,7 @@
-// A point source under flat ground, and how badly it explains a survey.
+// A point source under flat ground, and how badly it explains the stations and scenes.
 import ./matrix { Vector }
-import ./survey { Place, Positive, Station, Survey }
+import ./scene { Mean, Point, Scene }
+import ./survey { Place, Positive, Station }
 
 // The depth is positive downward, and `volume` is the change in volume.
 pub data Source { east: F64, north: F64, depth: F64, volume: F64 }
@@ -18,7 +19,8 @@ pub fn Source.is_finite(self) -> Bool {
   @east.is_finite() and @north.is_finite() and @depth.is_finite() and @volume.is_finite()
 }
 
-pub data Problem { stations: Survey, elastic: Positive }
+pub data Problem { stations: List<Station>, scenes: List<Scene> = [], elastic: Positive }
+  where stations.size > 0 or scenes.size > 0
 
 // An eastward, a northward and an upward component.
 pub type Triple = [F64; 3]
@@ -54,33 +56,72 @@ pub fn Problem.misfit_at(self, station: Station, source: Source) -> F64 {
   dot(errors, errors)
 }
 
+// Returns how far a point moves along its look. That's its prediction, but for the offset.
+pub fn Problem.look_movement(self, point: Point, source: Source) -> F64 {
+  dot(point.look, source.movement_at(point.place(), @elastic))
+}
+
+pub fn Problem.mean_movement(self, scene: Scene, source: Source) -> Mean {
+  scene.mean(point => @look_movement(point, source))
+}
+
+// Returns the offset that fits this source best.
+pub fn Problem.offset(self, scene: Scene, source: Source) -> F64 {
+  scene.mean_move.value() - @mean_movement(scene, source).value()
+}
+
+// Returns a point's prediction error with the best offset, over its uncertainty. `mean` is its
+// scene's mean movement.
+pub fn Problem.point_error(self, scene: Scene, point: Point, source: Source, mean: Mean) -> F64 {
+  (mean.excess(@look_movement(point, source)) - scene.relative_move(point))
+    / point.reading.uncertainty
+}
+
+pub fn Problem.scene_misfit(self, scene: Scene, source: Source) -> F64 {
+  mean = @mean_movement(scene, source)
+  scene.points.sum(point => @point_error(scene, point, source, mean).powi(2))
+}
+
 pub fn Problem.misfit(self, source: Source) -> F64 {
   @stations.sum(station => @misfit_at(station, source))
+    + @scenes.sum(scene => @scene_misfit(scene, source))
 }
+
+pub fn Source.distance_to(self, place: Place) -> F64 { length(@offset_to(place)) }
 
 pub spec fn Problem.is_reach(self, source: Source, reach: F64) -> Bool {
-  (every station in @stations { reach <= length(source.offset_to(station.place())) })
-    and any station in @stations { reach == length(source.offset_to(station.place())) }
+  (every station in @stations { reach <= source.distance_to(station.place()) })
+    and (every scene in @scenes {
+      every point in scene.points { reach <= source.distance_to(point.place()) }
+    })
+    and ((any station in @stations { reach == source.distance_to(station.place()) })
+      or any scene in @scenes {
+        any point in scene.points { reach == source.distance_to(point.place()) }
+      })
 }
 
-// Returns the distance from the source to the nearest station.
+// Returns the distance from the source to the nearest station or point.
 pub fn Problem.reach(self, source: Source) -> F64 {
   claim if source.is_finite() { @is_reach(source, result) }
 
   var nearest = F64.infinity()
   for at, station in @stations {
     invariant if source.is_finite() {
-      every done in 0..at { nearest <= length(source.offset_to(@stations[done].place())) }
+      every done in 0..at { nearest <= source.distance_to(@stations[done].place()) }
     }
 
     invariant if at == 0 {
       nearest == F64.infinity()
     } else if source.is_finite() {
-      any done in 0..at { nearest == length(source.offset_to(@stations[done].place())) }
+      any done in 0..at { nearest == source.distance_to(@stations[done].place()) }
     }
 
-    prove if source.is_finite() { length(source.offset_to(station.place())) >= 0.0 }
-    nearest = min(nearest, length(source.offset_to(station.place())))
+    prove if source.is_finite() { source.distance_to(station.place()) >= 0.0 }
+    nearest = min(nearest, source.distance_to(station.place()))
+  }
+
+  for scene in @scenes {
+    for point in scene.points { nearest = min(nearest, source.distance_to(point.place())) }
   }
 
   nearest
@@ -108,8 +149,24 @@ pub fn Problem.best_volume(self, source: Source) -> F64? {
     strength += dot(predicted, predicted)
   }
 
+  var doubt = rounding * gross_overlap
+  for scene in @scenes {
+    mean = @mean_movement(scene, unit_source)
+    for point in scene.points {
+      movement = @look_movement(point, unit_source)
+      weight = 1.0 / point.reading.uncertainty
+      (predicted, measured) = (mean.excess(movement) * weight, scene.relative_move(point) * weight)
+      overlap += predicted * measured
+      strength += predicted * predicted
+
+      // Taking away a mean leaves all of the rounding error in a prediction, or in a move as read.
+      doubt += rounding * (movement.abs() + mean.base.abs()) * weight * measured.abs()
+        + F64.epsilon() * point.reading.movement.abs() * weight * predicted.abs()
+    }
+  }
+
   if not (0.0 < strength < F64.infinity()) { return none }
 
   // What rounding leaves of terms that cancel would pass for a distinct source at every position.
-  if overlap.abs() < rounding * gross_overlap { 0.0 } else { overlap / strength }
+  if overlap.abs() < doubt { 0.0 } else { overlap / strength }
 }

@@ -4,7 +4,7 @@ import random
 import ./bounds { Bounds }
 import ./descent { Search, descend, is_foothold }
 import ./model { Problem, Source, Triple }
-import ./survey { Place, Survey }
+import ./survey { Place }
 
 pub type Count = Int where it >= 1, "must be at least 1"
 
@@ -39,7 +39,7 @@ fn search_one(
   claim result.is_true_to(problem, bounds)
   claim if index == 0 and result is :finished(fit) and fit.source.volume == 0.0 { foothold is none }
 
-  start = starting_point(problem.stations, bounds, effort.seed, index)
+  start = starting_point(problem, bounds, effort.seed, index)
   search = descend(problem, bounds, start, effort.max_steps)
   no_source = match search {
     :finished(fit) if fit.source.volume == 0.0 and index == 0 => fit
@@ -55,7 +55,7 @@ const probe_count = 1024
 
 pub spec fn no_probe_helps(problem: Problem, bounds: Bounds, seed: Int) -> Bool {
   every index in 0..probe_count {
-    not is_foothold(problem, bounds, probe(problem.stations, bounds, seed, index))
+    not is_foothold(problem, bounds, probe(problem, bounds, seed, index))
   }
 }
 
@@ -64,7 +64,7 @@ fn find_foothold(problem: Problem, bounds: Bounds, seed: Int) -> Source? {
   claim (result is none) == no_probe_helps(problem, bounds, seed)
 
   for index in 0..probe_count {
-    position = probe(problem.stations, bounds, seed, index)
+    position = probe(problem, bounds, seed, index)
     if is_foothold(problem, bounds, position) { return position }
   }
 
@@ -75,11 +75,11 @@ fn find_foothold(problem: Problem, bounds: Bounds, seed: Int) -> Source? {
 // the surface of the bounds. So if there's any foothold, there's one on a face, an edge or a
 // corner, and most probes go there. Among many stations, they can miss a foothold that's under just
 // one, so the last two go to the likeliest.
-fn probe(stations: Survey, bounds: Bounds, seed: Int, index: Int) -> Source {
-  if index == probe_count - 2 { return under_keenest_station(stations, bounds, 1.0) }
-  if index == probe_count - 1 { return under_keenest_station(stations, bounds, -1.0) }
+fn probe(problem: Problem, bounds: Bounds, seed: Int, index: Int) -> Source {
+  if index == probe_count - 2 { return under_keenest_place(problem, bounds, 1.0) }
+  if index == probe_count - 1 { return under_keenest_place(problem, bounds, -1.0) }
 
-  var point = starting_point(stations, bounds, seed, index).to_vector()
+  var point = starting_point(problem, bounds, seed, index).to_vector()
   var rng = random.stream(seed, probe_count + index)
   for axis, interval in [bounds.east, bounds.north, bounds.depth] {
     if rng.chance(0.5) {
@@ -90,20 +90,30 @@ fn probe(stations: Survey, bounds: Bounds, seed: Int, index: Int) -> Source {
   Source.from_vector(point)
 }
 
-// Returns the shallowest allowed position under the station whose own misfit would fall fastest
-// with a volume change of this sign there.
-fn under_keenest_station(stations: Survey, bounds: Bounds, sign: F64) -> Source {
-  keenest = stations.max_by(station => {
+// Returns the shallowest allowed position under the station or point whose own misfit would fall
+// fastest with a volume change of this sign there.
+fn under_keenest_place(problem: Problem, bounds: Bounds, sign: F64) -> Source {
+  var gains = List<(Place, F64)>()
+  for station in problem.stations {
     movement = movement_from_under(station.place(), bounds, sign)
     var gain = 0.0
     for axis, reading in station.readings {
       gain += movement[axis] / reading.uncertainty * (reading.movement / reading.uncertainty)
     }
 
-    gain
-  }) else panic("a survey has a station")
+    gains.push((station.place(), gain))
+  }
 
-  just_under(keenest.place(), bounds)
+  for scene in problem.scenes {
+    for point in scene.points {
+      movement = model.dot(point.look, movement_from_under(point.place(), bounds, sign))
+      sigma = point.reading.uncertainty
+      gains.push((point.place(), movement / sigma * (scene.relative_move(point) / sigma)))
+    }
+  }
+
+  keenest = gains.max_by(((_, gain)) => gain) else panic("a problem has a station or a point")
+  just_under(keenest.0, bounds)
 }
 
 fn movement_from_under(place: Place, bounds: Bounds, volume: F64) -> Triple {
@@ -114,10 +124,10 @@ fn just_under(place: Place, bounds: Bounds) -> Source {
   bounds.nearest(Source { east: place.east, north: place.north, depth: 0.0, volume: 0.0 })
 }
 
-// Half the points are spread evenly through the bounds. The rest lie close under stations and favor
-// shallow depths, since the minima there are narrow, and wide bounds would otherwise hide them.
-// The volume change doesn't matter, because a search begins by solving for it.
-fn starting_point(stations: Survey, bounds: Bounds, seed: Int, index: Int) -> Source {
+// Half the starts are spread evenly through the bounds. The rest lie close under stations or points
+// and favor shallow depths, since the minima there are narrow, and wide bounds would otherwise hide
+// them. The volume change doesn't matter, because a search begins by solving for it.
+fn starting_point(problem: Problem, bounds: Bounds, seed: Int, index: Int) -> Source {
   var rng = random.stream(seed, index)
   if index % 2 == 0 {
     east = between(edit rng, bounds.east.low, bounds.east.high)
@@ -126,11 +136,24 @@ fn starting_point(stations: Survey, bounds: Bounds, seed: Int, index: Int) -> So
     return bounds.nearest(Source { east, north, depth, volume: 0.0 })
   }
 
-  station = stations[rng.below(stations.size)]
+  place = any_place(edit rng, problem)
   depth = between(edit rng, bounds.depth.low.ln(), bounds.depth.high.ln()).exp()
-  east = station.east + depth * between(edit rng, -1.0, 1.0)
-  north = station.north + depth * between(edit rng, -1.0, 1.0)
+  east = place.east + depth * between(edit rng, -1.0, 1.0)
+  north = place.north + depth * between(edit rng, -1.0, 1.0)
   bounds.nearest(Source { east, north, depth, volume: 0.0 })
+}
+
+// Every station and every point is as likely as any other.
+fn any_place(edit rng: random.Rng, problem: Problem) -> Place {
+  var index = rng.below(problem.stations.size + problem.scenes.sum(scene => scene.points.size))
+  if index < problem.stations.size { return problem.stations[index].place() }
+  index -= problem.stations.size
+  for scene in problem.scenes {
+    if index < scene.points.size { return scene.points[index].place() }
+    index -= scene.points.size
+  }
+
+  panic("the index is below the number of places")
 }
 
 fn between(edit rng: random.Rng, low: F64, high: F64) -> F64 { low + (high - low) * rng.float() }

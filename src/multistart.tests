@@ -1,16 +1,18 @@
 import ./made_up {
-  any_bounds, any_source, chamber, exact_survey, network, noisy_survey, plain_misfit, roomy, span,
+  any_bounds, any_source, chamber, exact_scene, exact_survey, network, noisy_survey, plain_misfit,
+  roomy, span,
 }
 import ./fit { Fit }
+import ./survey { Reading }
 
 test "starting points lie within the bounds" (seed: Int, index: u16) {
   bounds = Bounds { ..roomy, east: span(-10.0, 30.0), north: span(7.0, 7.0) }
-  expect bounds.has(starting_point(exact_survey(chamber, network).stations, bounds, seed, index))
+  expect bounds.has(starting_point(exact_survey(chamber, network), bounds, seed, index))
 }
 
 test "starting points reach every corner of the bounds" {
-  stations = exact_survey(chamber, network).stations
-  points = List.filled_by(default_effort.starts, index => starting_point(stations, roomy, 1, index))
+  problem = exact_survey(chamber, network)
+  points = List.filled_by(default_effort.starts, index => starting_point(problem, roomy, 1, index))
   (east_side, north_side, is_deep) = (each(-1.0, 1.0), each(-1.0, 1.0), each(false, true))
   expect points.any(point => {
     min(point.east * east_side, point.north * north_side) > 3000.0
@@ -19,12 +21,35 @@ test "starting points reach every corner of the bounds" {
 }
 
 test "some starting point is close under each station, however wide the bounds" {
-  stations = exact_survey(chamber, network).stations
+  problem = exact_survey(chamber, network)
   vast = Bounds { ..roomy, east: span(-1e7, 1e7), north: span(-1e7, 1e7) }
-  points = List.filled_by(default_effort.starts, index => starting_point(stations, vast, 1, index))
-  for station in stations {
+  points = List.filled_by(default_effort.starts, index => starting_point(problem, vast, 1, index))
+  for station in problem.stations {
     expect points.any(point => model.length(point.offset_to(station.place())) < 700.0)
   }
+}
+
+test "starts lie under points just as they would under stations" (seed: Int, index: u16) {
+  split = each(0, 2)
+  scenes = [exact_scene(chamber, network[split..4]), exact_scene(chamber, network[4..])]
+  surveyed = exact_survey(chamber, network)
+  mixed = Problem { ..surveyed, stations: surveyed.stations[..split], scenes }
+  expect starting_point(mixed, roomy, seed, index) == starting_point(surveyed, roomy, seed, index)
+}
+
+test "the last probes are under the points that rose and sank most, whatever the offset" {
+  var problem = exact_survey(Source { ..chamber, volume: 1.0 }, network[..1])
+
+  // An offset that was left in would draw a probe to the point with the smallest sigma.
+  scene = made_up.with_readings(exact_scene(chamber, network[1..]), (at, _) => {
+    uncertainty = if at == 0 { 0.001 } else { 0.002 }
+    Reading { movement: [0.0, 0.02, 0.0, -0.01, 0.0][at], uncertainty }
+  })
+
+  problem.scenes = [made_up.shifted(scene, each(0.0, 5.0, -5.0))]
+  (rose, sank) = (probe(problem, roomy, 1, 1022), probe(problem, roomy, 1, 1023))
+  expect (rose.east, rose.north, rose.depth) == (-1500.0, 1800.0, 200.0)
+  expect (sank.east, sank.north, sank.depth) == (900.0, -3200.0, 200.0)
 }
 
 test "more starts repeat the earlier searches, and another seed doesn't" {

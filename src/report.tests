@@ -1,6 +1,7 @@
 import random
 import ./made_up { chamber, exact_survey, fit_at, network, roomy }
 import ./multistart { Effort, search_all }
+import ./scene { Point, Scene }
 import ./survey { Reading }
 import ./verdict { decide }
 
@@ -138,6 +139,10 @@ test "no numbers are so extreme that the report has one that isn't finite" (
 ) {
   var unnamed = copy problem
   for edit station in unnamed.stations { station.name = "A" }
+  for edit scene in unnamed.scenes {
+    scene = Scene("S", scene.points.map(point => Point { ..point, name: "A" }))
+  }
+
   searches = search_all(unnamed, bounds, Effort { starts: 2, max_steps: 30, seed: 1 })
   verdict = decide(searches, margin)
   text = Report { problem: unnamed, bounds, margin, searches, verdict }.render().lower_ascii()

@@ -1,5 +1,5 @@
-// What `is_same` means, in terms of sources and stations alone, so that no `reach` is taken on
-// trust.
+// What `is_same` means, in terms of sources, stations and points alone, so that no `reach` is taken
+// on trust.
 part of solutions
 
 // This is README.md's test for distinctness. Keep it separate from `is_same`, which it checks.
@@ -13,9 +13,10 @@ pub spec fn are_alike(problem: Problem, a: Source, b: Source) -> Bool {
 }
 
 pub spec fn is_slight(problem: Problem, source: Source, shift: F64) -> Bool {
-  every station in problem.stations {
-    shift <= 0.001 * model.length(source.offset_to(station.place()))
-  }
+  (every station in problem.stations { shift <= 0.001 * source.distance_to(station.place()) })
+    and every scene in problem.scenes {
+      every point in scene.points { shift <= 0.001 * source.distance_to(point.place()) }
+    }
 }
 
 pub proof fn same_means_alike(problem: Problem, bounds: Bounds, a: Fit, b: Fit) {
