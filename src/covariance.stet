@@ -34,7 +34,7 @@ pub type Undetermined =
 const max_variance_inflation = 1e10
 
 // Returns the covariance of the model as linearized at this source. It allows for the uncertainty
-// in east and north unless they're fixed, and takes the survey's uncertainties as given.
+// in the offsets, and in east and north unless they're fixed. It takes the sigmas as given.
 pub fn estimate(problem: Problem, bounds: Bounds, source: Source) -> Covariance {
   require bounds.has(source)
 

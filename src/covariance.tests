@@ -6,6 +6,7 @@ import ./made_up {
   span,
 }
 import ./multistart { Effort, default_effort, search_all }
+import ./survey { Reading }
 
 fn refit(problem: Problem, bounds: Bounds) -> Source {
   :finished(fit) = descend(problem, bounds, chamber, 200) else panic("the search didn't finish")
@@ -39,6 +40,33 @@ test "it matches the scatter of fits to many noisy repeats of a survey" {
   expect is_close(depth_total / F64(repeats), covariance.depth_variance, 0.07)
   expect is_close(volume_total / F64(repeats), covariance.volume_variance, 0.07)
   expect is_close(joint_total / F64(repeats), covariance.depth_volume, 0.07)
+}
+
+// The offset is drawn anew each time, and a scene on one flank is easily mistaken for one.
+test "it matches the scatter of fits to many noisy repeats of a scene" {
+  exact = made_up.with_readings(
+    made_up.exact_scene(chamber, network + flank, made_up.ascending),
+    (at, reading) => Reading { ..reading, uncertainty: 0.0001 * F64(1 + at % 3) },
+  )
+
+  var rng = random.new(7)
+  found = List.filled_by(4000, _ => {
+    offset = rng.normal()
+    scene = made_up.with_readings(exact, (_, reading) => {
+      Reading {
+        ..reading,
+        movement: reading.movement + offset + reading.uncertainty * rng.normal(),
+      }
+    })
+
+    source = refit(made_up.scene_alone(scene), roomy)
+    (source.depth - chamber.depth, source.volume - chamber.volume)
+  })
+
+  covariance = estimate(made_up.scene_alone(exact), roomy, chamber)
+  expect is_close(found.sum(error => error.0 * error.0) / 4000.0, covariance.depth_variance, 0.07)
+  expect is_close(found.sum(error => error.1 * error.1) / 4000.0, covariance.volume_variance, 0.07)
+  expect is_close(found.sum(error => error.0 * error.1) / 4000.0, covariance.depth_volume, 0.07)
 }
 
 test "one standard deviation deeper costs a misfit of one, and the stated volume" {
@@ -156,6 +184,25 @@ test "it matches a plain version, with uneven sigmas and any part of the place f
   }
 
   expect_plain_answer(problem, bounds, source, unknown_place)
+}
+
+test "with scenes, it matches a plain version" (seed: u32) {
+  var rng = random.new(seed)
+  source = made_up.any_source(edit rng)
+  expect_plain_answer(made_up.noisy_scenes(edit rng, source, 7), roomy, source, [:east, :north])
+}
+
+test "an offset uses up a point, so four can't determine it however precise they are" {
+  count = each(4, 5)
+  scene = made_up.with_readings(made_up.exact_scene(chamber, network[..count]), (_, reading) => {
+    Reading { ..reading, uncertainty: 1e-12 }
+  })
+
+  if count == 4 {
+    expect estimate(made_up.scene_alone(scene), roomy, chamber) fails :singular
+  } else {
+    expect estimate(made_up.scene_alone(scene), roomy, chamber).depth_deviation() < 1.0
+  }
 }
 
 test "under a line of stations, it's given until the sideways movements are too uncertain" {

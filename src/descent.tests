@@ -70,6 +70,10 @@ fn expect_no_better_small_move(seed: u32, stations: StationCount, volume: Interv
   var rng = random.new(seed)
   truth = any_source(edit rng)
   problem = noisy_survey(edit rng, truth, stations)
+  expect_finish_at_minimum(edit rng, problem, volume)
+}
+
+fn expect_finish_at_minimum(edit rng: random.Rng, problem: Problem, volume: Interval?) {
   var bounds = any_bounds(edit rng)
   bounds.volume = volume else bounds.volume
   fit = finish(problem, bounds)
@@ -88,6 +92,13 @@ test "a search finishes where no small move fits better" (seed: u32, stations: S
   expect_no_better_small_move(seed, stations, none)
   expect_no_better_small_move(seed, stations, span(0.0, 5e6))
   expect_no_better_small_move(seed, stations, span(-5e6, 0.0))
+}
+
+test "a search of scenes finishes where no small move fits better" (seed: u32) {
+  var rng = random.new(seed)
+  truth = any_source(edit rng)
+  problem = made_up.noisy_scenes(edit rng, truth, 5)
+  expect_finish_at_minimum(edit rng, problem, each(none, span(0.0, 5e6), span(-5e6, 0.0)))
 }
 
 test "a search doesn't finish on a bound that's centimeters past a crest" {

@@ -1,6 +1,8 @@
 // The misfit's exact first and second derivatives by a source's four parameters.
+import arrays
 import ./matrix { Matrix, Vector }
 import ./model { Problem, Source, Triple, dot, length }
+import ./scene { Mean, Point, Scene }
 import ./survey { Place }
 
 // The gradient and the Hessian are those of half the misfit. The information is the part of the
@@ -28,7 +30,51 @@ pub fn Slopes.at(problem: Problem, source: Source) -> Slopes {
     view.add_second_derivatives(edit slopes.hessian, weights)
   }
 
+  for scene in problem.scenes { slopes.add_scene(scene, source, problem.elastic) }
+
   slopes
+}
+
+// The offset follows the source, and takes up the mean of any change in the predictions. Leaving
+// that out gives the same covariance as solving for the offset as one more unknown.
+fn Slopes.add_scene(edit self, scene: Scene, source: Source, elastic: F64) {
+  means = mean_derivatives(scene, source, elastic)
+  var total_pull = 0.0
+  for point in scene.points {
+    view = View.of(source, point.place(), elastic)
+    precision = 1.0 / point.reading.uncertainty
+    var derivatives = view.derivatives_along(point.look)
+    for index, mean in means {
+      derivatives[index] = mean.excess(derivatives[index]) * precision
+    }
+
+    // Movement is proportional to the volume change.
+    error = source.volume * derivatives[3] - scene.relative_move(point) * precision
+    @add_reading(derivatives, error)
+    pull = error * precision
+    view.add_second_derivatives(edit @hessian, arrays.map(point.look, part => part * pull))
+    total_pull += pull
+  }
+
+  // The pulls on the best offset balance. What's missing is the anchor's, which a tiny sigma can
+  // make underflow.
+  anchor = scene.anchor()
+  View.of(source, anchor.place(), elastic)
+    .add_second_derivatives(edit @hessian, arrays.map(anchor.look, part => part * -total_pull))
+}
+
+fn mean_derivatives(scene: Scene, source: Source, elastic: F64) -> [Mean; 4] {
+  var means = arrays.map(derivatives_at(scene.anchor(), source, elastic), base => Mean { base })
+  for point in scene.points {
+    share = scene.share(point)
+    for index, value in derivatives_at(point, source, elastic) { means[index].add(value, share) }
+  }
+
+  means
+}
+
+fn derivatives_at(point: Point, source: Source, elastic: F64) -> Vector {
+  View.of(source, point.place(), elastic).derivatives_along(point.look)
 }
 
 fn Slopes.add_reading(edit self, derivatives: Vector, error: F64) {
@@ -63,6 +109,18 @@ fn View.derivatives(self, axis: Int, uncertainty: F64) -> Vector {
   for along in 0..3 {
     change = identity(axis, along) - 3.0 * @direction[axis] * @direction[along]
     derivatives[along] = offset_sign[along] * change * (scale * @volume / @distance)
+  }
+
+  derivatives
+}
+
+// Returns the derivatives of the place's movement along a look.
+fn View.derivatives_along(self, look: Triple) -> Vector {
+  outward = dot(look, @direction)
+  var derivatives = [0.0, 0.0, 0.0, @response * outward]
+  for along in 0..3 {
+    change = look[along] - 3.0 * outward * @direction[along]
+    derivatives[along] = offset_sign[along] * change * (@response * @volume / @distance)
   }
 
   derivatives

@@ -1,5 +1,6 @@
 import random
 import ./made_up { any_source, chamber, exact_survey, network, noisy_survey, nudged, plain_misfit }
+import ./survey { Reading }
 
 const nudges = [0.01, 0.01, 0.01, 10.0]
 
@@ -7,7 +8,17 @@ test "the derivatives match finite differences, far from any fit" (seed: u32) {
   var rng = random.new(seed)
   truth = any_source(edit rng)
   problem = noisy_survey(edit rng, truth, 5)
-  source = any_source(edit rng)
+  expect_finite_differences(problem, any_source(edit rng))
+}
+
+test "they match with scenes too, whose offsets follow the source" (seed: u32) {
+  var rng = random.new(seed)
+  truth = any_source(edit rng)
+  problem = made_up.noisy_scenes(edit rng, truth, 5)
+  expect_finite_differences(problem, any_source(edit rng))
+}
+
+fn expect_finite_differences(problem: Problem, source: Source) {
   slopes = Slopes.at(problem, source)
   misfit = plain_misfit(problem, source)
   for row, nudge in nudges {
@@ -27,4 +38,18 @@ test "at an exact fit, the information is the whole Hessian" {
   slopes = Slopes.at(exact_survey(chamber, network), chamber)
   (row, column) = (each(0..4), each(0..4))
   expect made_up.is_close(slopes.information[row][column], slopes.hessian[row][column], 1e-10)
+}
+
+test "once a benchmark's sigma is tiny, making it tinier changes nothing" {
+  scene = made_up.exact_scene(chamber, network)
+  [usual, tiniest] = [1e-10, each(1e-30, 1e-200)].map(uncertainty => {
+    pinned = made_up.with_readings(scene, (at, reading) => {
+      if at == 2 { Reading { ..reading, uncertainty } } else { reading }
+    })
+
+    Slopes.at(made_up.scene_alone(pinned), nudged(chamber, 2, 900.0))
+  }) else panic("there are two")
+
+  (row, column) = (each(0..4), each(0..4))
+  expect made_up.is_close(tiniest.hessian[row][column], usual.hessian[row][column], 1e-10)
 }
