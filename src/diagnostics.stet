@@ -30,6 +30,7 @@ fn Report.unfinished_warning(self, best: Fit) -> Text {
 // smallest sigma.
 const huge_sigma = 1000.0
 
+// A point always counts, whatever its sigma.
 fn Report.measurement_count(self) -> Int {
   var smallest = F64.infinity()
   for station in @problem.stations {
@@ -40,12 +41,13 @@ fn Report.measurement_count(self) -> Int {
     station.readings.count(reading => {
       reading.uncertainty <= huge_sigma * max(reading.movement.abs(), smallest)
     })
-  })
+  }) + @problem.scenes.sum(scene => scene.points.size)
 }
 
 fn Report.fit_quality(self, best: Fit) -> Text {
   free_count = @bounds.intervals().count(interval => not interval.is_fixed())
-  freedom = @measurement_count() - free_count
+  offset_count = @problem.scenes.size
+  freedom = @measurement_count() - free_count - offset_count
   if freedom <= 0 {
     return "Warning: there are too few measurements to test the model.\n"
   }
@@ -78,4 +80,29 @@ fn Report.worst_stations(self, source: Source) -> Text {
 
   "Stations that fit worst, as (predicted - measured) / uncertainty:\n"
     + unicode.format_table(rows, [:left, :right, :right, :right])
+}
+
+fn Report.scene_table(self, source: Source) -> Text {
+  var rows: List<List<Text>> = [["scene", "points", "offset", "misfit", "worst point", "error"]]
+  for scene in @problem.scenes { rows.push(scene_row(@problem, scene, source)) }
+  "Scenes, with each worst point's (predicted - measured) / uncertainty:\n"
+    + unicode.format_table(rows, [:left, :right, :right, :right, :left, :right])
+}
+
+fn scene_row(problem: Problem, scene: Scene, source: Source) -> List<Text> {
+  mean = problem.mean_movement(scene, source)
+  errors = scene.points.map(point => fixed(problem.point_error(scene, point, source, mean), 2))
+
+  // Errors are compared as they're shown, so that rounding error doesn't choose the worst point.
+  worst = errors.find_max_by(error => (error.to_float() else panic("it's a number")).abs())
+    else panic("a scene has a point")
+
+  [
+    scene.name,
+    "{scene.points.size}",
+    number(problem.offset(scene, source)),
+    number(problem.scene_misfit(scene, source)),
+    scene.points[worst].name,
+    errors[worst],
+  ]
 }

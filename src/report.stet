@@ -8,6 +8,7 @@ import ./covariance { Covariance, Undetermined, estimate }
 import ./descent { Search }
 import ./fit { Fit, Misfit }
 import ./model { Problem, Source }
+import ./scene { Scene }
 import ./solutions { Solution, is_same }
 import ./verdict { Verdict, is_within_margin }
 
@@ -40,9 +41,10 @@ fn Report.acceptance(self, best: Solution, runner_up: Solution?) -> Text {
     "Accepted: no other solution was found within {@margin} of the best misfit.\n",
     @solution_table([best]),
     @covariance_section(best.fit.source),
-    @worst_stations(best.fit.source),
   ]
 
+  if not @problem.stations.is_empty() { sections.push(@worst_stations(best.fit.source)) }
+  if not @problem.scenes.is_empty() { sections.push(@scene_table(best.fit.source)) }
   if runner_up is some(other) {
     sections.push("The next best solution has a misfit of {number(other.fit.misfit)}.\n")
   }

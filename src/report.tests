@@ -132,6 +132,55 @@ test "the station that fits worst is listed first" {
   expect text.lines()[2].words().list() == ["BUMPED", "0.00", "0.00", "-5.00"]
 }
 
+fn report_of(take problem: Problem) -> Report {
+  Report { problem, bounds: roomy, margin: 4.0, searches: [], verdict: :nothing_finished }
+}
+
+test "each point is a measurement whatever its sigma, and each offset is a free parameter" {
+  uncertainty = each(1e-12, 0.002, 1e12)
+  scene = made_up.with_readings(made_up.exact_scene(chamber, network), (at, reading) => {
+    if at == 0 { Reading { ..reading, uncertainty } } else { reading }
+  })
+
+  // A point's tiny sigma doesn't leave out the movements of the station above the source.
+  var problem = exact_survey(chamber, [(chamber.east, chamber.north)])
+  problem.scenes = [scene, scene]
+  expect report_of(problem).fit_quality(fit_at(0.0, 1.0))
+    == "Noise alone would give a misfit of about {3 + 12 - 4 - 2}.\n"
+}
+
+test "five points of one scene are too few to test the model" {
+  count = each(5, 6)
+  problem = made_up.scene_alone(made_up.exact_scene(chamber, network[..count]))
+  expect report_of(problem).fit_quality(fit_at(0.0, 1.0)).contains("too few") == (count == 5)
+}
+
+test "of the points whose errors look equal in size, the first is the worst" {
+  (moves, expected) = each(
+    ([0.0, 1.231, -1.234, 0.003], "1/0 -1.23"),
+    ([0.0, -1.231, 1.234, -0.003], "1/0 1.23"),
+    ([0.0, 1.234, -1.236, 0.002], "2/0 1.24"),
+    ([0.001, -0.004, 0.003, 0.0], "0/0 0.00"),
+    ([9.0, -10.0, 1.0, 0.0], "1/0 10.00"),
+  )
+
+  places = List.filled_by(4, at => (F64(at), 0.0))
+  scene = made_up.with_readings(made_up.exact_scene(chamber, places), (at, _) => {
+    Reading { movement: moves[at], uncertainty: 1.0 }
+  })
+
+  row = scene_row(made_up.scene_alone(scene), scene, Source { ..chamber, volume: 0.0 })
+  expect row[4..].join(" ") == expected
+}
+
+test "only an accepted report has the table of scenes" {
+  var report = report_of(made_up.scene_alone(made_up.exact_scene(chamber, network)))
+  best = Solution { fit: fit_at(0.0, 1.0), searches: 1 }
+  report.verdict = each(Verdict.accepted(best, best), :ambiguous([best, best]), :outdone(best))
+  expect report.render().contains("Scenes, with") == (report.verdict is :accepted(_, _))
+  expect not report.render().contains("Stations")
+}
+
 test "no numbers are so extreme that the report has one that isn't finite" (
   problem: Problem,
   bounds: Bounds,
