@@ -6,7 +6,8 @@ import ./fit { Misfit }
 import ./model { Problem }
 import ./multistart { Count, Effort, default_effort, search_all }
 import ./report { Report }
-import ./survey { Positive, Survey }
+import ./scene_files
+import ./survey { Positive, Station }
 import ./verdict { Verdict, decide }
 
 // Estimates a buried pressure source from measured ground movement.
@@ -14,10 +15,15 @@ import ./verdict { Verdict, decide }
 // SURVEY is a CSV file with the columns station, east, north, move_east, move_north, move_up,
 // sigma_east, sigma_north and sigma_up. Use one unit of length throughout, and its cube for volume.
 //
+// A scenes file holds radar or levelling, with the columns scene, point, east, north, look_east,
+// look_north, look_up, move and sigma. Each scene gets an unknown offset. Give a survey, scenes or
+// both.
+//
 // Exits with 0 for an accepted fit, 2 for bad input, 3 for rival solutions, and 4 if unfinished
 // searches leave no answer.
 data Options {
-  survey: cli.File,
+  survey: cli.File?,
+  scenes: List<cli.File>,  // a file of scenes, which may be repeated
   elastic: Positive,  // movement = volume change * this / distance squared
   east: Interval,  // bounds on the source's east position
   north: Interval,  // bounds on its north position
@@ -27,10 +33,13 @@ data Options {
   starts: Count = default_effort.starts,  // how many searches to run
   max_steps: Count = default_effort.max_steps,  // leave a search unfinished after this many steps
   seed: Int = default_effort.seed,  // chooses the starting points
-} where depth.low > 0.0, "--depth must stay above zero, since the source is underground"
+}
+  where depth.low > 0.0, "--depth must stay above zero, since the source is underground",
+    survey is not none or scenes.size > 0, "give a SURVEY, --scenes FILE or both"
 
 Options is cli.Cli {
   survey as "SURVEY",
+  scenes as "--scenes FILE",
   east as "--east LOW:HIGH",
   north as "--north LOW:HIGH",
   depth as "--depth LOW:HIGH",
@@ -43,10 +52,42 @@ table exit_code(verdict: Verdict) -> u8 {
   :outdone(_) or :nothing_finished => 4
 }
 
-// True if the report is the verdict on these stations, under the user's own options.
-spec fn answers(report: Report, options: Options, stations: Survey) -> Bool {
+type BadScenesFile { name: Text, reason: Text }
+
+BadScenesFile is Shown {
+  fn text(self) -> Text { "{@name}: {@reason}" }
+}
+
+fn read_stations(file: cli.File?) -> List<Station> {
+  claim if succeeds {
+    if file is some(given) {
+      any io.read_text(path, _) returned text {
+        path == given.path() and survey.parse(text) returns stations and identical(result, stations)
+      }
+    } else {
+      result.is_empty()
+    }
+  }
+
+  given = file else return []
+  survey.parse(io.read_text(given.path()))
+}
+
+fn read_rows(file: cli.File) -> List<scene_files.Row> {
+  contents = io.read(file.path())
+  scene_files.parse(contents) catch e { fail BadScenesFile { name: file.text(), reason: "{e}" } }
+}
+
+fn read_problem(options: Options) -> Problem {
+  stations = read_stations(options.survey)
+  scenes = scene_files.gather(options.scenes.flat_map(file => read_rows(file)))
+  Problem { stations, scenes, elastic: options.elastic }
+}
+
+// True if the report is the verdict on this problem, under the user's own options.
+spec fn answers(report: Report, options: Options, problem: Problem) -> Bool {
   effort = Effort { starts: options.starts, max_steps: options.max_steps, seed: options.seed }
-  identical(report.problem.stations, stations)
+  identical(report.problem, problem)
     and report.problem.elastic == options.elastic
     and report.bounds.intervals() == [options.east, options.north, options.depth, options.volume]
     and report.margin == options.margin
@@ -57,13 +98,11 @@ spec fn answers(report: Report, options: Options, stations: Survey) -> Bool {
 }
 
 fn main() -> u8 {
-  // There's no report unless the survey was read whole, and accepted.
+  // There's no report unless the input was read whole, and accepted.
   claim before Report.render(report) {
     any cli.read<Options>(_, _, _, _, _) returned options {
-      any io.read_text(path, _) returned text {
-        path == options.survey.path()
-          and survey.parse(text) returns stations
-          and answers(report, options, stations)
+      any read_problem(given) returned problem {
+        identical(given, options) and answers(report, options, problem)
       }
     }
   }
@@ -84,11 +123,10 @@ fn main() -> u8 {
   }
 
   options = cli.read<Options>("mogi") catch e { return cli.report(e) }
-  stations = survey.parse(io.read_text(options.survey.path())) catch e {
+  problem = read_problem(options) catch e {
     return io.report(2, "mogi: {system.unquoted_line("{e}")}")
   }
 
-  problem = Problem { stations, elastic: options.elastic }
   bounds = Bounds {
     east: options.east,
     north: options.north,

@@ -294,3 +294,256 @@ test "a depth on a very shallow bound isn't shown as zero" with scenarios {
     expect shown_fits(run.stdout, roomy)[0].source.depth >= 0.001
   })
 }
+
+const scene_header = "scene,point,east,north,look_east,look_north,look_up,move,sigma\n"
+
+const three_stations = header + """
+  SUMMIT,0,0,-0.0063,0.0088,0.0744,0.002,0.002,0.005
+  RIM,2000,500,0.0256,0.009,0.0401,0.002,0.002,0.005
+  LAKE,-1500,1800,-0.0194,0.0164,0.0251,0.002,0.002,0.005
+
+  """
+
+const ascending = scene_header + """
+  ascending,A1,0,0,-0.61,-0.11,0.78,0.0481,0.002
+  ascending,A2,-2000,500,-0.61,-0.11,0.78,0.0262,0.002
+  ascending,A3,1800,900,-0.61,-0.11,0.78,0.0044,0.002
+  ascending,A4,500,-2500,-0.61,-0.11,0.78,0.0122,0.002
+  ascending,A5,-700,2600,-0.61,-0.11,0.78,0.0037,0.002
+  ascending,A6,-5000,-3000,-0.61,-0.11,0.78,-0.0027,0.004
+  ascending,A7,5200,-1000,-0.61,-0.11,0.78,-0.0127,0.004
+
+  """
+
+const descending = scene_header + """
+  descending,D1,400,-300,0.62,-0.11,0.78,0.0958,0.003
+  descending,D2,-1700,-1200,0.62,-0.11,0.78,0.0377,0.003
+  descending,D3,2300,-400,0.62,-0.11,0.78,0.0736,0.003
+  descending,D4,100,2100,0.62,-0.11,0.78,0.0522,0.003
+  descending,D5,4800,3500,0.62,-0.11,0.78,0.0405,0.003
+  descending,D6,-4500,2000,0.62,-0.11,0.78,0.0326,0.003
+
+  """
+
+const narrow = "--east -500:1000 --north -1000:500 --depth 1500:4000 --volume 1e5:1e7"
+
+// The files are named 1.csv, 2.csv and so on. Anything in `changes` overrides the usual options.
+fn invert_scenes(files: [Str], changes: Str = "") -> CommandResult {
+  var line = "--elastic 0.2387 --margin 4"
+  line += " --east -8000:8000 --north -8000:8000 --depth 200:10000 --volume -1e8:1e8"
+  for at, contents in files {
+    write_file("{at + 1}.csv", contents)
+    line += " --scenes {at + 1}.csv"
+  }
+
+  run_command("{line} {changes}".trim())
+}
+
+fn accepted(take stdout: Text) -> CommandResult { CommandResult { exit_code: 0, stdout } }
+
+fn refused(message: Str) -> CommandResult {
+  CommandResult { exit_code: 2, stderr: "mogi: {message}\n" }
+}
+
+test "levels alone are fitted, with their offset" with scenarios {
+  with_tool(() => {
+    levels = scene_header + """
+      levels,BM1,0,0,0,0,1,0.0505,0.001
+      levels,BM2,4000,0,0,0,1,0.0081,0.001
+      levels,BM3,0,-4000,0,0,1,0.0097,0.002
+      levels,BM4,7200,0,0,0,1,0,0.001
+
+      """
+
+    options = "--elastic 0.25 --east 0:0 --north 0:0 --depth 3000:3000 --volume 0:1e8"
+    expect invert_scenes([levels], options) == accepted("""
+      Accepted: no other solution was found within 4 of the best misfit.
+
+      east  north   depth  volume change    misfit  searches
+       0.0    0.0  3000.0    1.92933e+06  0.518514       256
+
+      The data can't determine the depth-volume covariance:
+      --depth fixes the depth.
+
+      Scenes, with each worst point's (predicted - measured) / uncertainty:
+      scene   points       offset    misfit  worst point  error
+      levels       4  -0.00310362  0.518514  BM3          -0.61
+
+      Noise alone would give a misfit of about 2.
+      Searches: 256 finished.
+
+      """)
+  })
+}
+
+const two_scene_report = """
+  Accepted: no other solution was found within 4 of the best misfit.
+
+   east   north   depth  volume change   misfit  searches
+  244.9  -196.9  2369.7    1.71164e+06  9.07998       256
+
+  depth standard deviation        126.101
+  volume standard deviation       210502
+  depth-volume covariance         2.53201e+07
+  depth-volume correlation        0.953879
+  extra volume per unit of depth  1592.32
+
+  Scenes, with each worst point's (predicted - measured) / uncertainty:
+  scene       points       offset   misfit  worst point  error
+  ascending        7  -0.00971415  4.55557  A3           -1.39
+  descending       6    0.0335493  4.52441  D2            1.67
+
+  Noise alone would give a misfit of about 7.
+  Searches: 256 finished.
+
+  """
+
+test "every scenes file is read" with scenarios {
+  with_tool(() => {
+    expect invert_scenes([ascending, descending], narrow) == accepted(two_scene_report)
+  })
+}
+
+test "a scene may span files, and a constant changes only its offset" with scenarios {
+  with_tool(() => {
+    one = scene_header + """
+      descending,D1,400,-300,0.62,-0.11,0.78,0.5958,0.003
+      ascending,A1,0,0,-0.61,-0.11,0.78,0.0481,0.002
+      descending,D2,-1700,-1200,0.62,-0.11,0.78,0.5377,0.003
+      ascending,A2,-2000,500,-0.61,-0.11,0.78,0.0262,0.002
+      descending,D3,2300,-400,0.62,-0.11,0.78,0.5736,0.003
+
+      """
+
+    two = scene_header + """
+      ascending,A3,1800,900,-0.61,-0.11,0.78,0.0044,0.002
+      descending,D4,100,2100,0.62,-0.11,0.78,0.5522,0.003
+      ascending,A4,500,-2500,-0.61,-0.11,0.78,0.0122,0.002
+      descending,D5,4800,3500,0.62,-0.11,0.78,0.5405,0.003
+      ascending,A5,-700,2600,-0.61,-0.11,0.78,0.0037,0.002
+      descending,D6,-4500,2000,0.62,-0.11,0.78,0.5326,0.003
+      ascending,A6,-5000,-3000,-0.61,-0.11,0.78,-0.0027,0.004
+      ascending,A7,5200,-1000,-0.61,-0.11,0.78,-0.0127,0.004
+
+      """
+
+    rows = """
+      scene       points       offset   misfit  worst point  error
+      descending       6     0.533549  4.52441  D2            1.67
+      ascending        7  -0.00971415  4.55557  A3           -1.39
+      """
+
+    lines = two_scene_report.lines()
+    expected = two_scene_report.replace(lines[12..15].join("\n"), rows)
+    expect invert_scenes([one, two], narrow) == accepted(expected)
+  })
+}
+
+test "stations and points are fitted together" with scenarios {
+  with_tool(() => {
+    write_file("survey.csv", three_stations)
+    expect invert_scenes([ascending], "survey.csv {narrow}") == accepted("""
+      Accepted: no other solution was found within 4 of the best misfit.
+
+       east   north   depth  volume change   misfit  searches
+      264.3  -231.2  2552.5    2.01577e+06  10.5311       256
+
+      depth standard deviation        123.849
+      volume standard deviation       202496
+      depth-volume covariance         2.39082e+07
+      depth-volume correlation        0.953325
+      extra volume per unit of depth  1558.71
+
+      Stations that fit worst, as (predicted - measured) / uncertainty:
+      station   east  north     up
+      LAKE      1.38   1.38  -0.20
+      SUMMIT   -0.57  -1.15  -0.52
+      RIM       0.28   1.01  -0.32
+
+      Scenes, with each worst point's (predicted - measured) / uncertainty:
+      scene      points      offset   misfit  worst point  error
+      ascending       7  -0.0118336  3.56657  A5            1.21
+
+      Noise alone would give a misfit of about 11.
+      Searches: 256 finished.
+
+      """)
+  })
+}
+
+test "a scene whose moves are all equal has no source" with scenarios {
+  with_tool(() => {
+    level = scene_header + """
+      ascending,A1,0,0,-0.61,-0.11,0.78,0.013,0.002
+      ascending,A2,-2000,500,-0.61,-0.11,0.78,0.013,0.002
+      ascending,A3,1800,900,-0.61,-0.11,0.78,0.013,0.002
+      ascending,A4,500,-2500,-0.61,-0.11,0.78,0.013,0.002
+      ascending,A5,-700,2600,-0.61,-0.11,0.78,0.013,0.002
+      ascending,A6,-5000,-3000,-0.61,-0.11,0.78,0.013,0.004
+      ascending,A7,5200,-1000,-0.61,-0.11,0.78,0.013,0.004
+
+      """
+
+    expect invert_scenes([level]) == accepted("""
+      Accepted: no other solution was found within 4 of the best misfit.
+
+      east  north  depth  volume change  misfit  searches
+       any    any    any              0       0       256
+
+      The data can't determine the depth-volume covariance:
+      the best fit has no volume change, so there's no source to locate.
+
+      Scenes, with each worst point's (predicted - measured) / uncertainty:
+      scene      points  offset  misfit  worst point  error
+      ascending       7   0.013       0  A1            0.00
+
+      Noise alone would give a misfit of about 2.
+      Searches: 256 finished.
+
+      """)
+  })
+}
+
+test "bad scenes are refused, even beside a sound survey and a sound file" with scenarios {
+  with_tool(() => {
+    write_file("survey.csv", three_stations)
+    for (damaged, message) in [
+      (
+        ascending.replace("ascending,A7", "acsending,A7"),
+        "scene acsending tells nothing, since all of its points share one place and look",
+      ),
+      (
+        ascending.replace("0.78,0.0044", "0.078,0.0044"),
+        "2.csv: the look's length must be from 0.99 to 1.01, on line 4",
+      ),
+      (ascending.replace("0.0122", ""), "2.csv: move: is empty, but must be a number, on line 5"),
+      (scene_header, "2.csv: the file has no points"),
+    ] {
+      expect invert_scenes([descending, damaged], "survey.csv") == refused(message)
+    }
+  })
+}
+
+test "a scenes file that can't be read is named" with scenarios {
+  with_tool(() => {
+    expect invert_scenes([ascending], "--scenes lost.csv")
+      == refused("\"lost.csv\": no such file or folder")
+
+    write_file("latin.csv", concat([ascending, [0xe9], ",B,1,1,0,0,1,1,1\n"]))
+    expect invert_scenes([], "--scenes latin.csv")
+      == refused("latin.csv: the text isn't UTF-8, on line 9")
+  })
+}
+
+test "sound scenes don't excuse a bad survey" with scenarios {
+  with_tool(() => {
+    write_file("survey.csv", header)
+    expect invert_scenes([ascending], "survey.csv") == refused("the survey has no stations")
+  })
+}
+
+test "there has to be a survey or a scenes file" with scenarios {
+  with_tool(() => {
+    expect invert_scenes([]) == refused("give a SURVEY, --scenes FILE or both (see --help)")
+  })
+}

@@ -19,6 +19,12 @@ pub HiddenPoint is Shown {
   }
 }
 
+pub data NotUtf8 { line: Int }
+
+pub NotUtf8 is Shown {
+  fn text(self) -> LogLine { "the text isn't UTF-8, on line {@line}" }
+}
+
 pub data UselessScene { name: Text }
 
 pub UselessScene is Shown {
@@ -58,13 +64,19 @@ fn Row.to_point(self) -> Point {
   }
 }
 
-pub fn parse(text: Str) -> List<Row> {
+pub fn parse(contents: [u8]) -> List<Row> {
+  text = contents.utf8() else fail NotUtf8 { line: first_invalid_line(contents) }
   rows = csv.decode<Row>(text, ',', csv.RecordOptions { trim_cells: true })
 
   // A point has as many columns as a station.
   refuse_hidden_stations(text) catch HiddenStation { line } { fail HiddenPoint { line } }
   if rows.is_empty() { fail NoPoints {} }
   rows
+}
+
+fn first_invalid_line(contents: [u8]) -> Int {
+  index = contents.split('\n').list().find_where(line => line.utf8() is none)
+  1 + (index else panic("no character spans two lines"))
 }
 
 // Takes the rows of all the files, and returns the scenes in order of first appearance.
