@@ -40,8 +40,9 @@ const finish_tolerance = 1e-9
 
 // With tiny sigmas, even such a step could gain a lot. So the gain also has to be below the
 // misfit's resolution, as far as rounding allows.
-fn negligible_gain(fit: Fit, scale: F64) -> F64 {
+fn negligible_gain(fit: Fit, scale: F64, absorbed: F64) -> F64 {
   min(scale * finish_tolerance * finish_tolerance, fit.resolution() + scale * rounding * rounding)
+    + absorbed * rounding * rounding
 }
 
 // A foothold is a position where the best allowed volume change isn't zero.
@@ -69,9 +70,11 @@ pub fn descend(problem: Problem, bounds: Bounds, start: Source, max_steps: Int) 
     has_no_source = fit.source.volume == 0.0
     if has_no_source and terrain.is_free[Int(Parameter.volume)] { return :stalled(fit) }
 
-    scale = signal + fit.misfit
-    noise = rounding * fit.misfit.sqrt() * scale.sqrt()
-    if has_no_source or terrain.is_minimum(fit, scale) {
+    (scale, absorbed) = (signal + fit.misfit, problem.absorbed_signal(fit.source))
+    if not absorbed.is_finite() { return :stalled(fit) }
+
+    noise = rounding * fit.misfit.sqrt() * (scale.sqrt() + absorbed.sqrt())
+    if has_no_source or terrain.is_minimum(fit, negligible_gain(fit, scale, absorbed)) {
       nearby = if has_no_source {
         step_to_foothold(problem, bounds, fit, terrain.slopes)
       } else {
@@ -179,9 +182,9 @@ fn Terrain.damped_hessian(self, damping: F64) -> Matrix {
 
 // This ignores the search's own damping, so a search that's merely creeping doesn't pass. Nor does
 // a saddle, whose Hessian isn't positive definite.
-fn Terrain.is_minimum(self, fit: Fit, scale: F64) -> Bool {
+fn Terrain.is_minimum(self, fit: Fit, negligible: F64) -> Bool {
   matrix.solve(@damped_hessian(least_damping), @slopes.gradient, @is_free) is some(uphill)
-    and math.dot(uphill, @slopes.gradient) <= negligible_gain(fit, scale) + @unreachable_gain()
+    and math.dot(uphill, @slopes.gradient) <= negligible + @unreachable_gain()
     and @is_level_after(uphill, fit)
 }
 

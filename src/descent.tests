@@ -205,3 +205,27 @@ test "finishes where map coordinates are too coarse to reach the exact minimum" 
   bounds = Bounds { ..roomy, east: span(4e5, 6e5), north: span(8e6, 1e7), depth: span(0.001, 1.0) }
   expect descend(problem, bounds, truth, 200) is :finished(_)
 }
+
+// The offset makes up for nearly all of the movement here, and leaves its rounding error behind.
+test "no search of a very small scene stalls" {
+  width = each(1.0, 10.0)
+  for seed in 0..100 {
+    var rng = random.new(seed)
+    truth = any_source(edit rng)
+    places = List.filled_by(8, _ => (width * rng.normal(), width * rng.normal()))
+    scene = made_up.with_readings(made_up.exact_scene(truth, places), (_, reading) => {
+      uncertainty = 1e-6 * width
+      Reading { movement: reading.movement + uncertainty * rng.normal(), uncertainty }
+    })
+
+    expect descend(made_up.scene_alone(scene), roomy, any_source(edit rng), 500) is not :stalled(_)
+  }
+}
+
+test "no search stalls among the exact fits to two points" {
+  problem = made_up.scene_alone(made_up.exact_scene(chamber, network[1..3], made_up.ascending))
+  for seed in 0..3000 {
+    var rng = random.new(seed)
+    expect descend(problem, roomy, any_source(edit rng), 500) is :finished(_)
+  }
+}

@@ -23,7 +23,7 @@ import ./verdict { Verdict, decide }
 // searches leave no answer.
 data Options {
   survey: cli.File?,
-  scenes: List<cli.File>,  // a file of scenes, which may be repeated
+  scenes: List<cli.File>,  // a file of radar scenes or levelling
   elastic: Positive,  // movement = volume change * this / distance squared
   east: Interval,  // bounds on the source's east position
   north: Interval,  // bounds on its north position

@@ -130,6 +130,12 @@ pub fn Problem.reach(self, source: Source) -> F64 {
 // A generous bound on the relative rounding error in a predicted movement.
 pub const rounding = 1e-13
 
+// Returns the size, as a misfit, of the predicted movement that the offsets make up for. It can be
+// far more than what's left to fit, and its rounding error stays behind.
+pub fn Problem.absorbed_signal(self, source: Source) -> F64 {
+  @scenes.sum(scene => scene.misfit_of(@look_movement(scene.anchor(), source)))
+}
+
 // Returns the volume change that fits best at this source's position. Movement is proportional to
 // it, so it needs no search. Returns none if the sums are too large or small for floating point.
 pub fn Problem.best_volume(self, source: Source) -> F64? {

@@ -46,6 +46,16 @@ pub inline fn Scene.mean(self, value: fn(Point) -> F64) -> Mean {
   mean
 }
 
+// Returns the misfit that this error in every point's difference from the anchor would make.
+pub fn Scene.misfit_of(self, error: F64) -> F64 {
+  var misfit = 0.0
+  for at, point in @points {
+    if at != @anchor_index { misfit += (error / point.reading.uncertainty).powi(2) }
+  }
+
+  misfit
+}
+
 // Returns how much more a point moved than its scene did.
 pub fn Scene.relative_move(self, point: Point) -> F64 { @mean_move.excess(point.reading.movement) }
 

@@ -51,7 +51,10 @@ fn Slopes.add_scene(edit self, scene: Scene, source: Source, elastic: F64) {
     // Movement is proportional to the volume change.
     error = source.volume * derivatives[3] - scene.relative_move(point) * precision
     @add_reading(derivatives, error)
-    pull = error * precision
+
+    // An error that's only rounding could make a flat valley of exact fits look like a saddle.
+    is_exact = error.abs() <= 16.0 * F64.epsilon() * (source.volume * derivatives[3]).abs()
+    pull = if is_exact { 0.0 } else { error * precision }
     view.add_second_derivatives(edit @hessian, arrays.map(point.look, part => part * pull))
     total_pull += pull
   }
