@@ -14,7 +14,12 @@ pub fn Fit.near(problem: Problem, bounds: Bounds, wanted: Source) -> Fit? {
   claim if result is some(fit) { fit.is_true_to(problem, bounds) }
 
   placed = bounds.nearest(wanted)
-  source = Source { ..placed, volume: bounds.volume.nearest(try problem.best_volume(placed)) }
+  volume = bounds.volume.nearest(try problem.best_volume(placed))
+  Fit.at(problem, Source { ..placed, volume })
+}
+
+// Returns none if the arithmetic overflows.
+pub fn Fit.at(problem: Problem, source: Source) -> Fit? {
   if not source.is_finite() { return none }
   Fit { source, misfit: try Misfit.of(problem.misfit(source)), reach: problem.reach(source) }
 }

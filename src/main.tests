@@ -547,3 +547,30 @@ test "there has to be a survey or a scenes file" with scenarios {
     expect invert_scenes([]) == refused("give a SURVEY, --scenes FILE or both (see --help)")
   })
 }
+
+// A source under the middle of this ring lifts all of it alike, but for the rounding of 0.1.
+const ring = scene_header + """
+  ring,E,1000.1,0,0,0,1,0.051,0.002
+  ring,N,0.1,1000,0,0,1,0.049,0.002
+  ring,SW,-599.9,-800,0,0,1,0.052,0.002
+
+  """
+
+test "if the offset hides every allowed source, no volume change is chosen" with scenarios {
+  with_tool(() => {
+    for depth in ["200:10000", "3000:3000"] {
+      for volume in ["-1e8:1e8", "0:1e8", "1e5:1e7"] {
+        run = invert_scenes([ring], "--east 0.1:0.1 --north 0:0 --depth {depth} --volume {volume}")
+        expect run.exit_code == 3
+      }
+    }
+  })
+}
+
+test "a station, or a place off the middle, settles what a ring of levels can't" with scenarios {
+  with_tool(() => {
+    write_file("survey.csv", three_stations)
+    expect invert_scenes([ring], "survey.csv --east 0.1:0.1 --north 0:0").exit_code == 0
+    expect invert_scenes([ring], "--east 50:50 --north 0:0 --depth 3000:3000").exit_code == 0
+  })
+}

@@ -136,9 +136,25 @@ pub fn Problem.absorbed_signal(self, source: Source) -> F64 {
   @scenes.sum(scene => scene.misfit_of(@look_movement(scene.anchor(), source)))
 }
 
+// Movements that agree to this fraction may only differ by the rounding of map coordinates.
+const alike_within = 1e-10
+
+// True if a source at this position would move each scene as a whole, as it would a ring of levels
+// around it. The offsets then make up for any volume change.
+pub fn Problem.is_blind_to(self, position: Source) -> Bool {
+  unit_source = Source { ..position, volume: 1.0 }
+  @stations.is_empty() and @scenes.all(scene => {
+    base = @look_movement(scene.anchor(), unit_source)
+    slack = alike_within * @elastic / position.distance_to(scene.anchor().place()).powi(2)
+    scene.points.all(point => (@look_movement(point, unit_source) - base).abs() < slack)
+  })
+}
+
 // Returns the volume change that fits best at this source's position. Movement is proportional to
 // it, so it needs no search. Returns none if the sums are too large or small for floating point.
 pub fn Problem.best_volume(self, source: Source) -> F64? {
+  if @is_blind_to(source) { return 0.0 }
+
   unit_source = Source { ..source, volume: 1.0 }
   var overlap = 0.0, gross_overlap = 0.0, strength = 0.0
   for station in @stations {

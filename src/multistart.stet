@@ -3,6 +3,7 @@ import parallel
 import random
 import ./bounds { Bounds }
 import ./descent { Search, descend, is_foothold }
+import ./fit { Fit }
 import ./model { Problem, Source, Triple }
 import ./survey { Place }
 
@@ -19,6 +20,10 @@ pub fn search_all(problem: Problem, bounds: Bounds, effort: Effort) -> List<Sear
   // However few searches there are, one doesn't settle for no source if a probe shows a better fit.
   claim if result[0] is :finished(fit) and fit.source.volume == 0.0 {
     no_probe_helps(problem, bounds, effort.seed)
+  }
+
+  if is_blind_everywhere(problem, bounds, effort.seed) {
+    return List.filled_by(effort.starts, index => stay_put(problem, bounds, effort.seed, index))
   }
 
   foothold = find_foothold(problem, bounds, effort.seed)
@@ -52,6 +57,25 @@ fn search_one(
 }
 
 const probe_count = 1024
+
+fn is_blind_everywhere(problem: Problem, bounds: Bounds, seed: Int) -> Bool {
+  for index in 0..probe_count {
+    if not problem.is_blind_to(probe(problem, bounds, seed, index)) { return false }
+  }
+
+  true
+}
+
+// If the offsets hide every allowed source, the bounds are one flat valley. Each search then has
+// finished where it starts, with any volume change, and the others are its rivals.
+fn stay_put(problem: Problem, bounds: Bounds, seed: Int, index: Int) -> Search {
+  claim result.is_true_to(problem, bounds)
+
+  var rng = random.stream(seed, -1 - index)
+  volume = between(edit rng, bounds.volume.low, bounds.volume.high)
+  source = bounds.nearest(Source { ..starting_point(problem, bounds, seed, index), volume })
+  :finished(Fit.at(problem, source) else return :overflowed)
+}
 
 pub spec fn no_probe_helps(problem: Problem, bounds: Bounds, seed: Int) -> Bool {
   every index in 0..probe_count {

@@ -162,3 +162,11 @@ test "no search stays on a saddle with no volume change" {
   searches = search_all(problem, bounds, Effort { ..default_effort, starts: 16 })
   expect searches.all(search => search is :finished(fit) and fit.source.volume > 0.0)
 }
+
+// Starts that are clamped to east = 0 are as far from one point as from the other.
+test "a search moves on from a start where the offset hides any source" {
+  problem = made_up.scene_alone(exact_scene(chamber, [(-1000.0, 0.0), (1000.0, 0.0)]))
+  bounds = Bounds { ..roomy, east: span(0.0, 8000.0) }
+  searches = search_all(problem, bounds, Effort { ..default_effort, starts: 32 })
+  expect searches.all(search => search is :finished(fit) and fit.misfit < 1e-12)
+}
