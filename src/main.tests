@@ -3,6 +3,7 @@ import random
 import server/scenarios { CommandResult, run_command, write_file }
 import ./made_up { any_bounds, any_source, noisy_survey, plain_misfit, roomy, span }
 import ./model { Source }
+import ./scene { Scene }
 
 const caldera: [u8] = embed "../surveys/caldera.csv"
 const twin_peaks: [u8] = embed "../surveys/twin-peaks.csv"
@@ -210,7 +211,25 @@ fn invert_problem(problem: Problem, bounds: Bounds, margin: F64) -> CommandResul
   }
 
   place = "--east {bounds.east} --north {bounds.north} --depth {bounds.depth}"
-  invert(text, "{place} --volume {bounds.volume} --elastic {problem.elastic} --margin {margin}")
+  options = "{place} --volume {bounds.volume} --elastic {problem.elastic} --margin {margin}"
+  if problem.scenes.is_empty() { return invert(text, options) }
+
+  write_file("survey.csv", text)
+  survey_name = if problem.stations.is_empty() { "" } else { "survey.csv" }
+  invert_scenes([scenes_text(problem.scenes)], "{options} --starts 32 {survey_name}")
+}
+
+fn scenes_text(scenes: [Scene]) -> Text {
+  var text = "{scene_header}"
+  for scene in scenes {
+    for point in scene.points {
+      look = point.look.map(part => "{part}").join(",")
+      text += "{scene.name},{point.name},{point.east},{point.north},{look},"
+      text += "{point.reading.movement},{point.reading.uncertainty}\n"
+    }
+  }
+
+  text
 }
 
 type ShownFit { source: Source, misfit: F64 }
@@ -244,8 +263,17 @@ fn expect_true_table(seed: u32, stations: StationCount) {
   var rng = random.new(seed)
   truth = any_source(edit rng)
   problem = noisy_survey(edit rng, truth, stations)
+  expect_true_table_for(edit rng, problem)
+}
+
+fn likely_bounds(edit rng: random.Rng) -> Bounds {
   var bounds = if rng.chance(0.5) { roomy } else { any_bounds(edit rng) }
   bounds.volume = [bounds.volume, span(0.0, 1e8), span(-1e8, 0.0)][rng.below(3)]
+  bounds
+}
+
+fn expect_true_table_for(edit rng: random.Rng, problem: Problem) {
+  bounds = likely_bounds(edit rng)
   margin = [0.0, 4.0, 1000.0][rng.below(3)]
   run = invert_problem(problem, bounds, margin)
   fits = shown_fits(run.stdout, bounds)
@@ -272,6 +300,13 @@ fn shift_from_rounding(problem: Problem, source: Source) -> F64 {
     [a, b, c] = station.readings
     sigma = min(a.uncertainty, min(b.uncertainty, c.uncertainty))
     total += movement.sum(part => (2e-4 * part / sigma).powi(2))
+  }
+
+  for scene in problem.scenes {
+    for point in scene.points {
+      movement = made_up.plain_movement(source, point.east, point.north)
+      total += movement.sum(part => (2e-4 * part / point.reading.uncertainty).powi(2))
+    }
   }
 
   total.sqrt()
@@ -572,5 +607,59 @@ test "a station, or a place off the middle, settles what a ring of levels can't"
     write_file("survey.csv", three_stations)
     expect invert_scenes([ring], "survey.csv --east 0.1:0.1 --north 0:0").exit_code == 0
     expect invert_scenes([ring], "--east 50:50 --north 0:0 --depth 3000:3000").exit_code == 0
+  })
+}
+
+test "with scenes too, what's shown is in bounds, within the margin, and has the spec's misfit" (
+  seed: u32,
+) with scenarios {
+  with_tool(() => {
+    var rng = random.new(seed)
+    truth = any_source(edit rng)
+    problem = made_up.noisy_scenes(edit rng, truth)
+    expect_true_table_for(edit rng, problem)
+  })
+}
+
+// Returns the report's words, and apart from them the offset of scene S0, if it's shown.
+fn split_off_offset(report: Str) -> (List<Text>, F64?) {
+  var words: List<Text> = report.words().map(word => "{word}")
+  row = words.find("S0") else return (words, none)
+  offset = words.remove(row + 2).to_float()
+  (words, offset)
+}
+
+// The moves and the constants are whole multiples of 2^-20, so adding them involves no rounding,
+// and the reports have to agree to the last digit.
+test "a constant added to a scene's moves changes nothing but its offset" (seed: u32)
+    with scenarios {
+  with_tool(() => {
+    var rng = random.new(seed)
+    truth = any_source(edit rng)
+    var problem = made_up.noisy_scenes(edit rng, truth)
+    bounds = likely_bounds(edit rng)
+    problem.scenes[0] = made_up.with_readings(problem.scenes[0], (_, reading) => {
+      survey.Reading { ..reading, movement: (reading.movement * 1048576.0).round() / 1048576.0 }
+    })
+
+    usual = invert_problem(problem, bounds, 4.0)
+    constant = [0.0078125, -3.0, 4096.0, -1e6][rng.below(4)]
+    problem.scenes[0] = made_up.shifted(problem.scenes[0], constant)
+    moved = invert_problem(problem, bounds, 4.0)
+    (usual_words, usual_offset) = split_off_offset(usual.stdout)
+    (moved_words, moved_offset) = split_off_offset(moved.stdout)
+    expect moved.exit_code == usual.exit_code and moved_words == usual_words
+    if usual_offset is some(before) {
+      expect moved_offset is some(after)
+        and after.is_near(before + constant, 1e-5 * (before.abs() + constant.abs()))
+    }
+  })
+}
+
+test "a straight line of levels can't tell a deep source from one to the side" with scenarios {
+  with_tool(() => {
+    line = List.filled_by(9, at => (1500.0 * F64(at - 4), 1000.0))
+    problem = made_up.scene_alone(made_up.exact_scene(made_up.chamber, line))
+    expect invert_problem(problem, roomy, 0.0).exit_code == 3
   })
 }

@@ -71,6 +71,15 @@ test "some search fits as well as the true source" (seed: u32, stations: Station
   expect searches.any(search => search is :finished(fit) and fit.misfit <= target)
 }
 
+test "some search fits scenes as well as the true source" (seed: u32) {
+  var rng = random.new(seed)
+  truth = any_source(edit rng)
+  problem = made_up.noisy_scenes(edit rng, truth, 5)
+  target = plain_misfit(problem, truth)
+  searches = search_all(problem, roomy, Effort { ..default_effort, starts: 32 })
+  expect searches.any(search => search is :finished(fit) and fit.misfit <= target)
+}
+
 const swelling_only = Bounds { ..roomy, volume: span(0.0, 1e8) }
 
 fn finish_alone(problem: Problem, bounds: Bounds, seed: Int) -> Fit {
@@ -122,6 +131,21 @@ test "there's a source if one helps under any station of a large survey" (seed: 
   (east, north) = (600.0 * F64(rng.below(13) - 6), 600.0 * F64(rng.below(13) - 6))
   shallow = Source { east, north, depth: 200.0, volume: sign * between(edit rng, 2e4, 5e4) }
   problem = two_source_survey(-sign * 4e6, shallow)
+  bounds = Bounds { ..middle, volume: span(min(0.0, sign * 1e8), max(0.0, sign * 1e8)) }
+  faint = Source { ..shallow, volume: sign }
+  helps = plain_misfit(problem, faint) < plain_misfit(problem, Source { ..faint, volume: 0.0 })
+  expect not helps or finish_alone(problem, bounds, seed).source.volume != 0.0
+}
+
+test "there's a source if one helps under any point of a large scene" (seed: u8) {
+  var rng = random.new(seed)
+  sign = each(-1.0, 1.0)
+  (east, north) = (600.0 * F64(rng.below(13) - 6), 600.0 * F64(rng.below(13) - 6))
+  shallow = Source { east, north, depth: 200.0, volume: sign * between(edit rng, 2e4, 5e4) }
+  stations = two_source_survey(-sign * 4e6, shallow).stations
+  grid = exact_scene(shallow, stations.map(station => (station.east, station.north)))
+  levels = made_up.with_readings(grid, (at, _) => stations[at].readings[2])
+  problem = made_up.scene_alone(made_up.shifted(levels, -sign))
   bounds = Bounds { ..middle, volume: span(min(0.0, sign * 1e8), max(0.0, sign * 1e8)) }
   faint = Source { ..shallow, volume: sign }
   helps = plain_misfit(problem, faint) < plain_misfit(problem, Source { ..faint, volume: 0.0 })
