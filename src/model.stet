@@ -91,13 +91,17 @@ pub fn Source.distance_to(self, place: Place) -> F64 { length(@offset_to(place))
 
 pub spec fn Problem.is_reach(self, source: Source, reach: F64) -> Bool {
   (every station in @stations { reach <= source.distance_to(station.place()) })
-    and (every scene in @scenes {
-      every point in scene.points { reach <= source.distance_to(point.place()) }
-    })
+    and (every scene in @scenes { source.is_beyond(scene, reach) })
     and ((any station in @stations { reach == source.distance_to(station.place()) })
-      or any scene in @scenes {
-        any point in scene.points { reach == source.distance_to(point.place()) }
-      })
+      or any scene in @scenes { source.has_point_at(scene, reach) })
+}
+
+pub spec fn Source.is_beyond(self, scene: Scene, distance: F64) -> Bool {
+  every point in scene.points { distance <= @distance_to(point.place()) }
+}
+
+pub spec fn Source.has_point_at(self, scene: Scene, distance: F64) -> Bool {
+  any point in scene.points { distance == @distance_to(point.place()) }
 }
 
 // Returns the distance from the source to the nearest station or point.
@@ -120,8 +124,40 @@ pub fn Problem.reach(self, source: Source) -> F64 {
     nearest = min(nearest, source.distance_to(station.place()))
   }
 
-  for scene in @scenes {
-    for point in scene.points { nearest = min(nearest, source.distance_to(point.place())) }
+  spec to_stations = nearest
+  for at, scene in @scenes {
+    invariant if source.is_finite() {
+      nearest <= to_stations and every done in 0..at { source.is_beyond(@scenes[done], nearest) }
+    }
+
+    invariant if source.is_finite() {
+      (nearest == to_stations and (at == 0 or @stations.size > 0))
+        or any done in 0..at { source.has_point_at(@scenes[done], nearest) }
+    }
+
+    nearest = min(nearest, source.distance_to_scene(scene))
+  }
+
+  nearest
+}
+
+fn Source.distance_to_scene(self, scene: Scene) -> F64 {
+  claim if @is_finite() { @is_beyond(scene, result) and @has_point_at(scene, result) }
+
+  var nearest = F64.infinity()
+  for at, point in scene.points {
+    invariant if @is_finite() {
+      every done in 0..at { nearest <= @distance_to(scene.points[done].place()) }
+    }
+
+    invariant if at == 0 {
+      nearest == F64.infinity()
+    } else if @is_finite() {
+      any done in 0..at { nearest == @distance_to(scene.points[done].place()) }
+    }
+
+    prove if @is_finite() { @distance_to(point.place()) >= 0.0 }
+    nearest = min(nearest, @distance_to(point.place()))
   }
 
   nearest

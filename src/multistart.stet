@@ -59,8 +59,11 @@ fn search_one(
 const probe_count = 1024
 
 fn is_blind_everywhere(problem: Problem, bounds: Bounds, seed: Int) -> Bool {
+  claim if result and bounds.volume.has(0.0) { no_probe_helps(problem, bounds, seed) }
+
   for index in 0..probe_count {
-    if not problem.is_blind_to(probe(problem, bounds, seed, index)) { return false }
+    position = bounds.nearest(probe(problem, bounds, seed, index))
+    if not problem.is_blind_to(position) { return false }
   }
 
   true
