@@ -74,13 +74,55 @@ fn read_stations(file: cli.File?) -> List<Station> {
 }
 
 fn read_rows(file: cli.File) -> List<scene_files.Row> {
+  claim if succeeds {
+    any io.read(path, _) returned contents {
+      path == file.path() and scene_files.parse(contents) returns rows and identical(result, rows)
+    }
+  }
+
   contents = io.read(file.path())
   scene_files.parse(contents) catch e { fail BadScenesFile { name: file.text(), reason: "{e}" } }
 }
 
+// Returns each file's rows.
+fn read_scenes_files(files: [cli.File]) -> List<List<scene_files.Row>> {
+  claim if succeeds {
+    result.size == files.size and every at, file in files {
+      any read_rows(given) returned rows { identical(given, file) and identical(rows, result[at]) }
+    }
+  }
+
+  var parts = List<List<scene_files.Row>>()
+  for at, file in files {
+    invariant parts.size == at and every done in 0..at {
+      any read_rows(given) returned rows {
+        identical(given, files[done]) and identical(rows, parts[done])
+      }
+    }
+
+    parts.push(read_rows(file))
+  }
+
+  parts
+}
+
 fn read_problem(options: Options) -> Problem {
+  claim if succeeds {
+    any read_stations(file) returned stations {
+      identical(file, options.survey) and identical(result.stations, stations)
+    }
+  }
+
+  claim if succeeds {
+    any read_scenes_files(files) returned parts {
+      identical(files, options.scenes)
+        and scene_files.gather(parts) returns scenes
+        and identical(result.scenes, scenes)
+    }
+  }
+
   stations = read_stations(options.survey)
-  scenes = scene_files.gather(options.scenes.flat_map(file => read_rows(file)))
+  scenes = scene_files.gather(read_scenes_files(options.scenes))
   Problem { stations, scenes, elastic: options.elastic }
 }
 

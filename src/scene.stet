@@ -19,6 +19,8 @@ pub type Scene {
 }
 
 pub fn Scene.new(take name: Text, take points: Points) -> Scene {
+  claim result.name == name and identical(result.points, points)
+
   anchor_index =
     points.find_min_by(point => point.reading.uncertainty) else panic("a scene has a point")
 

@@ -65,6 +65,10 @@ fn Row.to_point(self) -> Point {
 }
 
 pub fn parse(contents: [u8]) -> List<Row> {
+  claim if succeeds {
+    contents.utf8() is some(text) and survey.is_read_whole(text, result.size)
+  }
+
   text = contents.utf8() else fail NotUtf8 { line: first_invalid_line(contents) }
   rows = csv.decode<Row>(text, ',', csv.RecordOptions { trim_cells: true })
 
@@ -79,13 +83,34 @@ fn first_invalid_line(contents: [u8]) -> Int {
   1 + (index else panic("no character spans two lines"))
 }
 
-// Takes the rows of all the files, and returns the scenes in order of first appearance.
-pub fn gather(rows: [Row]) -> List<Scene> {
-  var scenes = List<Scene>()
-  for name, group in rows.group_by(row => row.scene_name()) {
-    scene = Scene(name, group.map(row => row.to_point()))
-    if scene.tells_nothing() { fail UselessScene { name } }
-    scenes.push(scene)
+// Takes each file's rows, and returns the scenes in order of first appearance.
+pub fn gather(files: [List<Row>]) -> List<Scene> {
+  spec rows = files.flat_map(file => file)
+
+  // Each row is a point of the one scene that has its name, and a scene has no other points.
+  claim if succeeds {
+    every row in rows {
+      any scene in result { scene.name == row.scene_name() }
+    }
+  }
+
+  claim if succeeds {
+    every later in 0..result.size {
+      every earlier in 0..later { result[earlier].name != result[later].name }
+    }
+  }
+
+  claim if succeeds {
+    every scene in result {
+      named = rows.filter(row => row.scene_name() == scene.name)
+      identical(scene.points, named.map(row => row.to_point()))
+    }
+  }
+
+  groups = files.flat_map(file => file).group_by(row => row.scene_name()).entry_list()
+  scenes = groups.map(group => Scene(group.key, group.value.map(row => row.to_point())))
+  if scenes.first_where(scene => scene.tells_nothing()) is some(useless) {
+    fail UselessScene { name: useless.name }
   }
 
   scenes

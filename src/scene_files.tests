@@ -2,7 +2,7 @@ const header = "scene,point,east,north,look_east,look_north,look_up,move,sigma\n
 const sound = "{header}S,A,0,0,0,0,1,1,1\n"
 
 fn complaint(text: Str) -> Text {
-  _ = gather(parse(text)) catch e { return "{e}" }
+  _ = gather([parse(text)]) catch e { return "{e}" }
   "accepted"
 }
 
@@ -90,7 +90,7 @@ test "every point is in its own scene, in order, whatever spaces are around the 
       .push(Point { name: "P", east: F64(at), north: 0.0, look: [0.0, 0.0, 1.0], reading })
   }
 
-  scenes = gather(parse(text))
+  scenes = gather([parse(text)])
   expect scenes.map(scene => scene.name) == expected.keys()
   expect scenes.map(scene => scene.points) == expected.values()
 }

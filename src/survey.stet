@@ -55,16 +55,16 @@ fn Row.to_station(self) -> Station {
   Station { name: @station, east: @east, north: @north, readings }
 }
 
-pub fn parse(text: Str) -> Survey {
-  // Each row after the header gives one station, unless all of its cells are empty.
-  spec file = csv.without_bom(text, true)
-  claim if succeeds {
-    csv.filled_rows(csv.after_records(file, ',', false, 1), ',')
-      <= result.size
-      < csv.table_of(file, ',').size
-  }
+// Each row after the header gives one record, unless all of its cells are empty.
+pub spec fn is_read_whole(text: Str, record_count: Int) -> Bool {
+  file = csv.without_bom(text, true)
+  filled_count = csv.filled_rows(csv.after_records(file, ',', false, 1), ',')
+  filled_count <= record_count < csv.table_of(file, ',').size
+    and hides_no_station(csv.table_of(file, ','))
+}
 
-  claim if succeeds { hides_no_station(csv.table_of(file, ',')) }
+pub fn parse(text: Str) -> Survey {
+  claim if succeeds { is_read_whole(text, result.size) }
 
   rows = csv.decode<Row>(text, ',', csv.RecordOptions { trim_cells: true })
   refuse_hidden_stations(text)
