@@ -40,6 +40,7 @@ A survey is a CSV file with these columns, in any order. Each sigma is one stand
 
 | Option | Meaning |
 |-|-|
+| `--scenes` | A file of radar scenes or levelling, as below. It may be repeated. Give a survey, scenes or both. |
 | `--elastic` | The elastic constant. In Mogi's model it's (1 − ν) / π, or 0.2387 for a Poisson's ratio of 0.25. |
 | `--east`, `--north`, `--depth`, `--volume` | Bounds, as `LOW:HIGH`. Equal ends fix a value. Depths must be above zero. |
 | `--margin` | Refuse if a distinct solution's misfit is at most this much above the best. A tie, which is a gap of at most 1e-9 × (1 + the best misfit), is within any margin. |
@@ -55,18 +56,66 @@ The surveys are made up. With the options above:
 | surveys/twin-peaks.csv | Two equal sources, 8 km apart | Refused, with both rivals shown |
 | surveys/huddle.csv | 1e6 m³, 4,000 m under three stations that almost touch | Accepted, but the data can't determine the covariance |
 
+## Radar and levelling
+These give one number per point, along one direction, from a zero that's unknown. Put them in a scenes file, which is a CSV file with these columns, in any order:
+
+    scene,point,east,north,look_east,look_north,look_up,move,sigma
+
+The look is a unit vector from the ground toward the satellite, or 0,0,1 for levelling, so a move is positive toward the satellite, or upward. Rows with the same scene name form one scene, whichever file they're in. A point's prediction is the ground's movement along its look, plus its scene's offset. Each scene gets the offset that fits best, so it needs at least two points that differ in place or look.
+
+surveys/radar.csv is made up from the same source as caldera.csv, with noise and offsets of −0.012 and 0.031:
+
+    tmp/main --scenes surveys/radar.csv --elastic 0.2387 --margin 4 \
+        --east -8000:8000 --north -8000:8000 --depth 200:10000 --volume 0:1e8
+
+It prints:
+
+    Accepted: no other solution was found within 4 of the best misfit.
+
+     east   north   depth  volume change   misfit  searches
+    374.3  -233.7  2475.6    1.94369e+06  27.2018       135
+
+    depth standard deviation        168.279
+    volume standard deviation       160682
+    depth-volume covariance         2.53221e+07
+    depth-volume correlation        0.936493
+    extra volume per unit of depth  894.213
+
+    Scenes, with each worst point's (predicted - measured) / uncertainty:
+    scene       points      offset   misfit  worst point  error
+    ascending       16  -0.0117185  10.5669  A13          -1.52
+    descending      16   0.0312515  16.6349  D1           -2.41
+
+    The next best solution has a misfit of 631.357.
+
+    Noise alone would give a misfit of about 26.
+    Searches: 256 finished.
+
+### Stations that share an unknown shift
+A survey's stations have no offset, so if their reference moved, the fit is biased, and usually with no warning. Enter such stations as three scenes instead, one for each direction, and leave them out of the survey. The first station of caldera.csv would become:
+
+    scene,point,east,north,look_east,look_north,look_up,move,sigma
+    gps east,SUMMIT,0,0,1,0,0,-0.0063,0.002
+    gps north,SUMMIT,0,0,0,1,0,0.0088,0.002
+    gps up,SUMMIT,0,0,0,0,1,0.0744,0.005
+
+With the other stations added in the same way, the three offsets are the shift that they all share. If a movement wasn't measured, leave out its row, since a point counts as a measurement whatever its sigma.
+
 ## How it works
-- **Searching.** Half the starting points are spread through the bounds, and half lie under stations. Each search takes damped Newton steps, and has finished only when the slopes and curvature show a minimum. 250,000 stations take about 16 seconds on four cores.
+Points count as stations wherever this speaks of the nearest station, or of looking under stations.
+
+- **Searching.** Half the starting points are spread through the bounds, and half lie under stations. Each search takes damped Newton steps, and has finished only when the slopes and curvature show a minimum. 250,000 stations take about 16 seconds on four cores, and points take about as long, or up to three times that if every scene has just two.
+- **Offsets.** Like the volume change, they're solved for directly at each step, so the searches have no more unknowns however many scenes there are.
 - **No source.** Where no allowed volume change helps, a search has no slope to follow. So up to 1,024 positions are probed for one where some does, ending with those under the stations that rose and sank most clearly, and the first search moves there, as does any that may be on a saddle. Other searches that a bound holds at zero finish with no source, which can be a rival.
 - **Distinctness.** Two fits are the same if their positions differ by at most 0.1% of the distance to the nearest station, and their volume changes by at most 0.1%. Fits with no volume change are all the same.
-- **Covariance.** It comes from the model as linearized at the fit, and allows for the uncertainty in east and north. It takes your sigmas as given, and isn't rescaled by the misfit. With few measurements it can understate the depth's uncertainty severalfold. To check a depth, fix it with `--depth` and compare the misfits.
+- **Covariance.** It comes from the model as linearized at the fit, and allows for the uncertainty in east, north and the offsets. It takes your sigmas as given, and isn't rescaled by the misfit. With few measurements it can understate the depth's uncertainty severalfold. To check a depth, fix it with `--depth` and compare the misfits.
 
 ## What's proved and what's tested
 The numbers are those of the rules in NOTES.md. The proofs cover runs that end, and rely on the libraries' own claims. That the program ends, and doesn't crash, is only tested.
 
 **1. The fit that you're shown**
-- Proved: every search's source is within the bounds that you gave, and its misfit is the one that the program's formula gives for that source, your stations and your elastic constant.
-- Only tested: that the formula is the one above, against a separate plain version. Also that the rounded numbers in the printed table are in bounds, and agree with it.
+- Proved: every search's source is within the bounds that you gave, and its misfit is the one that the program's formula gives for that source, your stations, your scenes and your elastic constant.
+- Only tested: that the formula is the one above, with the best offsets, against a separate plain version. Also that the rounded numbers in the printed table are in bounds, and agree with it.
 
 **2. Accepting and refusing**
 - Proved: when a fit is accepted, no finished search did better, or found a distinct fit that's within your margin or ties with it. No unfinished search ended at a better, distinct fit.
@@ -74,10 +123,10 @@ The numbers are those of the rules in NOTES.md. The proofs cover runs that end, 
 - Proved: a refusal has at least two rivals, all distinct, and within the margin of the best or tied with it. Every such finished search is the same as one of them.
 - Proved: the verdict is reached on all the searches that were run with your options, just as they ended.
 - Proved: the printed report has a table with a row for the accepted fit, or for each rival. Exit codes 0, 3 and 4 agree with the verdict. That any search finishes, and so that a fit is ever accepted, is only tested.
-- Only tested: that a tie is wide enough for real searches' rounding, what each row says, and the report's other words and diagnostics.
+- Only tested: that a tie is wide enough for real searches' rounding, what each row says, and the report's other words and diagnostics, including the table of scenes. Also that a flat valley is refused, as when the offsets hide every allowed source.
 
 **3. Counting a solution once**
-- Proved: two fits count as the same exactly when they pass the test for distinctness above, measured to the survey's own stations. Two fits of one source are never distinct. A swelling source is never the same as a shrinking one or as no source, for volume changes of 1e-50 to 1e50.
+- Proved: two fits count as the same exactly when they pass the test for distinctness above, measured to your own stations and points. Two fits of one source are never distinct. A swelling source is never the same as a shrinking one or as no source, for volume changes of 1e-50 to 1e50.
 - Proved: each finished search is counted under exactly one solution, the best that it's the same as. No unfinished search is counted.
 - Only tested: the formula for a distance, which the proofs share with the code. Also that 0.1% is wide enough for real searches that reach one minimum, in other units and at other origins too.
 
@@ -91,11 +140,15 @@ The numbers are those of the rules in NOTES.md. The proofs cover runs that end, 
 - Proved: there are no numbers for a fit with no volume change, a fixed depth or volume, or a free parameter on a bound. None of those is given as the reason unless it's true.
 - Proved: the variances and covariance are the depth and volume entries of the inverse that the program's solver gives, with east and north as unknowns unless they're fixed.
 - Checked on every call, and otherwise reported as undetermined: the numbers are finite, the deviations are above zero, the correlation is from −1 to 1, and the depth's deviation is less than the depth.
-- Only tested: the derivatives and the solver, and so the numbers themselves, against a plain version and the scatter of 4,000 noisy refits. Also when the matrix counts as singular or the depth or the place as unresolved, and that a source ten deviations shallower fits clearly worse.
+- Only tested: the derivatives and the solver, and so the numbers themselves, against a plain version and the scatter of 4,000 noisy refits, for stations and for scenes. Also when the matrix counts as singular or the depth or the place as unresolved, and that a source ten deviations shallower fits clearly worse.
 
-**6. Reading the survey**
-- Proved: there's no report unless the survey was accepted, and then the report uses all of its stations. There are at least as many as the rows after the header that have a filled cell, and no more than all the rows after it.
-- Checked on every call: each number is finite, each sigma is above zero, and no cell has a line break and enough commas to be a station that stray quotes swallowed.
-- Only tested: that each number is read from the right cell, that other damage and bad options are refused, and that a sound survey is accepted.
+**6. Reading the survey and the scenes**
+- Proved: there's no report unless every file that you gave was accepted, and then the report uses all of their stations and points. A file has at least as many as the rows after its header that have a filled cell, and no more than all the rows after it.
+- Proved: each point is in the one scene that has its name, whichever file it's in, and a scene has no other points.
+- Checked on every call: each number is finite, each sigma is above zero, each look's length is within its limits, no scene's name is blank, no scene's points all share one place and look, and no cell has a line break and enough commas to be a row that stray quotes swallowed.
+- Only tested: that each number is read from the right cell, that spaces around a scene's name are ignored, the order of the scenes, that other damage and bad options are refused, and that sound files are accepted.
+
+**7. A scene's unknown zero**
+- Only tested: that a constant added to a scene's moves changes nothing but its offset, on whole reports of drawn scenes, and that equal moves show no movement.
 
 Nothing guarantees that the searches find every minimum. If only a few reached a solution that matters, raise `--starts`.

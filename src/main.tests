@@ -7,6 +7,7 @@ import ./scene { Scene }
 
 const caldera: [u8] = embed "../surveys/caldera.csv"
 const twin_peaks: [u8] = embed "../surveys/twin-peaks.csv"
+const radar: [u8] = embed "../surveys/radar.csv"
 const huddle: [u8] = embed "../surveys/huddle.csv"
 
 const header = "station,east,north,move_east,move_north,move_up,sigma_east,sigma_north,sigma_up\n"
@@ -661,5 +662,55 @@ test "a straight line of levels can't tell a deep source from one to the side" w
     line = List.filled_by(9, at => (1500.0 * F64(at - 4), 1000.0))
     problem = made_up.scene_alone(made_up.exact_scene(made_up.chamber, line))
     expect invert_problem(problem, roomy, 0.0).exit_code == 3
+  })
+}
+
+test "README.md's radar example prints what it says" with scenarios {
+  with_tool(() => {
+    text = radar.utf8() else panic("it's text")
+    expect invert_scenes([text], "--volume 0:1e8") == accepted("""
+      Accepted: no other solution was found within 4 of the best misfit.
+
+       east   north   depth  volume change   misfit  searches
+      374.3  -233.7  2475.6    1.94369e+06  27.2018       135
+
+      depth standard deviation        168.279
+      volume standard deviation       160682
+      depth-volume covariance         2.53221e+07
+      depth-volume correlation        0.936493
+      extra volume per unit of depth  894.213
+
+      Scenes, with each worst point's (predicted - measured) / uncertainty:
+      scene       points      offset   misfit  worst point  error
+      ascending       16  -0.0117185  10.5669  A13          -1.52
+      descending      16   0.0312515  16.6349  D1           -2.41
+
+      The next best solution has a misfit of 631.357.
+
+      Noise alone would give a misfit of about 26.
+      Searches: 256 finished.
+
+      """)
+  })
+}
+
+// This follows README.md's advice for stations that share an unknown shift.
+test "three scenes undo a shift that all the stations share" with scenarios {
+  with_tool(() => {
+    scenes = [
+      ("east", [1.0, 0.0, 0.0], -0.003),
+      ("north", [0.0, 1.0, 0.0], 0.005),
+      ("up", [0.0, 0.0, 1.0], 0.008),
+    ].map(((name, look, shift)) => {
+      exact = made_up.exact_scene(made_up.chamber, made_up.network, look)
+      Scene(name, made_up.shifted(exact, shift).points)
+    })
+
+    run = invert_problem(Problem { stations: [], scenes, elastic: made_up.elastic }, roomy, 4.0)
+    expect run.exit_code == 0
+    expect shown_fits(run.stdout, roomy)[0].source == made_up.chamber
+    expect run.stdout.contains("east        6  -0.003")
+    expect run.stdout.contains("north       6   0.005")
+    expect run.stdout.contains("up          6   0.008")
   })
 }
