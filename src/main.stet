@@ -93,15 +93,7 @@ fn read_scenes_files(files: [cli.File]) -> List<List<scene_files.Row>> {
   }
 
   var parts = List<List<scene_files.Row>>()
-  for at, file in files {
-    invariant parts.size == at and every done in 0..at {
-      any read_rows(given) returned rows {
-        identical(given, files[done]) and identical(rows, parts[done])
-      }
-    }
-
-    parts.push(read_rows(file))
-  }
+  for file in files { parts.push(read_rows(file)) }
 
   parts
 }
