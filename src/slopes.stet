@@ -1,5 +1,4 @@
 // The misfit's exact first and second derivatives by a source's four parameters.
-import arrays
 import ./matrix { Matrix, Vector }
 import ./model { Problem, Source, Triple, dot, length }
 import ./scene { Mean, Point, Scene }
@@ -55,7 +54,7 @@ fn Slopes.add_scene(edit self, scene: Scene, source: Source, elastic: F64) {
     // An error that's only rounding could make a flat valley of exact fits look like a saddle.
     is_exact = error.abs() <= 16.0 * F64.epsilon() * (source.volume * derivatives[3]).abs()
     pull = if is_exact { 0.0 } else { error * precision }
-    view.add_second_derivatives(edit @hessian, arrays.map(point.look, part => part * pull))
+    view.add_second_derivatives(edit @hessian, scaled(point.look, pull))
     total_pull += pull
   }
 
@@ -63,11 +62,16 @@ fn Slopes.add_scene(edit self, scene: Scene, source: Source, elastic: F64) {
   // make underflow.
   anchor = scene.anchor()
   View.of(source, anchor.place(), elastic)
-    .add_second_derivatives(edit @hessian, arrays.map(anchor.look, part => part * -total_pull))
+    .add_second_derivatives(edit @hessian, scaled(anchor.look, -total_pull))
+}
+
+fn scaled(look: Triple, factor: F64) -> Triple {
+  [look[0] * factor, look[1] * factor, look[2] * factor]
 }
 
 fn mean_derivatives(scene: Scene, source: Source, elastic: F64) -> [Mean; 4] {
-  var means = arrays.map(derivatives_at(scene.anchor(), source, elastic), base => Mean { base })
+  var means = [Mean { base: 0.0 }; 4]
+  for index, base in derivatives_at(scene.anchor(), source, elastic) { means[index].base = base }
   for point in scene.points {
     share = scene.share(point)
     for index, value in derivatives_at(point, source, elastic) { means[index].add(value, share) }
