@@ -1,7 +1,7 @@
 # Notes
 
 ## Open questions about the spec
-None.
+- What should `--rescale` show when the fit has no scatter to scale by? That's when there are no more measurements than free parameters, or the fit is exact. For now the report says that the data can't determine the covariance, by rule 5. It could show the unscaled numbers instead, but those rest on sigmas that the user has said not to trust.
 
 ## Rules that must always hold
 1. The misfit that I'm shown is the spec's misfit for that source, and the source is inside my bounds.
@@ -11,6 +11,7 @@ None.
 5. An accepted fit tells me how uncertain depth and volume are and how they trade off, or says that the data can't determine it. It never makes up a number.
 6. A damaged survey or scenes file is refused, and no station or point is silently left out.
 7. Adding one constant to all of a scene's moves changes only that scene's offset. Apart from rounding, it never changes the verdict, source, misfit, covariance or warnings.
+8. `--rescale` never changes the source, misfit, verdict, warnings or exit code.
 
 Every rule that must hold for stations holds for a scene's points too.
 
@@ -48,3 +49,8 @@ Every rule that must hold for stations holds for a scene's points too.
 - A scenes file is read as strictly as a survey, and has to have a point. A blank scene name is refused too, and so is a look whose length is outside 0.99 to 1.01. Other looks are used as given. The message names the file, and the line if there is one.
 - A scene whose points all share one place and look is refused, by name.
 - An accepted report lists the scenes in order of first appearance. Of points whose errors are equal in size at two decimals, the first is shown as the worst.
+
+### Rescaling
+- `--rescale` multiplies an accepted fit's covariance by the best misfit over the misfit that noise alone would give, whether that's above or below 1. The table's last row is the square root of that ratio. Nothing outside the covariance's section changes.
+- Whether the depth or the place is too uncertain for a covariance goes by the scaled variances. So the option can take the table away, or bring one where there was none.
+- With no more measurements than free parameters, or an exact fit, the data can't determine the scaled covariance. A fit is exact if its misfit is too small for a search to tell from zero, which usually means errors of about a billionth of the movements. No source, a bound or a singular matrix is given as the reason first.
