@@ -229,3 +229,29 @@ test "no search stalls among the exact fits to two points" {
     expect descend(problem, roomy, any_source(edit rng), 500) is :finished(_)
   }
 }
+
+test "a fit is exact if the data has no noise, whatever the size of the sigmas" (seed: u32) {
+  var rng = random.new(seed)
+  factor = 10.0.pow(12.0 * rng.float() - 6.0)
+  truth = any_source(edit rng)
+  exact = each(
+    exact_survey(truth, network),
+    made_up.scene_alone(made_up.shifted(made_up.exact_scene(truth, network), 0.03)),
+  )
+
+  noisy = each(noisy_survey(edit rng, truth, 4), made_up.noisy_scenes(edit rng, truth, 7))
+  for (given, expected) in [(exact, true), (noisy, false)] {
+    problem = made_up.with_sigmas_times(given, factor)
+    near = nudged(truth, Int(Parameter.depth), 5.0)
+    :finished(fit) = descend(problem, roomy, near, 500) else panic("the search didn't finish")
+    expect is_exact(problem, roomy, fit) == expected
+  }
+}
+
+test "a reading with a tiny sigma doesn't make a noisy fit look exact" {
+  var problem = exact_survey(chamber, network)
+  problem.stations[0].readings[2].uncertainty = 1e-12
+  problem.stations[3].readings[2].movement += 0.002
+  fit = Fit.at(problem, chamber) else panic("it doesn't overflow")
+  expect not is_exact(problem, roomy, fit)
+}

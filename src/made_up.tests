@@ -168,6 +168,20 @@ pub fn shifted(scene: Scene, constant: F64) -> Scene {
   with_readings(scene, (_, reading) => Reading { ..reading, movement: reading.movement + constant })
 }
 
+pub fn with_sigmas_times(take problem: Problem, factor: F64) -> Problem {
+  for edit station in problem.stations {
+    for edit reading in station.readings { reading.uncertainty *= factor }
+  }
+
+  for edit scene in problem.scenes {
+    scene = with_readings(scene, (_, reading) => {
+      Reading { ..reading, uncertainty: reading.uncertainty * factor }
+    })
+  }
+
+  problem
+}
+
 // Returns levels or a radar scene of this source, with scattered points, uneven looks and
 // uncertainties, noise and an offset.
 pub fn noisy_scene(edit rng: random.Rng, source: Source, name: Str, point_count: Int) -> Scene {
