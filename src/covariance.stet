@@ -1,5 +1,6 @@
 // How uncertain a fit's depth and volume change are, and how they trade off.
 import ./bounds { Bounds }
+import ./fit { Misfit }
 import ./matrix { Mask, Matrix }
 import ./model { Parameter, Problem, Source }
 import ./slopes { Slopes }
@@ -18,12 +19,20 @@ pub fn Covariance.correlation(self) -> F64 {
 // Returns how much more volume change best makes up for each unit of extra depth.
 pub fn Covariance.volume_per_depth(self) -> F64 { @depth_volume / @depth_variance }
 
+// A fit's misfit, beside the one that noise alone would give if the sigmas were right.
+pub data Scatter { misfit: Misfit, noise_misfit: Int, is_exact: Bool }
+
+pub fn Scatter.ratio(self) -> F64 { @misfit / F64(@noise_misfit) }
+
 // Why the data can't determine the covariance.
 pub type Undetermined =
   | no_source
   | fixed(Parameter)
   | on_bound(Parameter)
   | singular
+  // These two leave no scatter to scale by.
+  | too_few_measurements
+  | exact_fit
   // One standard deviation reaches the surface, so a linear estimate is no guide.
   | depth_unresolved
   // The source could lie so far to one side that a linear estimate understates the depth's doubt.
@@ -34,8 +43,14 @@ pub type Undetermined =
 const max_variance_inflation = 1e10
 
 // Returns the covariance of the model as linearized at this source. It allows for the uncertainty
-// in the offsets, and in east and north unless they're fixed. It takes the sigmas as given.
-pub fn estimate(problem: Problem, bounds: Bounds, source: Source) -> Covariance {
+// in the offsets, and in east and north unless they're fixed. It's scaled to the scatter if there
+// is one, and otherwise takes the sigmas as given.
+pub fn estimate(
+  problem: Problem,
+  bounds: Bounds,
+  source: Source,
+  scatter: Scatter? = none,
+) -> Covariance {
   require bounds.has(source)
 
   // No number is given that couldn't be a covariance, or that a bound and not the data decided.
@@ -55,40 +70,61 @@ pub fn estimate(problem: Problem, bounds: Bounds, source: Source) -> Covariance 
       and (is_inside(bounds, source, :north) or bounds.north.is_fixed())
   }
 
-  // The numbers are entries of the information's inverse, taken over all that isn't fixed.
+  // The numbers are entries of the information's inverse, taken over all that isn't fixed, and all
+  // scaled alike.
   spec information = Slopes.at(problem, source).information
   spec unknowns = [not bounds.east.is_fixed(), not bounds.north.is_fixed(), true, true]
   claim if succeeds {
     matrix.solve(information, [0.0, 0.0, 1.0, 0.0], unknowns) is some(by_depth)
       and matrix.solve(information, [0.0, 0.0, 0.0, 1.0], unknowns) is some(by_volume)
-      and result.depth_variance == by_depth[2]
-      and result.depth_volume == by_depth[3]
-      and result.volume_variance == by_volume[3]
+      and result.depth_variance == scaled(by_depth[2], scatter)
+      and result.depth_volume == scaled(by_depth[3], scatter)
+      and result.volume_variance == scaled(by_volume[3], scatter)
   }
 
-  // The source and the bounds are never blamed falsely.
+  // It's never scaled by a scatter that the data can't show.
+  claim if succeeds and scatter is some(shown) { shown.noise_misfit > 0 and not shown.is_exact }
+
+  // The source, the bounds and the scatter are never blamed falsely.
   claim (fails :no_source) == (source.volume == 0.0)
   claim if fails :fixed(parameter) { bounds.intervals()[Int(parameter)].is_fixed() }
   claim if fails :on_bound(parameter) { not is_inside(bounds, source, parameter) }
+  claim if fails :too_few_measurements { scatter is some(shown) and shown.noise_misfit <= 0 }
+  claim if fails :exact_fit { scatter is some(shown) and shown.is_exact }
 
   if source.volume == 0.0 { fail Undetermined.no_source }
 
   is_free = free_parameters(bounds, source)
   inverse = invert(Slopes.at(problem, source).information, is_free) else fail Undetermined.singular
+
+  // The scaling comes before the tests below, since they judge the numbers that are shown.
+  factor = variance_factor(scatter)
   (depth, volume) = (Int(Parameter.depth), Int(Parameter.volume))
   covariance = Covariance {
-    depth_variance: inverse[depth][depth],
-    volume_variance: inverse[volume][volume],
-    depth_volume: inverse[depth][volume],
+    depth_variance: Positive.of(inverse[depth][depth] * factor) else fail Undetermined.singular,
+    volume_variance: Positive.of(inverse[volume][volume] * factor) else fail Undetermined.singular,
+    depth_volume: inverse[depth][volume] * factor,
   }
 
   if not covariance.is_possible() { fail Undetermined.singular }
   if covariance.depth_deviation() >= source.depth { fail Undetermined.depth_unresolved }
-  if sideways_rise(inverse, problem.reach(source)) > covariance.depth_deviation() {
+  if sideways_rise(inverse, problem.reach(source)) * factor > covariance.depth_deviation() {
     fail Undetermined.place_unresolved
   }
 
   covariance
+}
+
+fn variance_factor(scatter: Scatter?) -> F64 {
+  shown = scatter else return 1.0
+  if shown.noise_misfit <= 0 { fail Undetermined.too_few_measurements }
+  if shown.is_exact { fail Undetermined.exact_fit }
+  shown.ratio()
+}
+
+// This is README.md's rule for rescaling. Keep it separate from `variance_factor`, which it checks.
+spec fn scaled(entry: F64, scatter: Scatter?) -> F64 {
+  if scatter is some(shown) { entry * (shown.misfit / F64(shown.noise_misfit)) } else { entry }
 }
 
 // A source that moves sideways has to rise to keep its distance from the stations. A linear

@@ -216,25 +216,29 @@ test "under a line of stations, it's given until the sideways movements are too 
   expect_plain_answer(problem, roomy, chamber, [:east, :north])
 }
 
+// The plain version scales no covariance. It's just given the sigmas that the scatter implies.
 fn expect_plain_answer(
   problem: Problem,
   bounds: Bounds,
   source: Source,
   unknown_place: [Parameter],
+  scatter: Scatter? = none,
 ) {
-  plain = plain_covariance(problem, source, unknown_place)
+  factor = scatter.map(shown => (shown.misfit / F64(shown.noise_misfit)).sqrt()) else 1.0
+  implied = made_up.with_sigmas_times(problem, factor)
+  plain = plain_covariance(implied, source, unknown_place)
   if plain.depth_variance >= source.depth * source.depth {
-    expect estimate(problem, bounds, source) fails :depth_unresolved
+    expect estimate(problem, bounds, source, scatter) fails :depth_unresolved
     return
   }
 
-  rise = plain_place_variance(problem, source, unknown_place) / (2.0 * problem.reach(source))
+  rise = plain_place_variance(implied, source, unknown_place) / (2.0 * problem.reach(source))
   if rise > plain.depth_variance.sqrt() {
-    expect estimate(problem, bounds, source) fails :place_unresolved
+    expect estimate(problem, bounds, source, scatter) fails :place_unresolved
     return
   }
 
-  covariance = estimate(problem, bounds, source)
+  covariance = estimate(problem, bounds, source, scatter)
   scale = (plain.depth_variance * plain.volume_variance).sqrt()
   expect is_close(covariance.depth_variance, plain.depth_variance, 1e-5)
   expect is_close(covariance.volume_variance, plain.volume_variance, 1e-5)
@@ -289,4 +293,51 @@ test "it says why it can't be determined" {
     :volume
   )
   expect estimate(exact_survey(chamber, network, 0.5), roomy, chamber) fails :depth_unresolved
+}
+
+fn scatter_of(misfit: Misfit, noise_misfit: Int) -> Scatter {
+  Scatter { misfit, noise_misfit, is_exact: false }
+}
+
+test "scaling to a scatter is the same as having had the right sigmas" (seed: u32) {
+  var rng = random.new(seed)
+  source = made_up.any_source(edit rng)
+  right = each(noisy_survey(edit rng, source, 5), made_up.noisy_scenes(edit rng, source, 7))
+  factor = 10.0.pow(6.0 * rng.float() - 3.0)
+  stated = made_up.with_sigmas_times(right, 1.0 / factor)
+  scatter = scatter_of(11.0 * factor * factor, 11)
+  expect_plain_answer(stated, roomy, source, [:east, :north], scatter)
+}
+
+test "the scaled variances decide whether the depth is resolved" {
+  (precise, vague) = (exact_survey(chamber, network), exact_survey(chamber, network, 0.5))
+  expect estimate(precise, roomy, chamber, scatter_of(1e6, 14)) fails :depth_unresolved
+  expect estimate(vague, roomy, chamber, scatter_of(1e-4, 14)).depth_deviation() < 100.0
+}
+
+test "the scaled variances decide whether the place is resolved" {
+  places = List.filled_by(7, at => (2000.0 * F64(at - 3), chamber.north))
+  var right = exact_survey(chamber, places)
+  sideways = 0.005 * 1.2.powi(each(0..20))
+  for edit station in right.stations {
+    for axis in 0..2 { station.readings[axis].uncertainty = sideways }
+  }
+
+  factor = each(0.1, 10.0)
+  stated = made_up.with_sigmas_times(right, 1.0 / factor)
+  scatter = scatter_of(17.0 * factor * factor, 17)
+  expect_plain_answer(stated, roomy, chamber, [:east, :north], scatter)
+}
+
+test "with no scatter to scale by, it can't be determined" {
+  problem = exact_survey(chamber, network)
+  exact = Scatter { misfit: each(0.0, 1e-20), noise_misfit: 14, is_exact: true }
+  expect estimate(problem, roomy, chamber, exact) fails :exact_fit
+  expect estimate(problem, roomy, chamber, scatter_of(3.0, each(0, -1))) fails :too_few_measurements
+  expect estimate(problem, roomy, Source { ..chamber, volume: 0.0 }, exact) fails :no_source
+}
+
+test "a scatter that takes a variance beyond floating point gives no number" {
+  scatter = scatter_of(each(5e-324, 1e308), 14)
+  expect estimate(exact_survey(chamber, network), roomy, chamber, scatter) fails :singular
 }

@@ -143,6 +143,8 @@ fn explain(reason: Undetermined) -> Text {
     :fixed(parameter) => "--{parameter.name} fixes the {parameter.name}"
     :on_bound(parameter) => "the fit rests on a bound of --{parameter.name}"
     :singular => "some change of the source leaves the predictions all but unchanged"
+    :too_few_measurements => "there are too few measurements to show a scatter for --rescale"
+    :exact_fit => "the fit is exact, so it shows no scatter for --rescale"
     :depth_unresolved => "the depth's standard deviation would exceed the depth itself"
     :place_unresolved => "the source could lie well to one side, at quite another depth"
   }
