@@ -44,10 +44,15 @@ fn Report.measurement_count(self) -> Int {
   }) + @problem.scenes.sum(scene => scene.points.size)
 }
 
-fn Report.fit_quality(self, best: Fit) -> Text {
+// The degrees of freedom, which is the misfit that noise alone would give.
+fn Report.freedom(self) -> Int {
   free_count = @bounds.intervals().count(interval => not interval.is_fixed())
   offset_count = @problem.scenes.size
-  freedom = @measurement_count() - free_count - offset_count
+  @measurement_count() - free_count - offset_count
+}
+
+fn Report.fit_quality(self, best: Fit) -> Text {
+  freedom = @freedom()
   if freedom <= 0 {
     return "Warning: there are too few measurements to test the model.\n"
   }

@@ -19,6 +19,10 @@ import ./verdict { Verdict, decide }
 // look_north, look_up, move and sigma. Each scene gets an unknown offset. Give a survey, scenes or
 // both.
 //
+// Use --rescale if your sigmas are only good in proportion to each other. It multiplies the
+// covariance by the best misfit over the misfit that noise alone would give, and changes nothing
+// else.
+//
 // Exits with 0 for an accepted fit, 2 for bad input, 3 for rival solutions, and 4 if unfinished
 // searches leave no answer.
 data Options {
@@ -30,6 +34,7 @@ data Options {
   depth: Interval,  // bounds on its depth, above zero
   volume: Interval,  // bounds on its volume change
   margin: Misfit,  // refuse if another solution is this close to the best misfit
+  rescale: Bool,  // scale the covariance to the scatter that the fit shows
   starts: Count = default_effort.starts,  // how many searches to run
   max_steps: Count = default_effort.max_steps,  // leave a search unfinished after this many steps
   seed: Int = default_effort.seed,  // chooses the starting points
@@ -125,6 +130,7 @@ spec fn answers(report: Report, options: Options, problem: Problem) -> Bool {
     and report.problem.elastic == options.elastic
     and report.bounds.intervals() == [options.east, options.north, options.depth, options.volume]
     and report.margin == options.margin
+    and report.rescale == options.rescale
     and report.searches.size == options.starts
     and identical(report.searches, search_all(report.problem, report.bounds, effort))
     and identical(report.verdict, decide(report.searches, options.margin))
@@ -171,7 +177,15 @@ fn main() -> u8 {
   effort = Effort { starts: options.starts, max_steps: options.max_steps, seed: options.seed }
   searches = search_all(problem, bounds, effort)
   verdict = decide(searches, options.margin)
-  report = Report { problem, bounds, margin: options.margin, searches, verdict }
+  report = Report {
+    problem,
+    bounds,
+    margin: options.margin,
+    rescale: options.rescale,
+    searches,
+    verdict,
+  }
+
   Console.print(report.render().trim_end())
   exit_code(report.verdict)
 }

@@ -714,3 +714,237 @@ test "three scenes undo a shift that all the stations share" with scenarios {
     expect run.stdout.contains("up          6   0.008")
   })
 }
+
+// The sigmas are 0.4 of the noise that the survey was made with.
+const overconfident = caldera.replace("0.002,0.002,0.005", "0.0008,0.0008,0.002")
+
+const rescaled_report = """
+  Accepted: no other solution was found within 4 of the best misfit.
+
+   east   north   depth  volume change   misfit  searches
+  267.5  -221.2  2562.9    2.04042e+06  123.545       256
+
+  depth standard deviation        144.204
+  volume standard deviation       176020
+  depth-volume covariance         2.38763e+07
+  depth-volume correlation        0.940646
+  extra volume per unit of depth  1148.18
+  deviations scaled by            2.48541
+
+  Stations that fit worst, as (predicted - measured) / uncertainty:
+  station   east  north     up
+  PASS     -1.38  -0.78  -5.93
+  LAKE      3.21   3.56  -0.35
+  FARM      0.23   0.49   4.00
+
+  Noise alone would give a misfit of about 20.
+  Warning: the best misfit is far above that. Check the model, bounds and uncertainties.
+  Searches: 256 finished.
+
+  """
+
+test "--rescale widens the deviations if the misfit is above the noise's" with scenarios {
+  with_tool(() => {
+    expect invert(overconfident, "{narrow} --starts 256 --rescale") == accepted(rescaled_report)
+  })
+}
+
+test "without --rescale, the sigmas are taken as given" with scenarios {
+  with_tool(() => {
+    table = """
+      depth standard deviation        58.0204
+      volume standard deviation       70821.4
+      depth-volume covariance         3.8652e+06
+      depth-volume correlation        0.940646
+      extra volume per unit of depth  1148.18
+      """
+
+    expected = rescaled_report.replace(rescaled_report.lines()[5..11].join("\n"), table)
+    expect invert(overconfident, "{narrow} --starts 256") == accepted(expected)
+  })
+}
+
+test "--rescale narrows the deviations if the misfit is below the noise's" with scenarios {
+  with_tool(() => {
+    timid = caldera.replace("0.002,0.002,0.005", "0.004,0.004,0.01")
+    expect invert(timid, "{narrow} --starts 256 --rescale") == accepted("""
+      Accepted: no other solution was found within 4 of the best misfit.
+
+       east   north   depth  volume change   misfit  searches
+      267.5  -221.2  2562.9    2.04042e+06  4.94181       256
+
+      depth standard deviation        144.204
+      volume standard deviation       176020
+      depth-volume covariance         2.38763e+07
+      depth-volume correlation        0.940646
+      extra volume per unit of depth  1148.18
+      deviations scaled by            0.497082
+
+      Stations that fit worst, as (predicted - measured) / uncertainty:
+      station   east  north     up
+      PASS     -0.28  -0.16  -1.19
+      LAKE      0.64   0.71  -0.07
+      FARM      0.05   0.10   0.80
+
+      Noise alone would give a misfit of about 20.
+      Searches: 256 finished.
+
+      """)
+  })
+}
+
+fn overconfident_radar() -> Text {
+  (radar.utf8() else panic("it's text")).replace(",0.002\n", ",0.001\n")
+}
+
+test "--rescale counts each scene's offset as a free parameter" with scenarios {
+  with_tool(() => {
+    expect invert_scenes([overconfident_radar()], "{narrow} --rescale") == accepted("""
+      Accepted: no other solution was found within 4 of the best misfit.
+
+       east   north   depth  volume change   misfit  searches
+      374.3  -233.7  2475.6    1.94369e+06  108.807       256
+
+      depth standard deviation        172.124
+      volume standard deviation       164353
+      depth-volume covariance         2.64926e+07
+      depth-volume correlation        0.936493
+      extra volume per unit of depth  894.213
+      deviations scaled by            2.0457
+
+      Scenes, with each worst point's (predicted - measured) / uncertainty:
+      scene       points      offset   misfit  worst point  error
+      ascending       16  -0.0117185  42.2675  A13          -3.04
+      descending      16   0.0312515  66.5397  D1           -4.83
+
+      Noise alone would give a misfit of about 26.
+      Warning: the best misfit is far above that. Check the model, bounds and uncertainties.
+      Searches: 256 finished.
+
+      """)
+  })
+}
+
+test "--rescale counts no fixed parameter, and no movement that's left out" with scenarios {
+  with_tool(() => {
+    partial = header + """
+      SUMMIT,0,0,-0.0063,0.0088,0.0744,0.001,0.001,0.003
+      RIM,2000,500,0.0256,0.009,0.0401,0.001,0.001,0.003
+      LAKE,-1500,1800,-0.0194,0.0164,0.0251,0.001,0.001,0.003
+      RIDGE,-2500,-1000,0,0,0.0165,1000,1000,0.003
+      FARM,900,-3200,0.0047,-0.0234,0.0118,0.001,0.001,0.003
+
+      """
+
+    options = "{narrow} --east 300:300 --north -200:-200 --starts 256 --rescale"
+    expect invert(partial, options) == accepted("""
+      Accepted: no other solution was found within 4 of the best misfit.
+
+       east   north   depth  volume change   misfit  searches
+      300.0  -200.0  2485.8    1.91352e+06  39.7039       256
+
+      depth standard deviation        168.706
+      volume standard deviation       216989
+      depth-volume covariance         3.48149e+07
+      depth-volume correlation        0.951035
+      extra volume per unit of depth  1223.22
+      deviations scaled by            1.89985
+
+      Stations that fit worst, as (predicted - measured) / uncertainty:
+      station   east  north     up
+      SUMMIT   -2.35  -3.04  -0.92
+      LAKE      2.67   2.18  -0.67
+      FARM     -0.23   1.03   2.25
+
+      Noise alone would give a misfit of about 11.
+      Warning: the best misfit is far above that. Check the model, bounds and uncertainties.
+      Searches: 256 finished.
+
+      """)
+  })
+}
+
+test "--rescale scales stations and points together" with scenarios {
+  with_tool(() => {
+    write_file(
+      "survey.csv",
+      header + """
+        SUMMIT,0,0,-0.0063,0.0088,0.0744,0.001,0.001,0.003
+        RIM,2000,500,0.0256,0.009,0.0401,0.001,0.001,0.003
+        LAKE,-1500,1800,-0.0194,0.0164,0.0251,0.001,0.001,0.003
+        RIDGE,-2500,-1000,-0.0234,-0.0057,0.0165,0.001,0.001,0.003
+
+        """,
+    )
+
+    points = scene_header + """
+      ascending,A1,-4500,4500,-0.61,-0.11,0.78,-0.0088,0.001
+      ascending,A3,1500,4500,-0.61,-0.11,0.78,-0.008,0.001
+      ascending,A5,-4500,1500,-0.61,-0.11,0.78,-0.0024,0.001
+      ascending,A7,1500,1500,-0.61,-0.11,0.78,0.0033,0.001
+      ascending,A9,-4500,-1500,-0.61,-0.11,0.78,-0.0005,0.001
+      ascending,A11,1500,-1500,-0.61,-0.11,0.78,0.012,0.001
+      ascending,A13,-4500,-4500,-0.61,-0.11,0.78,-0.0012,0.001
+      ascending,A15,1500,-4500,-0.61,-0.11,0.78,-0.0062,0.001
+
+      """
+
+    expect invert_scenes([points], "survey.csv {narrow} --rescale") == accepted("""
+      Accepted: no other solution was found within 4 of the best misfit.
+
+       east   north   depth  volume change   misfit  searches
+      318.6  -253.0  2572.5    2.01922e+06  65.6509       256
+
+      depth standard deviation        185.872
+      volume standard deviation       238430
+      depth-volume covariance         4.20888e+07
+      depth-volume correlation        0.949712
+      extra volume per unit of depth  1218.26
+      deviations scaled by            2.09206
+
+      Stations that fit worst, as (predicted - measured) / uncertainty:
+      station   east  north     up
+      LAKE      2.91   2.21  -0.59
+      SUMMIT   -2.39  -1.90  -1.41
+      RIM      -0.02   2.46  -0.32
+
+      Scenes, with each worst point's (predicted - measured) / uncertainty:
+      scene      points      offset   misfit  worst point  error
+      ascending       8  -0.0121663  31.8742  A13          -3.09
+
+      Noise alone would give a misfit of about 15.
+      Warning: the best misfit is far above that. Check the model, bounds and uncertainties.
+      Searches: 256 finished.
+
+      """)
+  })
+}
+
+test "a refusal reads the same with --rescale" with scenarios {
+  with_tool(() => {
+    stdout = """
+      Refused: 2 distinct solutions are within 4 of the best misfit.
+
+         east  north   depth  volume change   misfit  searches
+      -3962.3   -6.5  1213.1         203758  76.5806       103
+       3962.1   -6.8  1214.1         204027  76.7377       102
+
+      Noise alone would give a misfit of about 14.
+      Warning: the best misfit is far above that. Check the model, bounds and uncertainties.
+      Searches: 256 finished.
+
+      """
+
+    for option in ["", "--rescale"] {
+      expect invert(twin_peaks, "--volume 0:1e8 --starts 256 {option}")
+        == CommandResult { exit_code: 3, stdout }
+    }
+  })
+}
+
+test "--rescale is in the help, and takes no value" with scenarios {
+  with_tool(() => {
+    expect run_command("--help").stdout.contains("--rescale          scale the covariance")
+    expect invert(caldera, "--rescale=2").exit_code == 2
+  })
+}

@@ -4,8 +4,8 @@ part diagnostics
 import printf
 import unicode
 import ./bounds { Bounds, Interval }
-import ./covariance { Covariance, Undetermined, estimate }
-import ./descent { Search }
+import ./covariance { Covariance, Scatter, Undetermined, estimate }
+import ./descent { Search, is_exact }
 import ./fit { Fit, Misfit }
 import ./model { Problem, Source }
 import ./scene { Scene }
@@ -16,12 +16,13 @@ pub data Report {
   problem: Problem,
   bounds: Bounds,
   margin: Misfit,
+  rescale: Bool = false,
   searches: List<Search>,
   verdict: Verdict,
 }
 
 pub fn Report.render(self) -> Text {
-  claim if @verdict is :accepted(best, _) { result.contains(@covariance_section(best.fit.source)) }
+  claim if @verdict is :accepted(best, _) { result.contains(@covariance_section(best.fit)) }
   claim if @verdict is :accepted(best, _) { result.contains(@solution_table([best])) }
   claim if @verdict is :ambiguous(rivals) { result.contains(@solution_table(rivals)) }
 
@@ -40,7 +41,7 @@ fn Report.acceptance(self, best: Solution, runner_up: Solution?) -> Text {
   var sections: List<Text> = [
     "Accepted: no other solution was found within {@margin} of the best misfit.\n",
     @solution_table([best]),
-    @covariance_section(best.fit.source),
+    @covariance_section(best.fit),
   ]
 
   if not @problem.stations.is_empty() { sections.push(@worst_stations(best.fit.source)) }
@@ -111,28 +112,43 @@ fn Report.solution_table(self, solutions: [Solution]) -> Text {
   unicode.format_table(rows, [unicode.Align.right; 6])
 }
 
-fn Report.covariance_section(self, source: Source) -> Text {
-  claim if estimate(@problem, @bounds, source) returns covariance {
-    result == covariance_table(covariance)
+// Returns the scatter that the covariance is scaled to, or none if the sigmas are taken as given.
+fn Report.scatter(self, best: Fit) -> Scatter? {
+  if not @rescale { return none }
+  Scatter {
+    misfit: best.misfit,
+    noise_misfit: @freedom(),
+    is_exact: is_exact(@problem, @bounds, best),
+  }
+}
+
+fn Report.covariance_section(self, best: Fit) -> Text {
+  claim if estimate(@problem, @bounds, best.source, @scatter(best)) returns covariance {
+    result == covariance_table(covariance, @scatter(best))
   } else {
     result.starts_with("The data can't determine the depth-volume covariance")
   }
 
-  covariance = estimate(@problem, @bounds, source) catch reason {
+  scatter = @scatter(best)
+  covariance = estimate(@problem, @bounds, best.source, scatter) catch reason {
     return "The data can't determine the depth-volume covariance:\n{explain(reason)}.\n"
   }
 
-  covariance_table(covariance)
+  covariance_table(covariance, scatter)
 }
 
-fn covariance_table(covariance: Covariance) -> Text {
-  rows: List<List<Text>> = [
+fn covariance_table(covariance: Covariance, scatter: Scatter?) -> Text {
+  var rows: List<List<Text>> = [
     ["depth standard deviation", number(covariance.depth_deviation())],
     ["volume standard deviation", number(covariance.volume_deviation())],
     ["depth-volume covariance", number(covariance.depth_volume)],
     ["depth-volume correlation", number(covariance.correlation())],
     ["extra volume per unit of depth", number(covariance.volume_per_depth())],
   ]
+
+  if scatter is some(shown) {
+    rows.push(["deviations scaled by", number(shown.ratio().sqrt())])
+  }
 
   unicode.format_table(rows, [])
 }
