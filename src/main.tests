@@ -203,7 +203,12 @@ test "a bad survey is refused" with scenarios {
   })
 }
 
-fn invert_problem(problem: Problem, bounds: Bounds, margin: F64) -> CommandResult {
+fn invert_problem(
+  problem: Problem,
+  bounds: Bounds,
+  margin: F64,
+  changes: Str = "",
+) -> CommandResult {
   var text = "{header}"
   for station in problem.stations {
     movements = station.readings.map(reading => "{reading.movement}").join(",")
@@ -212,7 +217,8 @@ fn invert_problem(problem: Problem, bounds: Bounds, margin: F64) -> CommandResul
   }
 
   place = "--east {bounds.east} --north {bounds.north} --depth {bounds.depth}"
-  options = "{place} --volume {bounds.volume} --elastic {problem.elastic} --margin {margin}"
+  var options = "{place} --volume {bounds.volume} --elastic {problem.elastic} --margin {margin}"
+  if not changes.is_empty() { options += " {changes}" }
   if problem.scenes.is_empty() { return invert(text, options) }
 
   write_file("survey.csv", text)
@@ -946,5 +952,86 @@ test "--rescale is in the help, and takes no value" with scenarios {
   with_tool(() => {
     expect run_command("--help").stdout.contains("--rescale          scale the covariance")
     expect invert(caldera, "--rescale=2").exit_code == 2
+  })
+}
+
+// Returns an accepted report's section on the covariance, and apart from it the other sections.
+fn split_off_covariance(report: Str) -> (Text, List<Text>) {
+  var sections: List<Text> = report.split_text("\n\n").map(section => "{section}")
+  covariance = if report.starts_with("Accepted") { sections.remove(2) } else { "" }
+  (covariance, sections)
+}
+
+test "--rescale changes nothing but an accepted fit's covariance" (
+  seed: u32,
+  stations: StationCount,
+) with scenarios {
+  with_tool(() => {
+    var rng = random.new(seed)
+    truth = any_source(edit rng)
+    drawn = if rng.chance(0.5) {
+      noisy_survey(edit rng, truth, stations)
+    } else {
+      made_up.noisy_scenes(edit rng, truth)
+    }
+
+    problem = made_up.with_sigmas_times(drawn, 10.0.pow(4.0 * rng.float() - 2.0))
+    bounds = likely_bounds(edit rng)
+    effort = "--max-steps {[500, 500, 12, 2][rng.below(4)]}"
+    usual = invert_problem(problem, bounds, 4.0, effort)
+    rescaled = invert_problem(problem, bounds, 4.0, "{effort} --rescale")
+    (usual_covariance, usual_rest) = split_off_covariance(usual.stdout)
+    (covariance, rest) = split_off_covariance(rescaled.stdout)
+    expect rescaled.exit_code == usual.exit_code and rescaled.stderr == "" and rest == usual_rest
+
+    // These are the correlation and the extra volume per unit of depth.
+    if usual_covariance.starts_with("depth") and covariance.starts_with("depth") {
+      expect covariance.lines()[3..5] == usual_covariance.lines()[3..]
+    }
+  })
+}
+
+test "with --rescale, only the proportions of the sigmas matter to the covariance" with scenarios {
+  with_tool(() => {
+    expected = rescaled_report.lines()[5..10]
+    for sigmas in ["2e-6,2e-6,5e-6", "0.002,0.002,0.005", "2,2,5", "2e6,2e6,5e6"] {
+      run = invert(caldera.replace("0.002,0.002,0.005", sigmas), "{narrow} --rescale")
+      expect run.stdout.lines()[5..10] == expected
+    }
+  })
+}
+
+fn undetermined(reason: Str) -> Text {
+  "The data can't determine the depth-volume covariance:\n{reason}."
+}
+
+test "with no measurement to spare, --rescale makes up no number" with scenarios {
+  with_tool(() => {
+    five = ascending.lines()[..6].join("\n")
+    expect invert_scenes([five], narrow).stdout.contains("depth standard deviation")
+    run = invert_scenes([five], "{narrow} --rescale")
+    expect run.exit_code == 0
+    expect split_off_covariance(run.stdout).0
+      == undetermined("there are too few measurements to show a scatter for --rescale")
+  })
+}
+
+test "nor does it when repeated rows only seem to be spare measurements" with scenarios {
+  with_tool(() => {
+    five = ascending.lines()[..6].join("\n")
+    run = invert_scenes([five, five], "{narrow} --rescale")
+    expect run.exit_code == 0 and run.stdout.contains("misfit of about 5.")
+    expect split_off_covariance(run.stdout).0
+      == undetermined("the fit is exact, so it shows no scatter for --rescale")
+  })
+}
+
+test "--rescale keeps the other reasons why there's no covariance" with scenarios {
+  with_tool(() => {
+    still = "{header}A,0,0,0,0,0,1,1,1\nB,900,0,0,0,0,1,1,1"
+    expect invert(still, "--rescale") == invert(still)
+    for bound in ["--depth 2500:2500", "--depth 3000:4000"] {
+      expect invert(caldera, "{bound} --rescale") == invert(caldera, bound)
+    }
   })
 }

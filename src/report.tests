@@ -185,6 +185,7 @@ test "no numbers are so extreme that the report has one that isn't finite" (
   problem: Problem,
   bounds: Bounds,
   margin: Misfit,
+  rescale: Bool,
 ) {
   var unnamed = copy problem
   for edit station in unnamed.stations { station.name = "A" }
@@ -194,6 +195,36 @@ test "no numbers are so extreme that the report has one that isn't finite" (
 
   searches = search_all(unnamed, bounds, Effort { starts: 2, max_steps: 30, seed: 1 })
   verdict = decide(searches, margin)
-  text = Report { problem: unnamed, bounds, margin, searches, verdict }.render().lower_ascii()
+  report = Report { problem: unnamed, bounds, margin, rescale, searches, verdict }
+  text = report.render().lower_ascii()
   expect not text.contains("nan") and not text.contains("inf")
+}
+
+// Returns whether the true depth is within two of the deviations that the report shows.
+fn covers_true_depth(report: Report, best: Fit) -> Bool {
+  shown = report.covariance_section(best).lines()[0].words().last() else panic("it has words")
+  deviation = shown.to_float() else panic("it's a number")
+  (best.source.depth - chamber.depth).abs() <= 2.0 * deviation
+}
+
+// Theory gives 49.5% as stated, and 94.1% rescaled, by Student's t with 20 degrees of freedom.
+test "sigmas that are a third of the noise mislead half the time, unless rescaled" {
+  var rng = random.new(7), as_stated = 0, rescaled = 0
+  for _ in 0..2000 {
+    var problem = exact_survey(chamber, network + [(-5200.0, -4100.0), (300.0, 3600.0)], 0.0005)
+    for edit station in problem.stations {
+      for edit reading in station.readings {
+        reading.movement += 3.0 * reading.uncertainty * rng.normal()
+      }
+    }
+
+    :finished(best) = descent.descend(problem, roomy, chamber, 200) else panic("it didn't finish")
+    report = report_of(problem)
+    as_stated += Int(covers_true_depth(report, best))
+    rescaled += Int(covers_true_depth(Report { ..report, rescale: true }, best))
+  }
+
+  // These allow three standard errors.
+  expect 923 <= as_stated <= 1057
+  expect 1850 <= rescaled <= 1914
 }
