@@ -106,7 +106,10 @@ pub fn estimate(
     depth_volume: inverse[depth][volume] * factor,
   }
 
+  prove covariance.depth_variance == scaled(inverse[2][2], scatter)
+  prove covariance.volume_variance == scaled(inverse[3][3], scatter)
   if not covariance.is_possible() { fail Undetermined.singular }
+  prove covariance.depth_volume == scaled(inverse[2][3], scatter)
   if covariance.depth_deviation() >= source.depth { fail Undetermined.depth_unresolved }
   if sideways_rise(inverse, problem.reach(source)) * factor > covariance.depth_deviation() {
     fail Undetermined.place_unresolved

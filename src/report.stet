@@ -24,6 +24,7 @@ pub data Report {
 pub fn Report.render(self) -> Text {
   claim if @verdict is :accepted(best, _) { result.contains(@covariance_section(best.fit)) }
   claim if @verdict is :accepted(best, _) { result.contains(@solution_table([best])) }
+  claim if @verdict is :accepted(best, _) { result.contains(@footer(best.fit)) }
   claim if @verdict is :ambiguous(rivals) { result.contains(@solution_table(rivals)) }
 
   match @verdict {
@@ -34,6 +35,16 @@ pub fn Report.render(self) -> Text {
       @no_answer("an unfinished search beats the best solution's misfit of {misfit}")
     }
     :nothing_finished => @no_answer("no search finished")
+  }
+}
+
+// Rescaling keeps an accepted fit's row and its warnings, and all of any other report.
+pub proof fn rescaling_keeps_the_answer(report: Report, rescale: Bool) {
+  spec other = Report { ..report, rescale }
+  claim if report.verdict is not :accepted(_, _) { other.render() == report.render() }
+  claim if report.verdict is :accepted(best, _) {
+    other.solution_table([best]) == report.solution_table([best])
+      and other.footer(best.fit) == report.footer(best.fit)
   }
 }
 
@@ -114,6 +125,11 @@ fn Report.solution_table(self, solutions: [Solution]) -> Text {
 
 // Returns the scatter that the covariance is scaled to, or none if the sigmas are taken as given.
 fn Report.scatter(self, best: Fit) -> Scatter? {
+  claim (result is not none) == @rescale
+  claim if result is some(shown) {
+    shown.misfit == best.misfit and shown.noise_misfit == @freedom()
+  }
+
   if not @rescale { return none }
   Scatter {
     misfit: best.misfit,
