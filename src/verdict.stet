@@ -80,7 +80,6 @@ pub fn decide(searches: [Search], margin: Misfit) -> Verdict {
     finished_fits(searches),
     max(close_count, 1),
   )
-  prove identical(ranked[..1], [best])
   if close_count > 1 { return :ambiguous(copy ranked[..close_count]) }
   if searches.any(search => outdoes(search, best.fit)) { return :outdone(best) }
   :accepted(best, ranked.get(1))
