@@ -16,7 +16,7 @@ awk 'BEGIN {
 }' > survey.csv
 
 invert() {
-  "$PROGRAM" "$1" --elastic 0.25 --margin 4 \
+  "$PROGRAM" "$@" --elastic 0.25 --margin 4 \
     --east 490000:510000 --north 4140000:4160000 --depth 200:10000 --volume 0:1e8
 }
 
@@ -30,6 +30,15 @@ grep -q 'misfit of about 29996\.' first
 # The searches run on several cores, which mustn't change the report.
 invert survey.csv > second
 cmp first second
+
+invert survey.csv --rescale > exact
+grep -q 'the fit is exact' exact
+
+# Every upward movement is put out by three sigmas, in a checkerboard that no source can mimic. The
+# misfit is then 90,000, and the square root of 90,000 / 29,996 is 1.73217.
+awk -F, -v OFS=, 'NR > 1 { $6 += ($2 + $3) % 200 ? 0.015 : -0.015 } { print }' survey.csv > noisy.csv
+invert noisy.csv --rescale > rescaled
+grep -q '^deviations scaled by  *1\.73217$' rescaled
 
 code=0
 invert missing.csv 2> errors || code=$?
