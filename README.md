@@ -44,6 +44,7 @@ A survey is a CSV file with these columns, in any order. Each sigma is one stand
 | `--elastic` | The elastic constant. In Mogi's model it's (1 − ν) / π, or 0.2387 for a Poisson's ratio of 0.25. |
 | `--east`, `--north`, `--depth`, `--volume` | Bounds, as `LOW:HIGH`. Equal ends fix a value. Depths must be above zero. |
 | `--margin` | Refuse if a distinct solution's misfit is at most this much above the best. A tie, which is a gap of at most 1e-9 × (1 + the best misfit), is within any margin. |
+| `--rescale` | Optional, with no value: scale the covariance to the scatter that the fit shows, as below. |
 | `--starts`, `--max-steps`, `--seed` | Optional: how many searches (256), how many steps each gets (500), and which starting points (1). |
 
 It exits with 0 for an accepted fit, 2 for bad input, 3 if it refuses to choose between rivals, and 4 if no search finished or an unfinished one beats the only good solution. It exits with 101 if the report can't be written, and 102 if memory runs out.
@@ -101,6 +102,25 @@ A survey's stations have no offset, so if their reference moved, the fit is bias
 
 With the other stations added in the same way, the three offsets are the shift that they all share. If a movement wasn't measured, leave out its row, since a point counts as a measurement whatever its sigma.
 
+## Sigmas that are only good in proportion
+Use `--rescale` when you trust your sigmas relative to each other but not their size, as when GPS software states errors several times too small, or a radar sigma is a guess. It works with a survey, scenes or both. An accepted fit's covariance is multiplied by the best misfit over the misfit that noise alone would give, so both deviations are multiplied by the square root of that. They shrink if the misfit is below the noise figure.
+
+If caldera.csv's sigmas were 0.4 of what they are, its misfit would be 123.545 against 20, and its depth's deviation only 58.0204. With `--rescale` it prints:
+
+    depth standard deviation        144.204
+    volume standard deviation       176020
+    depth-volume covariance         2.38763e+07
+    depth-volume correlation        0.940646
+    extra volume per unit of depth  1148.18
+    deviations scaled by            2.48541
+
+Nothing else changes. Misfits, offsets, errors, warnings and the margin still use your sigmas as given, so if they're too small, widen `--margin` by the square of the last row.
+
+- Leave it off if you know your sigmas, or have few measurements to spare. The factor is itself uncertain, by about 16% for a noise figure of 20, and 30% for 5.
+- There's one factor for everything, so it can't mend a scene's sigmas against the survey's. Nor can it mend a wrong model or errors that neighbors share.
+- Repeated rows, and points with a huge sigma, raise the noise figure and so make the deviations too small. Take them out.
+- With no more measurements than free parameters, or an exact fit, there's no scatter to scale by, and the report says that the data can't determine the covariance. It says so too if the scaled depth or place is too uncertain.
+
 ## How it works
 Points count as stations wherever this speaks of the nearest station, or of looking under stations.
 
@@ -108,7 +128,7 @@ Points count as stations wherever this speaks of the nearest station, or of look
 - **Offsets.** Like the volume change, they're solved for directly at each step, so the searches have no more unknowns however many scenes there are.
 - **No source.** Where no allowed volume change helps, a search has no slope to follow. So up to 1,024 positions are probed for one where some does, ending with those under the stations that rose and sank most clearly, and the first search moves there, as does any that may be on a saddle. Other searches that a bound holds at zero finish with no source, which can be a rival.
 - **Distinctness.** Two fits are the same if their positions differ by at most 0.1% of the distance to the nearest station, and their volume changes by at most 0.1%. Fits with no volume change are all the same.
-- **Covariance.** It comes from the model as linearized at the fit, and allows for the uncertainty in east, north and the offsets. It takes your sigmas as given, and isn't rescaled by the misfit. With few measurements it can understate the depth's uncertainty severalfold. To check a depth, fix it with `--depth` and compare the misfits.
+- **Covariance.** It comes from the model as linearized at the fit, and allows for the uncertainty in east, north and the offsets. It takes your sigmas as given, unless you pass `--rescale`. With few measurements it can understate the depth's uncertainty severalfold. To check a depth, fix it with `--depth` and compare the misfits.
 
 ## What's proved and what's tested
 The numbers are those of the rules in NOTES.md. The proofs cover runs that end, and rely on the libraries' own claims. That the program ends, and doesn't crash, is only tested.
@@ -138,9 +158,11 @@ The numbers are those of the rules in NOTES.md. The proofs cover runs that end, 
 **5. The covariance**
 - Proved: an accepted fit's report has the covariance's table, or says that the data can't determine it.
 - Proved: there are no numbers for a fit with no volume change, a fixed depth or volume, or a free parameter on a bound. None of those is given as the reason unless it's true.
-- Proved: the variances and covariance are the depth and volume entries of the inverse that the program's solver gives, with east and north as unknowns unless they're fixed.
-- Checked on every call, and otherwise reported as undetermined: the numbers are finite, the deviations are above zero, the correlation is from −1 to 1, and the depth's deviation is less than the depth.
+- Proved: the variances and covariance are the depth and volume entries of the inverse that the program's solver gives, with east and north as unknowns unless they're fixed. With `--rescale`, and only then, all three are multiplied by the best misfit over the program's noise figure.
+- Proved: with `--rescale`, there are no numbers if that figure is zero or less, or the program finds the fit exact. Neither is given as the reason otherwise.
+- Checked on every call, and otherwise reported as undetermined: the numbers are finite, the deviations are above zero, the correlation is from −1 to 1, and the depth's deviation is less than the depth. With `--rescale`, it's the scaled numbers that are checked.
 - Only tested: the derivatives and the solver, and so the numbers themselves, against a plain version and the scatter of 4,000 noisy refits, for stations and for scenes. Also when the matrix counts as singular or the depth or the place as unresolved, and that a source ten deviations shallower fits clearly worse.
+- Only tested: counting the noise figure, telling that a fit is exact, and the table's last row. Also that with sigmas a third of the noise, the true depth is within two rescaled deviations in about 94% of 2,000 noisy refits, against 50% without.
 
 **6. Reading the survey and the scenes**
 - Proved: there's no report unless every file that you gave was accepted, and then the report uses all of their stations and points. A file has at least as many as the rows after its header that have a filled cell, and no more than all the rows after it.
@@ -150,5 +172,9 @@ The numbers are those of the rules in NOTES.md. The proofs cover runs that end, 
 
 **7. A scene's unknown zero**
 - Only tested: that a constant added to a scene's moves changes nothing but its offset, on whole reports of drawn scenes, and that equal moves show no movement.
+
+**8. Rescaling changes only the covariance**
+- Proved: the searches, the verdict and the exit code don't depend on `--rescale`. A report that accepts no fit is the same with or without it. One that accepts a fit has the same row for it, and the same closing lines, which hold the warnings.
+- Only tested: that the rest of an accepted report is the same too, as are the correlation and the extra volume per unit of depth, on whole reports of drawn surveys and scenes.
 
 Nothing guarantees that the searches find every minimum. If only a few reached a solution that matters, raise `--starts`.
