@@ -103,7 +103,7 @@ A survey's stations have no offset, so if their reference moved, the fit is bias
 With the other stations added in the same way, the three offsets are the shift that they all share. If a movement wasn't measured, leave out its row, since a point counts as a measurement whatever its sigma.
 
 ## Sigmas that are only good in proportion
-Use `--rescale` when you trust your sigmas relative to each other but not their size, as when GPS software states errors several times too small, or a radar sigma is a guess. It works with a survey, scenes or both. An accepted fit's covariance is multiplied by the best misfit over the misfit that noise alone would give, so both deviations are multiplied by the square root of that. They shrink if the misfit is below the noise figure.
+Use `--rescale` when you trust your sigmas relative to each other but not their size, as when GPS software states errors several times too small, or a radar sigma is a guess. It works with a survey, scenes or both. An accepted fit's covariance is multiplied by the best misfit over the misfit that noise alone would give, so both deviations are multiplied by the square root of that. They shrink if the best misfit is the smaller of the two. Below, "the noise figure" is the misfit that noise alone would give.
 
 If caldera.csv's sigmas were 0.4 of what they are, its misfit would be 123.545 against 20, and its depth's deviation only 58.0204. With `--rescale` it prints:
 
@@ -152,20 +152,21 @@ The numbers are those of the rules in NOTES.md. The proofs cover runs that end, 
 
 **4. Finishing**
 - Proved: every accepted fit and every rival comes from a finished search.
-- Proved: the first search only finishes with no source if the program works out no other volume change at any of its probes.
+- Proved: the first search doesn't settle for no source if the program finds that a volume change helps at any position that it probes.
 - Only tested: that a finished search is at a minimum, that the searches find the true source, and that the probes find a position where a source helps.
 
 **5. The covariance**
 - Proved: an accepted fit's report has the covariance's table, or says that the data can't determine it.
-- Proved: there are no numbers for a fit with no volume change, a fixed depth or volume, or a free parameter on a bound. None of those is given as the reason unless it's true.
+- Proved: there's no table for a fit with no volume change, a fixed depth or volume, or a free parameter on a bound. With `--rescale`, there's also none if the noise figure is zero or less, or the program finds the fit exact. The program picks none of those reasons unless it's true.
 - Proved: the variances and covariance are the depth and volume entries of the inverse that the program's solver gives, with east and north as unknowns unless they're fixed. With `--rescale`, and only then, all three are multiplied by the best misfit over the program's noise figure.
-- Proved: with `--rescale`, there are no numbers if that figure is zero or less, or the program finds the fit exact. Neither is given as the reason otherwise.
 - Checked on every call, and otherwise reported as undetermined: the numbers are finite, the deviations are above zero, the correlation is from −1 to 1, and the depth's deviation is less than the depth. With `--rescale`, it's the scaled numbers that are checked.
 - Only tested: the derivatives and the solver, and so the numbers themselves, against a plain version and the scatter of 4,000 noisy refits, for stations and for scenes. Also when the matrix counts as singular or the depth or the place as unresolved, and that a source ten deviations shallower fits clearly worse.
-- Only tested: counting the noise figure, telling that a fit is exact, and the table's last row. Also that with sigmas a third of the noise, the true depth is within two rescaled deviations in about 94% of 2,000 noisy refits, against 50% without.
+- Only tested: that the table's rows show those numbers and the factor correctly, and that the printed reason is the one that was picked.
+- Only tested: counting the noise figure, and telling that a fit is exact. Also that with sigmas a third of the noise, the true depth is within two rescaled deviations in about 94% of 2,000 noisy refits, against 50% without.
 
 **6. Reading the survey and the scenes**
-- Proved: there's no report unless every file that you gave was accepted, and then the report uses all of their stations and points. A file has at least as many as the rows after its header that have a filled cell, and no more than all the rows after it.
+- Proved: there's no report unless every file that you gave was accepted, and then the report uses all of their stations and points.
+- Proved: a file gives as many stations or points as it has rows after its header, except that empty rows may be skipped.
 - Proved: each point is in the one scene that has its name, whichever file it's in, and a scene has no other points.
 - Checked on every call: each number is finite, each sigma is above zero, each look's length is within its limits, no scene's name is blank, no scene's points all share one place and look, and no cell has a line break and enough commas to be a row that stray quotes swallowed.
 - Only tested: that each number is read from the right cell, that spaces around a scene's name are ignored, the order of the scenes, that other damage and bad options are refused, and that sound files are accepted.
@@ -174,7 +175,8 @@ The numbers are those of the rules in NOTES.md. The proofs cover runs that end, 
 - Only tested: that a constant added to a scene's moves changes nothing but its offset, on whole reports of drawn scenes, and that equal moves show no movement.
 
 **8. Rescaling changes only the covariance**
-- Proved: the searches, the verdict and the exit code don't depend on `--rescale`. A report that accepts no fit is the same with or without it. One that accepts a fit has the same row for it, and the same closing lines, which hold the warnings.
-- Only tested: that the rest of an accepted report is the same too, as are the correlation and the extra volume per unit of depth, on whole reports of drawn surveys and scenes.
+- Proved: unless the input is refused as bad (exit code 2), the searches, the verdict and the exit code don't depend on `--rescale`.
+- Proved: a report that accepts no fit is the same with or without it. One that accepts a fit keeps that fit's row and its warnings.
+- Only tested, on whole reports of drawn surveys and scenes: that `--rescale` never gets good input refused, adds no warning, and changes nothing else outside the covariance's section. Also that it keeps the correlation and the extra volume per unit of depth.
 
 Nothing guarantees that the searches find every minimum. If only a few reached a solution that matters, raise `--starts`.
