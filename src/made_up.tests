@@ -213,6 +213,40 @@ pub fn noisy_scenes(edit rng: random.Rng, source: Source, least_points: Int = 2)
   Problem { stations, scenes, elastic }
 }
 
+// Returns data that says little about this source's depth: a line or a ring of levels, one site
+// with two marks, or stations whose sigmas drown the signal. Places are rounded to the meter.
+pub fn weak_problem(edit rng: random.Rng, source: Source) -> Problem {
+  heading = between(edit rng, 0.0, 6.0)
+  var problem = match rng.below(4) {
+    0 => levels(source, List.filled_by(8, at => polar(1500.0 * F64(at - 4), heading)))
+    1 => levels(source, List.filled_by(9, at => polar(3000.0, heading + 0.7 * F64(at))))
+    2 => exact_survey(source, [polar(1000.0, heading), polar(1005.0, heading)])
+    else => return with_sigmas_times(noisy_survey(edit rng, source, 6), 20.0)
+  }
+
+  for edit station in problem.stations {
+    for edit reading in station.readings { reading = with_noise(edit rng, reading) }
+  }
+
+  for edit scene in problem.scenes {
+    scene = with_readings(scene, (_, reading) => with_noise(edit rng, reading))
+  }
+
+  problem
+}
+
+fn levels(source: Source, places: [(F64, F64)]) -> Problem {
+  scene_alone(exact_scene(source, places))
+}
+
+fn polar(distance: F64, bearing: F64) -> (F64, F64) {
+  ((distance * bearing.sin()).round(), (distance * bearing.cos()).round())
+}
+
+fn with_noise(edit rng: random.Rng, reading: Reading) -> Reading {
+  Reading { ..reading, movement: reading.movement + reading.uncertainty * rng.normal() }
+}
+
 pub fn is_close(actual: F64, expected: F64, fraction: F64) -> Bool {
   actual.is_near(expected, expected.abs() * fraction)
 }

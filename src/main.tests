@@ -1174,3 +1174,35 @@ test "a fit on a bound is accepted if half its depth fits clearly worse" with sc
       """)
   })
 }
+
+// This is what a user would do to check a depth: fix it, and compare the misfits.
+fn fits_at_depth(problem: Problem, bounds: Bounds, depth: F64, ceiling: F64) -> Bool {
+  if not bounds.depth.has(depth) { return false }
+  held = Bounds { ..bounds, depth: span(depth, depth) }
+  search_all(problem, held, Effort { ..default_effort, starts: 32 }).any(search => {
+    search is :finished(fit) and plain_misfit(problem, fit.source) <= ceiling
+  })
+}
+
+test "a source with no covariance is never accepted if half or twice its depth fits as well" (
+  seed: u32,
+) with scenarios {
+  with_tool(() => {
+    var rng = random.new(seed)
+    truth = any_source(edit rng)
+    problem = made_up.weak_problem(edit rng, truth)
+    bounds = likely_bounds(edit rng)
+    margin = [0.1, 4.0, 100.0][rng.below(3)]
+    searches = search_all(problem, bounds, Effort { ..default_effort, starts: 32 })
+    :accepted(only, _) = verdict.decide(searches, margin) else return
+    best = only.fit
+    has_other_depth = best.source.volume != 0.0 and [0.5, 2.0].any(factor => {
+      fits_at_depth(problem, bounds, factor * best.source.depth, best.misfit + margin)
+    })
+
+    run = invert_problem(problem, bounds, margin)
+    has_covariance = run.stdout.contains("depth standard deviation")
+    expect run.exit_code == if has_other_depth and not has_covariance { 3 } else { 0 }
+    expect invert_problem(problem, bounds, margin, "--rescale").exit_code == run.exit_code
+  })
+}
