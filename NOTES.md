@@ -12,6 +12,7 @@
 6. A damaged survey or scenes file is refused, and no station or point is silently left out.
 7. Adding one constant to all of a scene's moves changes only that scene's offset. Apart from rounding, it never changes the verdict, source, misfit, covariance or warnings.
 8. `--rescale` never changes the source, misfit, verdict, warnings or exit code.
+9. I'm never handed a source when the depth test found another depth within my margin.
 
 Every rule that must hold for stations holds for a scene's points too.
 
@@ -35,6 +36,12 @@ Every rule that must hold for stations holds for a scene's points too.
 - A quoted cell with a line break and eight or more commas is refused, since stray quotes may have swallowed a station.
 - If an option is repeated, the last one wins, except that every `--scenes` file is read.
 - `--starts` has no upper limit. Every search's result is kept, so billions of starts would run out of memory.
+
+### The depth test
+- It applies whatever the reason for having no covariance, a fixed volume included. A held depth that's exactly on a bound is tried, and a tie is within any margin.
+- Each held depth gets the searches that fixing `--depth` would run, and one more from the fit's own place. One that doesn't finish is no evidence, and brings no warning.
+- A held fit with no volume change counts like any other, and no place is shown for it.
+- The fit that was tested is listed first, and the warnings go by it, even if a held fit is better.
 
 ### Scenes
 - A run needs a survey, a scenes file or both. Stations and points are fitted together, under the same bounds, margin, verdicts and exit codes.

@@ -47,7 +47,7 @@ A survey is a CSV file with these columns, in any order. Each sigma is one stand
 | `--rescale` | Optional, with no value: scale the covariance to the scatter that the fit shows, as below. |
 | `--starts`, `--max-steps`, `--seed` | Optional: how many searches (256), how many steps each gets (500), and which starting points (1). |
 
-It exits with 0 for an accepted fit, 2 for bad input, 3 if it refuses to choose between rivals, and 4 if no search finished or an unfinished one beats the only good solution. It exits with 101 if the report can't be written, and 102 if memory runs out.
+It exits with 0 for an accepted fit, 2 for bad input, 3 if it refuses to choose between rivals or depths, and 4 if no search finished or an unfinished one beats the only good solution. It exits with 101 if the report can't be written, and 102 if memory runs out.
 
 The surveys are made up. With the options above:
 
@@ -55,7 +55,25 @@ The surveys are made up. With the options above:
 |-|-|-|
 | surveys/caldera.csv | 2e6 m³ at (300, −200), 2,500 m deep, with noise | Accepted |
 | surveys/twin-peaks.csv | Two equal sources, 8 km apart | Refused, with both rivals shown |
-| surveys/huddle.csv | 1e6 m³, 4,000 m under three stations that almost touch | Accepted, but the data can't determine the covariance |
+| surveys/huddle.csv | 1e6 m³, 4,000 m under three stations that almost touch | Refused, since very different depths fit as well |
+
+## When the data can't tell the depth
+A line or a ring of levels, one GPS site or a faint signal can have one best fit, and yet fit very different depths almost as well. So there's a depth test, for a fit that would be accepted, has a volume change, and has no covariance with your sigmas as given, whether or not you pass `--rescale`.
+
+The depth is held at half the fit's and at twice it, skipping either that's outside your bounds. If the best finished fit at either is within your margin of the best misfit, or better, the program refuses, with exit code 3. It lists the best fit, and then those held fits, shallower first. For a line of eight levels:
+
+    Refused: fits at very different depths are within 4 of the best misfit.
+
+      east   north  depth  volume change    misfit
+    -739.7  2736.1  200.0    3.62918e+07  0.363951
+    -730.6  2716.5  400.0    1.81458e+07  0.363959
+
+    Noise alone would give a misfit of about 3.
+    Searches: 256 finished.
+
+Held fits are evidence, and not solutions or rivals, so their searches aren't counted.
+
+The test has a limit: a fit with a covariance, or with depth bounds too narrow for either held depth, escapes it. To check such a depth, fix others with `--depth` and compare the misfits.
 
 ## Radar and levelling
 These give one number per point, along one direction, from a zero that's unknown. Put them in a scenes file, which is a CSV file with these columns, in any order:
@@ -140,9 +158,9 @@ The numbers are those of the rules in NOTES.md. The proofs cover runs that end, 
 **2. Accepting and refusing**
 - Proved: when a fit is accepted, no finished search did better, or found a distinct fit that's within your margin or ties with it. No unfinished search ended at a better, distinct fit.
 - Proved: the next best solution is the best finished fit that's distinct from the accepted one, and there's one whenever such a fit was found.
-- Proved: a refusal has at least two rivals, all distinct, and within the margin of the best or tied with it. Every such finished search is the same as one of them.
+- Proved: a refusal between rivals has at least two, all distinct, and within the margin of the best or tied with it. Every such finished search is the same as one of them.
 - Proved: the verdict is reached on all the searches that were run with your options, just as they ended.
-- Proved: the printed report has a table with a row for the accepted fit, or for each rival. Exit codes 0, 3 and 4 agree with the verdict. That any search finishes, and so that a fit is ever accepted, is only tested.
+- Proved: the printed report has a table with a row for the accepted fit, for each rival, or for the best fit and each held fit that counts against it. Exit codes 0, 3 and 4 agree with the verdict. That any search finishes, and so that a fit is ever accepted, is only tested.
 - Only tested: that a tie is wide enough for real searches' rounding, what each row says, and the report's other words and diagnostics, including the table of scenes. Also that a flat valley is refused, as when the offsets hide every allowed source.
 
 **3. Counting a solution once**
@@ -178,5 +196,10 @@ The numbers are those of the rules in NOTES.md. The proofs cover runs that end, 
 - Proved: unless the input is refused as bad (exit code 2), the searches, the verdict and the exit code don't depend on `--rescale`.
 - Proved: a report that accepts no fit is the same with or without it. One that accepts a fit keeps that fit's row and its warnings.
 - Only tested, on whole reports of drawn surveys and scenes: that `--rescale` never gets good input refused, adds no warning, and changes nothing else outside the covariance's section. Also that it keeps the correlation and the extra volume per unit of depth.
+
+**9. The depth test**
+- Proved: a fit with a volume change, and no covariance with your sigmas as given, is only accepted if no finished search at half or twice its depth is within your margin, ties with it or beats it. Such searches are run at each of those depths that your bounds allow.
+- Proved: the test changes no other verdict. Its refusal lists, shallower first, the best finished fit at each held depth that qualifies. Each is within your bounds, and has the program's misfit for its source.
+- Only tested: that the held searches finish and find the best fit at their depth, and so that lines, rings, lone sites and faint signals are refused.
 
 Nothing guarantees that the searches find every minimum. If only a few reached a solution that matters, raise `--starts`.

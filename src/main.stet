@@ -3,6 +3,7 @@ import io
 import system
 import ./bounds { Bounds, Interval }
 import ./fit { Misfit }
+import ./held_depth { DepthTest }
 import ./model { Problem }
 import ./multistart { Count, Effort, default_effort, search_all }
 import ./report { Report }
@@ -23,8 +24,8 @@ import ./verdict { Verdict, decide }
 // covariance by the best misfit over the misfit that noise alone would give, and changes nothing
 // else.
 //
-// Exits with 0 for an accepted fit, 2 for bad input, 3 for rival solutions, and 4 if unfinished
-// searches leave no answer.
+// Exits with 0 for an accepted fit, 2 for bad input, 3 for rival solutions or a depth that the data
+// can't tell, and 4 if unfinished searches leave no answer.
 data Options {
   survey: cli.File?,
   scenes: List<cli.File>,  // a file of radar scenes or levelling
@@ -52,9 +53,9 @@ Options is cli.Cli {
 }
 
 table exit_code(verdict: Verdict) -> u8 {
-  :accepted(_, _)                  => 0
-  :ambiguous(_)                    => 3
-  :outdone(_) or :nothing_finished => 4
+  :accepted(_, _)                        => 0
+  :ambiguous(_) or :depth_in_doubt(_, _) => 3
+  :outdone(_) or :nothing_finished       => 4
 }
 
 type BadScenesFile { name: Text, reason: Text }
@@ -126,6 +127,7 @@ fn read_problem(options: Options) -> Problem {
 // True if the report is the verdict on this problem, under the user's own options.
 spec fn answers(report: Report, options: Options, problem: Problem) -> Bool {
   effort = Effort { starts: options.starts, max_steps: options.max_steps, seed: options.seed }
+  depth_test = DepthTest { problem, bounds: report.bounds, effort, margin: options.margin }
   identical(report.problem, problem)
     and report.problem.elastic == options.elastic
     and report.bounds.intervals() == [options.east, options.north, options.depth, options.volume]
@@ -133,7 +135,7 @@ spec fn answers(report: Report, options: Options, problem: Problem) -> Bool {
     and report.rescale == options.rescale
     and report.searches.size == options.starts
     and identical(report.searches, search_all(report.problem, report.bounds, effort))
-    and identical(report.verdict, decide(report.searches, options.margin))
+    and identical(report.verdict, depth_test.review(decide(report.searches, options.margin)))
     and every search in report.searches { search.is_true_to(report.problem, report.bounds) }
 }
 
@@ -152,7 +154,7 @@ fn main() -> u8 {
     after cli.read(_, _, _, _, _) returned _ {
       any Report.render(report) returned text {
         (result == 0) == (report.verdict is :accepted(_, _))
-          and (result == 3) == (report.verdict is :ambiguous(_))
+          and (result == 3) == (report.verdict is :ambiguous(_) | :depth_in_doubt(_, _))
           and any Console.print(line) returned _ { line == text.trim_end() }
       }
     }
@@ -176,7 +178,8 @@ fn main() -> u8 {
 
   effort = Effort { starts: options.starts, max_steps: options.max_steps, seed: options.seed }
   searches = search_all(problem, bounds, effort)
-  verdict = decide(searches, options.margin)
+  depth_test = DepthTest { problem, bounds, effort, margin: options.margin }
+  verdict = depth_test.review(decide(searches, options.margin))
   report = Report {
     problem,
     bounds,

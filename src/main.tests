@@ -21,6 +21,10 @@ fn invert(contents: [u8], changes: Str = "") -> CommandResult {
   run_command("survey.csv --elastic 0.2387 --margin 4 --starts 32 {box} {changes}".trim())
 }
 
+fn is_refused_for_its_depth(run: CommandResult) -> Bool {
+  run.exit_code == 3 and run.stdout.starts_with("Refused: fits at very different depths")
+}
+
 // The survey was made from a source at (300, -200), 2500 deep, that grew by 2e6.
 test "one clear source is accepted, with its covariance" with scenarios {
   with_tool(() => {
@@ -87,23 +91,28 @@ test "two similar fits are refused, until the margin or the bounds rule one out"
   })
 }
 
-test "stations that are too close together leave the covariance undetermined" with scenarios {
+test "stations that are too close together are refused, or have no covariance" with scenarios {
   with_tool(() => {
-    run = invert(huddle)
+    expect is_refused_for_its_depth(invert(huddle))
+    expect invert(huddle, "--rescale") == invert(huddle)
+
+    // These bounds leave no depth to hold.
+    run = invert(huddle, "--depth 3000:5000")
     expect run.exit_code == 0
     expect run.stdout.contains("The data can't determine the depth-volume covariance")
   })
 }
 
 // Only the upward movements of a source 1,500 deep and 2,000 north of the line were measured.
-test "a straight line of levels leaves the covariance undetermined" with scenarios {
+test "a straight line of levels is refused, or has no covariance" with scenarios {
   with_tool(() => {
     var levels = "{header}"
     for at, up in [0.0048, 0.0122, 0.0383, 0.094, 0.0543, 0.0168, 0.0062] {
       levels += "L{at},{2000 * at - 6000},0,0,0,{up},1,1,0.002\n"
     }
 
-    run = invert(levels)
+    expect is_refused_for_its_depth(invert(levels))
+    run = invert(levels, "--depth 1500:4000")
     expect run.exit_code == 0
     expect run.stdout.contains("The data can't determine the depth-volume covariance")
   })
@@ -257,7 +266,8 @@ fn shown_fits(report: Str, bounds: Bounds) -> List<ShownFit> {
       values.push(value)
     }
 
-    [east, north, depth, volume, misfit, _] = values else panic("a row has six columns")
+    expect values.size == if report.lines()[2].ends_with("searches") { 6 } else { 5 }
+    [east, north, depth, volume, misfit, ..] = values else panic("a row has a fit")
     fits.push(ShownFit { source: Source { east, north, depth, volume }, misfit })
   }
 
@@ -285,13 +295,19 @@ fn expect_true_table_for(edit rng: random.Rng, problem: Problem) {
   run = invert_problem(problem, bounds, margin)
   fits = shown_fits(run.stdout, bounds)
   expect run.exit_code == if fits.size == 1 { 0 } else { 3 }
-  expect run.stdout.starts_with(if fits.size == 1 { "Accepted" } else { "Refused: {fits.size} " })
+  if is_refused_for_its_depth(run) {
+    expect 2 <= fits.size <= 3
+  } else {
+    expect run.stdout.starts_with(if fits.size == 1 { "Accepted" } else { "Refused: {fits.size} " })
+    expect fits.all(fit => fits[0].misfit <= fit.misfit)
+  }
+
   for fit in fits {
     expect bounds.has(fit.source)
 
     // A misfit is shown to six digits.
     tie = 1e-9 * (1.0 + fits[0].misfit)
-    expect fits[0].misfit <= fit.misfit <= (fits[0].misfit + max(margin, tie)) * (1.0 + 1e-5)
+    expect fit.misfit <= (fits[0].misfit + max(margin, tie)) * (1.0 + 1e-5)
     rounding = 3e-6 * fit.misfit.sqrt() + shift_from_rounding(problem, fit.source)
     expect plain_misfit(problem, fit.source).sqrt().is_near(fit.misfit.sqrt(), rounding)
   }

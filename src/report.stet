@@ -26,10 +26,12 @@ pub fn Report.render(self) -> Text {
   claim if @verdict is :accepted(best, _) { result.contains(@solution_table([best])) }
   claim if @verdict is :accepted(best, _) { result.contains(@footer(best.fit)) }
   claim if @verdict is :ambiguous(rivals) { result.contains(@solution_table(rivals)) }
+  claim if @verdict is :depth_in_doubt(best, held) { result.contains(@depth_table(best, held)) }
 
   match @verdict {
     :accepted(best, runner_up) => @acceptance(best, runner_up)
     :ambiguous(rivals) => @refusal(rivals)
+    :depth_in_doubt(best, held) => @depth_refusal(best, held)
     :outdone(best) => {
       misfit = number(best.fit.misfit)
       @no_answer("an unfinished search beats the best solution's misfit of {misfit}")
@@ -70,6 +72,11 @@ fn Report.refusal(self, rivals: [Solution]) -> Text {
   "{headline}\n\n{@solution_table(rivals)}\n{@footer(rivals[0].fit)}"
 }
 
+fn Report.depth_refusal(self, best: Fit, held: [Fit]) -> Text {
+  headline = "Refused: fits at very different depths are within {@margin} of the best misfit."
+  "{headline}\n\n{@depth_table(best, held)}\n{@footer(best)}"
+}
+
 fn Report.no_answer(self, reason: Str) -> Text { "No answer: {reason}.\n\n{@search_summary()}" }
 
 fn Report.footer(self, best: Fit) -> Text {
@@ -96,8 +103,10 @@ fn kept_inside(interval: Interval, value: F64, take rounded: Text) -> Text {
   if rounded.to_float() is some(shown) and interval.has(shown) { rounded } else { "{value}" }
 }
 
-fn solution_row(solution: Solution, bounds: Bounds) -> List<Text> {
-  (fit, source) = (solution.fit, solution.fit.source)
+const fit_headings: List<Text> = ["east", "north", "depth", "volume change", "misfit"]
+
+fn fit_row(fit: Fit, bounds: Bounds) -> List<Text> {
+  source = fit.source
   position: List<Text> = if source.volume == 0.0 {
     ["any", "any", "any"]
   } else {
@@ -108,7 +117,11 @@ fn solution_row(solution: Solution, bounds: Bounds) -> List<Text> {
   }
 
   volume = kept_inside(bounds.volume, source.volume, number(source.volume))
-  position + [volume, number(fit.misfit), "{solution.searches}"]
+  position + [volume, number(fit.misfit)]
+}
+
+fn solution_row(solution: Solution, bounds: Bounds) -> List<Text> {
+  fit_row(solution.fit, bounds) + ["{solution.searches}"]
 }
 
 fn Report.solution_table(self, solutions: [Solution]) -> Text {
@@ -118,9 +131,22 @@ fn Report.solution_table(self, solutions: [Solution]) -> Text {
       and every at, solution in solutions { cells[at + 1] == solution_row(solution, @bounds) }
   }
 
-  var rows: List<List<Text>> = [["east", "north", "depth", "volume change", "misfit", "searches"]]
+  var rows: List<List<Text>> = [fit_headings + ["searches"]]
   for solution in solutions { rows.push(solution_row(solution, @bounds)) }
   unicode.format_table(rows, [unicode.Align.right; 6])
+}
+
+fn Report.depth_table(self, best: Fit, held: [Fit]) -> Text {
+  claim any unicode.format_table(cells, _) returned text {
+    result == text
+      and cells.size == held.size + 2
+      and cells[1] == fit_row(best, @bounds)
+      and every at, fit in held { cells[at + 2] == fit_row(fit, @bounds) }
+  }
+
+  var rows: List<List<Text>> = [fit_headings, fit_row(best, @bounds)]
+  for fit in held { rows.push(fit_row(fit, @bounds)) }
+  unicode.format_table(rows, [unicode.Align.right; 5])
 }
 
 // Returns the scatter that the covariance is scaled to, or none if the sigmas are taken as given.

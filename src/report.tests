@@ -1,4 +1,5 @@
 import random
+import ./held_depth { DepthTest }
 import ./made_up { chamber, exact_survey, fit_at, network, roomy }
 import ./multistart { Effort, search_all }
 import ./scene { Point, Scene }
@@ -193,8 +194,9 @@ test "no numbers are so extreme that the report has one that isn't finite" (
     scene = Scene("S", scene.points.map(point => Point { ..point, name: "A" }))
   }
 
-  searches = search_all(unnamed, bounds, Effort { starts: 2, max_steps: 30, seed: 1 })
-  verdict = decide(searches, margin)
+  effort = Effort { starts: 2, max_steps: 30, seed: 1 }
+  searches = search_all(unnamed, bounds, effort)
+  verdict = DepthTest { problem: unnamed, bounds, effort, margin }.review(decide(searches, margin))
   report = Report { problem: unnamed, bounds, margin, rescale, searches, verdict }
   text = report.render().lower_ascii()
   expect not text.contains("nan") and not text.contains("inf")

@@ -99,7 +99,7 @@ pub fn gather(searches: [Search]) -> List<Solution> {
   solutions
 }
 
-fn ranked_fits(searches: [Search]) -> List<Fit> {
+pub fn ranked_fits(searches: [Search]) -> List<Fit> {
   claim is_permutation(result, finished_fits(searches))
   claim result.size == searches.count(search => search is :finished(_))
   claim every fit in result { was_found(fit, searches) }

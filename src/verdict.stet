@@ -8,8 +8,9 @@ import ./solutions {
 
 pub type Verdict =
   | accepted(best: Solution, runner_up: Solution?)
-  | ambiguous(rivals: List<Solution>)  // The best is first.
-  | outdone(best: Solution)            // An unfinished search fits better somewhere else.
+  | ambiguous(rivals: List<Solution>)           // The best is first.
+  | depth_in_doubt(best: Fit, held: List<Fit>)  // Half or twice its depth fits about as well.
+  | outdone(best: Solution)                     // An unfinished search fits better elsewhere.
   | nothing_finished
 
 // A misfit that's exactly the margin above the best is within it, and a tie is within any margin.
@@ -23,6 +24,7 @@ fn outdoes(search: Search, best: Fit) -> Bool {
 
 pub fn decide(searches: [Search], margin: Misfit) -> Verdict {
   claim (result is :nothing_finished) == every search in searches { search is not :finished(_) }
+  claim result is not :depth_in_doubt(_, _)
 
   // An accepted fit comes from a finished search, and nothing that was found rivals or beats it.
   claim if result is :accepted(best, _) {
@@ -88,7 +90,7 @@ pub fn decide(searches: [Search], margin: Misfit) -> Verdict {
 // This is README.md's width of a tie. Keep it separate from `Fit.resolution`, which it checks.
 spec fn tie_with(best: Fit) -> F64 { 1e-9 * (1.0 + best.misfit) }
 
-spec fn is_close_to(fit: Fit, best: Fit, margin: F64) -> Bool {
+pub spec fn is_close_to(fit: Fit, best: Fit, margin: F64) -> Bool {
   fit.misfit <= best.misfit + margin or fit.misfit <= best.misfit + tie_with(best)
 }
 

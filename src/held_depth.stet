@@ -1,0 +1,96 @@
+// Tests an accepted fit's depth, by holding the source at others. The searches only compare minima,
+// and a valley that's all but flat may have just one, at a depth that rounding or noise chose.
+import ./bounds { Bounds, Interval }
+import ./covariance { estimate }
+import ./descent { Search, descend }
+import ./fit { Fit, Misfit }
+import ./model { Problem }
+import ./multistart { Effort, search_all }
+import ./solutions { Solution, ranked_fits, was_found }
+import ./verdict { Verdict, is_close_to, is_within_margin }
+
+pub data DepthTest { problem: read Problem, bounds: Bounds, effort: Effort, margin: Misfit }
+
+// Returns a refusal in place of an accepted fit that fails the test, and otherwise the same
+// verdict.
+pub fn DepthTest.review(self, verdict: Verdict) -> Verdict {
+  require if verdict is :accepted(best, _) { @bounds.has(best.fit.source) }
+
+  // No source is handed over if a held search came within the margin.
+  claim if result is :accepted(best, _) and @applies_to(best.fit) {
+    @rules_out(best.fit, best.fit.source.depth / 2.0)
+      and @rules_out(best.fit, best.fit.source.depth * 2.0)
+  }
+
+  // Nothing else changes a verdict, and a refusal lists all of its evidence, shallower first.
+  claim if verdict is :accepted(best, _) and @applies_to(best.fit) {
+    evidence = @evidence_at(best.fit, best.fit.source.depth / 2.0)
+      + @evidence_at(best.fit, best.fit.source.depth * 2.0)
+
+    if evidence.is_empty() {
+      identical(result, verdict)
+    } else {
+      result is :depth_in_doubt(fit, held)
+        and identical(fit, best.fit)
+        and identical(held, evidence)
+    }
+  } else {
+    identical(result, verdict)
+  }
+
+  :accepted(Solution { fit: best, .. }, _) = verdict else return verdict
+  if not @applies_to(best) { return verdict }
+
+  depth = best.source.depth
+  held = @evidence_at(best, depth / 2.0) + @evidence_at(best, depth * 2.0)
+  if held.is_empty() { verdict } else { :depth_in_doubt(best, held) }
+}
+
+// The sigmas are taken as given, so that --rescale can't change the verdict.
+fn DepthTest.applies_to(self, best: Fit) -> Bool {
+  require @bounds.has(best.source)
+  claim result
+    == (best.source.volume != 0.0
+      and not (estimate(@problem, @bounds, best.source, none) returns _))
+
+  _ = estimate(@problem, @bounds, best.source) catch reason { return reason is not :no_source }
+  false
+}
+
+// Returns the best finished fit at this depth if it counts against `best`, and otherwise no fit.
+fn DepthTest.evidence_at(self, best: Fit, depth: F64) -> List<Fit> {
+  claim result.size == if @rules_out(best, depth) { 0 } else { 1 }
+  claim every held in result {
+    held.source.depth == depth
+      and held.is_true_to(@problem, @bounds)
+      and is_close_to(held, best, @margin)
+      and was_found(held, @searches_at(best, depth))
+      and every search in @searches_at(best, depth) {
+        if search is :finished(fit) { held.misfit <= fit.misfit }
+      }
+  }
+
+  fits = ranked_fits(@searches_at(best, depth))
+  if fits.first() is some(held) and is_within_margin(held, best, @margin) { [held] } else { [] }
+}
+
+// These are the searches that fixing --depth would run, and one from the best fit's own place, so
+// that its valley is tried however few starts there are.
+fn DepthTest.searches_at(self, best: Fit, depth: F64) -> List<Search> {
+  claim result.size == if @bounds.depth.has(depth) { @effort.starts + 1 } else { 0 }
+  claim every search in result {
+    if search is :finished(fit) {
+      fit.source.depth == depth and fit.is_true_to(@problem, @bounds)
+    }
+  }
+
+  if not @bounds.depth.has(depth) { return [] }
+  held = Bounds { ..@bounds, depth: Interval { low: depth, high: depth } }
+  search_all(@problem, held, @effort) + [descend(@problem, held, best.source, @effort.max_steps)]
+}
+
+spec fn DepthTest.rules_out(self, best: Fit, depth: F64) -> Bool {
+  every search in @searches_at(best, depth) {
+    if search is :finished(fit) { not is_close_to(fit, best, @margin) }
+  }
+}
