@@ -1222,3 +1222,14 @@ test "a source with no covariance is never accepted if half or twice its depth f
     expect invert_problem(problem, bounds, margin, "--rescale").exit_code == run.exit_code
   })
 }
+
+test "looks that are given from the satellite are refused" with scenarios {
+  with_tool(() => {
+    downward = (radar.utf8() else panic("it's text"))
+      .replace("-0.61,-0.11,0.78", "0.61,0.11,-0.78")
+      .replace("0.62,-0.11,0.78", "-0.62,0.11,-0.78")
+
+    reason = "can't be below zero, since a look points from the ground toward the satellite"
+    expect invert_scenes([downward]) == refused("1.csv: look_up: {reason}, on line 2")
+  })
+}
