@@ -1,3 +1,5 @@
+import random
+
 const header = "scene,point,east,north,look_east,look_north,look_up,move,sigma\n"
 const sound = "{header}S,A,0,0,0,0,1,1,1\n"
 
@@ -52,6 +54,22 @@ test "a look of any other length is refused" {
   expect complaint("{sound}S,B,1,1,{look},1,1")
     == "the look's length must be from 0.99 to 1.01, on line 3"
 }
+
+test "with any look that's accepted, rising ground never reads as sinking" (seed: u32) {
+  var rng = random.new(seed)
+  heading = 7.0 * rng.float()
+  up = each(1.0, -1.0) * each(rng.float(), 1e-300, 0.0, 1.0)
+  across = (1.0 - up * up).sqrt()
+  look = [across * heading.sin(), across * heading.cos(), up]
+  answer = complaint("{sound}S,B,1,1,{look[0]},{look[1]},{look[2]},1,1")
+  if model.dot(look, [0.0, 0.0, 1.0]) >= 0.0 {
+    expect answer == "accepted"
+  } else {
+    expect answer.ends_with("a look points from the ground toward the satellite, on line 3")
+  }
+}
+
+expect complaint("{sound}S,B,1,1,-1,0,-0.0,1,1") == "accepted"
 
 test "two stray quotes can't swallow a point" {
   noted = header.replace("\n", ",note\n")
