@@ -53,7 +53,7 @@ Every rule that must hold for stations holds for a scene's points too.
 - A scene whose moves are all equal shows no movement, exactly as if they were all zero.
 - If the offsets would make up for any allowed source, as when `--east` and `--north` fix it under the middle of a ring of levels, that's a flat valley, and is refused.
 - One point with a tiny sigma is harmless, since it just sets the offset. Two in one scene, with sigmas 100,000 times smaller than the rest, can make a valley too narrow to follow.
-- A scenes file is read as strictly as a survey, and has to have a point. A blank scene name is refused too, and so is a look whose length is outside 0.99 to 1.01. Other looks are used as given. The message names the file, and the line if there is one.
+- A scenes file is read as strictly as a survey, and has to have a point. A blank scene name is refused too, and so is a look whose length is outside 0.99 to 1.01, or whose `look_up` is below zero. Other looks are used as given. The message names the file, and the line if there is one.
 - A scene whose points all share one place and look is refused, by name.
 - An accepted report lists the scenes in order of first appearance. Of points whose errors are equal in size at two decimals, the first is shown as the worst.
 

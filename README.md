@@ -80,7 +80,9 @@ These give one number per point, along one direction, from a zero that's unknown
 
     scene,point,east,north,look_east,look_north,look_up,move,sigma
 
-The look is a unit vector from the ground toward the satellite, or 0,0,1 for levelling, so a move is positive toward the satellite, or upward. Rows with the same scene name form one scene, whichever file they're in. A point's prediction is the ground's movement along its look, plus its scene's offset. Each scene gets the offset that fits best, so it needs at least two points that differ in place or look.
+The look is a unit vector from the ground toward the satellite, or 0,0,1 for levelling, so a move is positive toward the satellite, or upward. A `look_up` below zero is refused. If your software gives looks from the satellite, negate them, and check that its moves are positive toward the satellite. For an instrument below the point, negate both look and move.
+
+Rows with the same scene name form one scene, whichever file they're in. A point's prediction is the ground's movement along its look, plus its scene's offset. Each scene gets the offset that fits best, so it needs at least two points that differ in place or look.
 
 surveys/radar.csv is made up from the same source as caldera.csv, with noise and offsets of −0.012 and 0.031:
 
@@ -186,7 +188,7 @@ The numbers are those of the rules in NOTES.md. The proofs cover runs that end, 
 - Proved: there's no report unless every file that you gave was accepted, and then the report uses all of their stations and points.
 - Proved: a file gives as many stations or points as it has rows after its header, except that empty rows may be skipped.
 - Proved: each point is in the one scene that has its name, whichever file it's in, and a scene has no other points.
-- Checked on every call: each number is finite, each sigma is above zero, each look's length is within its limits, no scene's name is blank, no scene's points all share one place and look, and no cell has a line break and enough commas to be a row that stray quotes swallowed.
+- Checked on every call: each number is finite, each sigma is above zero, each look's length is within its limits, no look points into the ground, no scene's name is blank, no scene's points all share one place and look, and no cell has a line break and enough commas to be a row that stray quotes swallowed.
 - Only tested: that each number is read from the right cell, that spaces around a scene's name are ignored, the order of the scenes, that other damage and bad options are refused, and that sound files are accepted.
 
 **7. A scene's unknown zero**

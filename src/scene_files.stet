@@ -35,6 +35,11 @@ pub UselessScene is Shown {
 
 pub type SceneName = Text where not unicode.trim(it).is_empty(), "can't be blank"
 
+// A look from the satellite would turn swelling into shrinking, with the same misfit.
+pub type LookUp = F64
+  where it.is_finite(), "must be a finite number",
+    it >= 0.0, "can't be below zero, since a look points from the ground toward the satellite"
+
 pub data Row {
   scene: SceneName,
   point: Text,
@@ -42,7 +47,7 @@ pub data Row {
   north: Finite,
   look_east: Finite,
   look_north: Finite,
-  look_up: Finite,
+  look_up: LookUp,
   move: Finite,
   sigma: Positive,
 } where is_unit([look_east, look_north, look_up]), "the look's length must be from 0.99 to 1.01"

@@ -45,7 +45,7 @@ test "a scene's name can't be blank" {
 }
 
 test "a look's length may be from 0.99 to 1.01" {
-  look = each("0,0,0.99", "0,0,-1.01", "0.594,0,0.792", "0,0.606,0.808", "0.01,0.7,0.7", "1,0,0")
+  look = each("0,0,0.99", "0,0,1.01", "0.594,0,0.792", "0,0.606,0.808", "0.01,0.7,0.7", "1,0,0")
   expect complaint("{sound}S,B,1,1,{look},1,1") == "accepted"
 }
 
