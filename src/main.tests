@@ -1233,3 +1233,46 @@ test "looks that are given from the satellite are refused" with scenarios {
     expect invert_scenes([downward]) == refused("1.csv: look_up: {reason}, on line 2")
   })
 }
+
+test "measurements with a sigma of 1e6 don't shrink the rescaled deviations" with scenarios {
+  with_tool(() => {
+    var stations = "{header}", points = radar.utf8_lossy()
+    for line in caldera.utf8_lossy().lines()[1..] {
+      stations += "{line.split(',').list()[..5].join(",")},-9999,0.002,0.002,1000000\n"
+    }
+
+    for at in 0..10 {
+      points += "ascending,M{at},{500 * at},100,-0.61,-0.11,0.78,0,1000000\n"
+    }
+
+    write_file("survey.csv", stations)
+    expect invert_scenes([points], "survey.csv {narrow} --rescale") == accepted("""
+      Accepted: no other solution was found within 4 of the best misfit.
+
+       east   north   depth  volume change   misfit  searches
+      326.3  -246.3  2605.0    2.07407e+06  37.6396       256
+
+      depth standard deviation        120.011
+      volume standard deviation       131819
+      depth-volume covariance         1.49255e+07
+      depth-volume correlation        0.94348
+      extra volume per unit of depth  1036.31
+      deviations scaled by            0.946668
+
+      Stations that fit worst, as (predicted - measured) / uncertainty:
+      station   east  north    up
+      LAKE      1.35   1.16  0.01
+      SUMMIT   -1.26  -1.08  0.01
+      RIM       0.02   1.22  0.01
+
+      Scenes, with each worst point's (predicted - measured) / uncertainty:
+      scene       points      offset   misfit  worst point  error
+      ascending       26  -0.0121846  11.7926  A13          -1.46
+      descending      16   0.0307789   16.779  D1           -2.62
+
+      Noise alone would give a misfit of about 42.
+      Searches: 256 finished.
+
+      """)
+  })
+}
