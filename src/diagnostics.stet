@@ -46,6 +46,18 @@ fn Report.measurement_count(self) -> Int {
 
 // The degrees of freedom, which is the misfit that noise alone would give.
 fn Report.freedom(self) -> Int {
+  // It's never more than the sigmas below 1e6 can account for, with one of each scene's spent on
+  // its offset.
+  spec movements =
+    @problem.stations.sum(station => station.readings.count(reading => reading.uncertainty < 1e6))
+
+  spec spare_points = @problem.scenes.sum(scene => {
+    max(scene.points.count(point => point.reading.uncertainty < 1e6) - 1, 0)
+  })
+
+  spec unknowns = @bounds.intervals().count(interval => interval.low < interval.high)
+  claim result <= movements + spare_points - unknowns
+
   free_count = @bounds.intervals().count(interval => not interval.is_fixed())
   offset_count = @problem.scenes.size
   @measurement_count() - free_count - offset_count

@@ -150,6 +150,37 @@ test "each point is a measurement whatever its sigma, and each offset is a free 
     == "Noise alone would give a misfit of about {3 + 12 - 4 - 2}.\n"
 }
 
+fn left_out(edit rng: random.Rng) -> Reading {
+  Reading {
+    movement: [0.0, 0.03, -9999.0, 1e6, -1e30][rng.below(5)],
+    uncertainty: [1e6, 1e6 * 10.0.pow(rng.float()), 1e300][rng.below(3)],
+  }
+}
+
+test "stations, points and scenes with sigmas of 1e6 or more don't change the noise figure" (
+  seed: u32,
+) {
+  var rng = random.new(seed)
+  drawn = made_up.noisy_scenes(edit rng, chamber)
+  given = made_up.with_sigmas_times(drawn, each(1.0, 1e7))
+  var padded = copy given
+  for _ in 0..rng.below(3) {
+    readings = [left_out(edit rng), left_out(edit rng), left_out(edit rng)]
+    padded.stations.push(survey.Station { name: "X", east: 0.0, north: 0.0, readings })
+  }
+
+  for scene in given.scenes {
+    unused = made_up.with_readings(scene, (_, _) => left_out(edit rng))
+    match rng.below(3) {
+      0 => padded.scenes.push(unused)
+      1 => padded.scenes[0] = Scene("S0", unused.points + padded.scenes[0].points)
+      else => {}
+    }
+  }
+
+  expect report_of(padded).freedom() == report_of(given).freedom()
+}
+
 test "five points of one scene are too few to test the model" {
   count = each(5, 6)
   problem = made_up.scene_alone(made_up.exact_scene(chamber, network[..count]))
