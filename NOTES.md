@@ -13,6 +13,7 @@
 7. Adding one constant to all of a scene's moves changes only that scene's offset. Apart from rounding, it never changes the verdict, source, misfit, covariance or warnings.
 8. `--rescale` never changes the source, misfit, verdict, warnings or exit code.
 9. I'm never handed a source when the depth test found another depth within my margin.
+10. A measurement with a sigma of 1e6 or more never raises the noise figure.
 
 Every rule that must hold for stations holds for a scene's points too.
 
@@ -30,7 +31,7 @@ Every rule that must hold for stations holds for a scene's points too.
 - Sigmas that are tens of millions of times smaller than the others can make a valley too narrow to follow. The searches then don't finish, and there's no answer.
 - An unfinished search that ends at a distinct fit within the margin, but no better than the best, only brings a warning, even if only one search finished.
 - So does a best misfit above the 99.9th percentile of what noise would give, or a survey with no more measurements than free parameters.
-- Every station needs all three movements. To leave one out, give it a huge sigma. If that's over 1,000 times both the movement and the survey's smallest sigma, it doesn't count as a measurement for those warnings.
+- Every station needs all three movements. One whose sigma is 1e6 or more, in whatever unit, doesn't count as a measurement for the noise figure and those warnings. Nor does one whose sigma is over 1,000 times both the movement and the survey's smallest sigma.
 - Extra columns are ignored. Rows with the same name or place count as separate measurements.
 - Blank lines and rows of empty cells are skipped.
 - A quoted cell with a line break and eight or more commas is refused, since stray quotes may have swallowed a station.
@@ -49,7 +50,7 @@ Every rule that must hold for stations holds for a scene's points too.
 - A point's prediction is the dot product of its look and the ground's movement, plus its scene's offset. That's the unbounded offset that fits best for the source, even for "no source". Stations have none.
 - Points count as stations wherever a rule speaks of the nearest station or of looking under stations. Offsets play no part in whether two fits are the same.
 - The covariance allows for the offsets being unknown.
-- For the misfit that noise would give, and its warnings, each point is one measurement, whatever its sigma, and each offset is one free parameter. A point's sigma is never "the survey's smallest".
+- For the misfit that noise would give, and its warnings, each point with a sigma below 1e6 is one measurement, and each scene that has such a point has one free parameter, its offset. A point's sigma is never "the survey's smallest".
 - A scene whose moves are all equal shows no movement, exactly as if they were all zero.
 - If the offsets would make up for any allowed source, as when `--east` and `--north` fix it under the middle of a ring of levels, that's a flat valley, and is refused.
 - One point with a tiny sigma is harmless, since it just sets the offset. Two in one scene, with sigmas 100,000 times smaller than the rest, can make a valley too narrow to follow.

@@ -38,6 +38,8 @@ A survey is a CSV file with these columns, in any order. Each sigma is one stand
 
     station,east,north,move_east,move_north,move_up,sigma_east,sigma_north,sigma_up
 
+To leave out a movement, or a point of a scene, give it a sigma of 1e6. It then doesn't count toward the misfit that noise alone would give, whatever its value. A smaller stand-in may count. It's still fitted with that sigma and listed in the tables, so keep its value far below 1e6.
+
 | Option | Meaning |
 |-|-|
 | `--scenes` | A file of radar scenes or levelling, as below. It may be repeated. Give a survey, scenes or both. |
@@ -120,7 +122,7 @@ A survey's stations have no offset, so if their reference moved, the fit is bias
     gps north,SUMMIT,0,0,0,1,0,0.0088,0.002
     gps up,SUMMIT,0,0,0,0,1,0.0744,0.005
 
-With the other stations added in the same way, the three offsets are the shift that they all share. If a movement wasn't measured, leave out its row, since a point counts as a measurement whatever its sigma.
+With the other stations added in the same way, the three offsets are the shift that they all share. If a movement wasn't measured, leave out its row, or give it a sigma of 1e6.
 
 ## Sigmas that are only good in proportion
 Use `--rescale` when you trust your sigmas relative to each other but not their size, as when GPS software states errors several times too small, or a radar sigma is a guess. It works with a survey, scenes or both. An accepted fit's covariance is multiplied by the best misfit over the misfit that noise alone would give, so both deviations are multiplied by the square root of that. They shrink if the best misfit is the smaller of the two. Below, "the noise figure" is the misfit that noise alone would give.
@@ -138,7 +140,7 @@ Nothing else changes. Misfits, offsets, errors, warnings and the margin still us
 
 - Leave it off if you know your sigmas, or have few measurements to spare. The factor is itself uncertain, by about 16% for a noise figure of 20, and 30% for 5.
 - There's one factor for everything, so it can't mend a scene's sigmas against the survey's. Nor can it mend a wrong model or errors that neighbors share.
-- Repeated rows, and points with a huge sigma, raise the noise figure and so make the deviations too small. Take them out.
+- Repeated rows raise the noise figure, and so make the deviations too small. Take them out. Measurements that you left out by a sigma below 1e6 can do the same, so use 1e6.
 - With no more measurements than free parameters, or an exact fit, there's no scatter to scale by, and the report says that the data can't determine the covariance. It says so too if the scaled depth or place is too uncertain.
 
 ## How it works
@@ -203,5 +205,9 @@ The numbers are those of the rules in NOTES.md. The proofs cover runs that end, 
 - Proved: a fit with a volume change, and no covariance with your sigmas as given, is only accepted if no finished search at half or twice its depth is within your margin, ties with it or beats it. Such searches are run at each of those depths that your bounds allow.
 - Proved: the test changes no other verdict. Its refusal lists, shallower first, the best finished fit at each held depth that qualifies. Each is within your bounds, and has the program's misfit for its source.
 - Only tested: that the held searches finish and find the best fit at their depth, and so that lines, rings, lone sites and faint signals are refused.
+
+**10. Measurements that you left out**
+- Proved: the noise figure is never more than the number of movements and points with a sigma below 1e6, less the free parameters and an offset for each scene that has such a point.
+- Only tested: that adding stations, points or scenes with a sigma of 1e6 or more leaves it exactly as it was.
 
 Nothing guarantees that the searches find every minimum. If only a few reached a solution that matters, raise `--starts`.

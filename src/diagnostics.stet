@@ -26,11 +26,17 @@ fn Report.unfinished_warning(self, best: Fit) -> Text {
   "Warning: {searches} stopped elsewhere with a misfit low enough to rival the best.\n"
 }
 
-// A movement has been left out if its sigma is over this many times both itself and the survey's
+// A movement or a point has been left out if its sigma is this or more, whatever its value.
+const left_out_sigma = 1e6
+
+// So has a station's movement whose sigma is over this many times both itself and the survey's
 // smallest sigma.
 const huge_sigma = 1000.0
 
-// A point always counts, whatever its sigma.
+fn counted_points(scene: Scene) -> Int {
+  scene.points.count(point => point.reading.uncertainty < left_out_sigma)
+}
+
 fn Report.measurement_count(self) -> Int {
   var smallest = F64.infinity()
   for station in @problem.stations {
@@ -39,9 +45,10 @@ fn Report.measurement_count(self) -> Int {
 
   @problem.stations.sum(station => {
     station.readings.count(reading => {
-      reading.uncertainty <= huge_sigma * max(reading.movement.abs(), smallest)
+      reading.uncertainty < left_out_sigma
+        and reading.uncertainty <= huge_sigma * max(reading.movement.abs(), smallest)
     })
-  }) + @problem.scenes.sum(scene => scene.points.size)
+  }) + @problem.scenes.sum(scene => counted_points(scene))
 }
 
 // The degrees of freedom, which is the misfit that noise alone would give.
@@ -59,7 +66,7 @@ fn Report.freedom(self) -> Int {
   claim result <= movements + spare_points - unknowns
 
   free_count = @bounds.intervals().count(interval => not interval.is_fixed())
-  offset_count = @problem.scenes.size
+  offset_count = @problem.scenes.count(scene => counted_points(scene) > 0)
   @measurement_count() - free_count - offset_count
 }
 

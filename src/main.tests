@@ -1010,7 +1010,7 @@ test "--rescale changes nothing but an accepted fit's covariance" (
 test "with --rescale, only the proportions of the sigmas matter to the covariance" with scenarios {
   with_tool(() => {
     expected = rescaled_report.lines()[5..10]
-    for sigmas in ["2e-6,2e-6,5e-6", "0.002,0.002,0.005", "2,2,5", "2e6,2e6,5e6"] {
+    for sigmas in ["2e-6,2e-6,5e-6", "0.002,0.002,0.005", "2,2,5", "2e5,2e5,5e5"] {
       run = invert(caldera.replace("0.002,0.002,0.005", sigmas), "{narrow} --rescale")
       expect run.stdout.lines()[5..10] == expected
     }
@@ -1027,6 +1027,15 @@ test "with no measurement to spare, --rescale makes up no number" with scenarios
     expect invert_scenes([five], narrow).stdout.contains("depth standard deviation")
     run = invert_scenes([five], "{narrow} --rescale")
     expect run.exit_code == 0
+    expect split_off_covariance(run.stdout).0
+      == undetermined("there are too few measurements to show a scatter for --rescale")
+  })
+}
+
+test "nor does it when every movement is left out" with scenarios {
+  with_tool(() => {
+    run = invert(caldera.replace("0.002,0.002,0.005", "2e6,2e6,5e6"), "{narrow} --rescale")
+    expect run.stdout.contains("Warning: there are too few measurements to test the model.")
     expect split_off_covariance(run.stdout).0
       == undetermined("there are too few measurements to show a scatter for --rescale")
   })

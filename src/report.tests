@@ -118,6 +118,7 @@ test "a movement isn't left out for being zero, or for being less precise than a
   problem.stations[0].readings[0] = each(
     Reading { movement: 0.0, uncertainty: 0.002 },
     Reading { movement: 0.03, uncertainty: 1e-9 },
+    Reading { movement: -9999.0, uncertainty: 999_999.9 },
   )
 
   report = Report { problem, bounds: roomy, margin: 4.0, searches: [], verdict: :nothing_finished }
@@ -137,8 +138,8 @@ fn report_of(take problem: Problem) -> Report {
   Report { problem, bounds: roomy, margin: 4.0, searches: [], verdict: :nothing_finished }
 }
 
-test "each point is a measurement whatever its sigma, and each offset is a free parameter" {
-  uncertainty = each(1e-12, 0.002, 1e12)
+test "each point with a sigma below 1e6 is a measurement, and each offset is a free parameter" {
+  (uncertainty, points) = each((1e-12, 12), (0.002, 12), (999_999.9, 12), (1e6, 10), (1e12, 10))
   scene = made_up.with_readings(made_up.exact_scene(chamber, network), (at, reading) => {
     if at == 0 { Reading { ..reading, uncertainty } } else { reading }
   })
@@ -147,7 +148,17 @@ test "each point is a measurement whatever its sigma, and each offset is a free 
   var problem = exact_survey(chamber, [(chamber.east, chamber.north)])
   problem.scenes = [scene, scene]
   expect report_of(problem).fit_quality(fit_at(0.0, 1.0))
-    == "Noise alone would give a misfit of about {3 + 12 - 4 - 2}.\n"
+    == "Noise alone would give a misfit of about {3 + points - 4 - 2}.\n"
+}
+
+test "a scene's offset counts unless all of its points are left out" {
+  kept = each(0..4)
+  scene = made_up.with_readings(made_up.exact_scene(chamber, network), (at, reading) => {
+    if at < kept { reading } else { Reading { ..reading, uncertainty: 1e6 } }
+  })
+
+  problem = Problem { ..exact_survey(chamber, network), scenes: [scene] }
+  expect report_of(problem).freedom() == [14, 14, 15, 16][kept]
 }
 
 fn left_out(edit rng: random.Rng) -> Reading {
