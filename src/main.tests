@@ -1285,3 +1285,47 @@ test "measurements with a sigma of 1e6 don't shrink the rescaled deviations" wit
       """)
   })
 }
+
+// Adds a row of empty cells before the header, two columns with one name, and two blank lines.
+fn untidy(lines: [Str]) -> Text {
+  var text = ",,,,,,,,,,\n{lines[0]},flag,flag\n"
+  for at, line in lines[1..] {
+    if at == 3 { text += " \t\n" }
+    text += "{line},ok,ok\n"
+  }
+
+  text + "   \n"
+}
+
+test "blank rows and repeated extra columns don't change the report" with scenarios {
+  with_tool(() => {
+    write_file("survey.csv", untidy(caldera.utf8_lossy().lines()))
+    points = untidy(radar.utf8_lossy().lines()[..17])
+    expect invert_scenes([points], "survey.csv {narrow}") == accepted("""
+      Accepted: no other solution was found within 4 of the best misfit.
+
+       east   north   depth  volume change   misfit  searches
+      327.4  -212.5  2591.3    2.04521e+06  32.0716       256
+
+      depth standard deviation        124.534
+      volume standard deviation       140968
+      depth-volume covariance         1.63965e+07
+      depth-volume correlation        0.933993
+      extra volume per unit of depth  1057.25
+
+      Stations that fit worst, as (predicted - measured) / uncertainty:
+      station   east  north     up
+      PASS     -0.54  -0.25  -2.35
+      SUMMIT   -1.29  -1.52  -0.82
+      LAKE      1.28   1.07  -0.24
+
+      Scenes, with each worst point's (predicted - measured) / uncertainty:
+      scene      points      offset   misfit  worst point  error
+      ascending      16  -0.0120569  11.1919  A13          -1.49
+
+      Noise alone would give a misfit of about 35.
+      Searches: 256 finished.
+
+      """)
+  })
+}
