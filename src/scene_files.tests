@@ -1,4 +1,5 @@
 import random
+import ./made_up { untidy_sheet }
 
 const header = "scene,point,east,north,look_east,look_north,look_up,move,sigma\n"
 const sound = "{header}S,A,0,0,0,0,1,1,1\n"
@@ -38,6 +39,17 @@ test "one damaged row spoils the file, and its line is named" {
 
   expect complaint("{sound}{row}\n").contains("line 3")
 }
+
+test "blank rows and extra columns change no point, and hide no damage" (seed: u32) {
+  var rng = random.new(seed)
+  rows = [header.trim(), "S,A,1,2,0,0,1,3,4", "T,,4,3,1,0,0,2,1"]
+  expect parse(untidy_sheet(edit rng, rows).text) == parse(rows.join("\n"))
+
+  damaged = untidy_sheet(edit rng, rows + [" ,B,1,2,0,0,1,3,4"])
+  expect complaint(damaged.text) == "scene: can't be blank, on line {damaged.lines[3]}"
+}
+
+expect complaint("{header.trim()},move\n") == "two columns have the same name, on line 1"
 
 test "a scene's name can't be blank" {
   name = each("", "  ", "\" \"", "\t", "\u{a0}")

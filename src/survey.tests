@@ -1,3 +1,6 @@
+import random
+import ./made_up { untidy_sheet }
+
 const header = "station,east,north,move_east,move_north,move_up,sigma_east,sigma_north,sigma_up\n"
 
 fn complaint(text: Str) -> Text {
@@ -73,6 +76,39 @@ test "every station is read back, in order, repeats included" (first: Row, other
   expect parse(text) == rows.map(row => Row { ..row, station: "A" }.to_station())
 }
 
+const tidy_rows = [header.trim(), "A,1,2,3,4,5,6,7,8", ",0,0,0,0,0,1,1,1", "C,8,7,6,5,4,3,2,1"]
+
+test "blank rows and extra columns change no station" (seed: u32) {
+  var rng = random.new(seed)
+  expect parse(untidy_sheet(edit rng, tidy_rows).text) == parse(tidy_rows.join("\n"))
+}
+
+test "nor do they hide damage, or change the line that it's on" (seed: u32) {
+  var rng = random.new(seed)
+  (row, message) = each(
+    ("D,0,0,0,0,0,1,1,0", "sigma_up: must be above zero"),
+    ("D,,,,,,,,", "east: is empty, but must be a number"),
+    ("D", "a row has a different number of cells than the header"),
+    ("D,0,0,0,0,0,1,1,1,", "a row has a different number of cells than the header"),
+  )
+
+  sheet = untidy_sheet(edit rng, tidy_rows + [row])
+  expect complaint(sheet.text) == "{message}, on line {sheet.lines[4]}"
+}
+
+test "a required column can't be repeated or missing, and the header's line is named" (seed: u32) {
+  var rng = random.new(seed)
+  name = each(header.trim().split(',').list())
+  repeated = untidy_sheet(edit rng, ["{header.trim()},{name}", "A,1,1,1,1,1,1,1,1,1"])
+  expect complaint(repeated.text) == "two columns have the same name, on line {repeated.lines[0]}"
+
+  missing =
+    untidy_sheet(edit rng, [header.trim().split(',').filter(other => other != name).join(",")])
+  expect complaint(missing.text).starts_with("{name}: there's no column with this name")
+  expect complaint(missing.text).ends_with("on line {missing.lines[0]}")
+}
+
+expect complaint("{header.trim()}, east\nA,1,1,1,1,1,1,1,1,1") == " east: appears twice, on line 2"
 expect complaint(header) == "the survey has no stations"
 expect complaint("") == "station: there's no column with this name, on line 1"
 expect complaint("station,east,north\nA,0,0").contains("move_east")
