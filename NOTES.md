@@ -32,8 +32,8 @@ Every rule that must hold for stations holds for a scene's points too.
 - An unfinished search that ends at a distinct fit within the margin, but no better than the best, only brings a warning, even if only one search finished.
 - So does a best misfit above the 99.9th percentile of what noise would give, or a survey with no more measurements than free parameters.
 - Every station needs all three movements. One whose sigma is 1e6 or more, in whatever unit, doesn't count as a measurement for the noise figure and those warnings. Nor does one whose sigma is over 1,000 times both the movement and the survey's smallest sigma.
-- Extra columns are ignored. Rows with the same name or place count as separate measurements.
-- Blank lines and rows of empty cells are skipped.
+- Extra columns are ignored, even if they share a name, but a repeated required column is refused. Rows with the same name or place count as separate measurements.
+- A row is blank if its cells hold nothing but spaces and tabs, however many cells it has. Blank rows are skipped, before the header too, but line numbers in messages still count them.
 - A quoted cell with a line break and eight or more commas is refused, since stray quotes may have swallowed a station.
 - If an option is repeated, the last one wins, except that every `--scenes` file is read.
 - `--starts` has no upper limit. Every search's result is kept, so billions of starts would run out of memory.

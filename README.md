@@ -188,10 +188,10 @@ The numbers are those of the rules in NOTES.md. The proofs cover runs that end, 
 
 **6. Reading the survey and the scenes**
 - Proved: there's no report unless every file that you gave was accepted, and then the report uses all of their stations and points.
-- Proved: a file gives as many stations or points as it has rows after its header, except that empty rows may be skipped.
+- Proved: a file gives one station or point for each row that isn't blank, less one for its header.
 - Proved: each point is in the one scene that has its name, whichever file it's in, and a scene has no other points.
 - Checked on every call: each number is finite, each sigma is above zero, each look's length is within its limits, no look points into the ground, no scene's name is blank, no scene's points all share one place and look, and no cell has a line break and enough commas to be a row that stray quotes swallowed.
-- Only tested: that each number is read from the right cell, that spaces around a scene's name are ignored, the order of the scenes, that other damage and bad options are refused, and that sound files are accepted.
+- Only tested: that each number is read from the right cell, that spaces around a scene's name are ignored, the order of the scenes, that other damage and bad options are refused, the line numbers in messages, and that sound files are accepted, whatever blank rows and extra columns they have.
 
 **7. A scene's unknown zero**
 - Only tested: that a constant added to a scene's moves changes nothing but its offset, on whole reports of drawn scenes, and that equal moves show no movement.

@@ -277,7 +277,8 @@ pub fn untidy_sheet(edit rng: random.Rng, rows: [Str]) -> Sheet {
         ["ok", "7", "", " ", "\"a,\n \n\"\"b\""]
       }
 
-      table[at].insert(column, cells[rng.below(5)])
+      // A damaged row may be short.
+      table[at].insert(min(column, table[at].size), cells[rng.below(5)])
     }
   }
 

@@ -3,6 +3,7 @@ import csv
 import unicode
 import ./model { Triple, length }
 import ./scene { Point, Scene }
+import ./sheet
 import ./survey { Finite, HiddenStation, Positive, Reading, refuse_hidden_stations }
 
 pub type NoPoints {}
@@ -75,7 +76,7 @@ pub fn parse(contents: [u8]) -> List<Row> {
   }
 
   text = contents.utf8() else fail NotUtf8 { line: first_invalid_line(contents) }
-  rows = csv.decode<Row>(text, ',', csv.RecordOptions { trim_cells: true })
+  rows = sheet.decode<Row>(text)
 
   // A point has as many columns as a station.
   refuse_hidden_stations(text) catch HiddenStation { line } { fail HiddenPoint { line } }

@@ -1,5 +1,6 @@
 // Reads a survey: where each station is, how far it moved, and how well that was measured.
 import csv
+import ./sheet
 
 pub type Finite = F64 where it.is_finite(), "must be a finite number"
 pub type Positive = F64 where it > 0.0 and it.is_finite(), "must be above zero"
@@ -55,18 +56,16 @@ fn Row.to_station(self) -> Station {
   Station { name: @station, east: @east, north: @north, readings }
 }
 
-// Each row after the header gives one record, unless all of its cells are empty.
+// Each row after the header gives one record, unless it's blank.
 pub spec fn is_read_whole(text: Str, record_count: Int) -> Bool {
   file = csv.without_bom(text, true)
-  filled_count = csv.filled_rows(csv.after_records(file, ',', false, 1), ',')
-  filled_count <= record_count < csv.table_of(file, ',').size
-    and hides_no_station(csv.table_of(file, ','))
+  record_count == sheet.filled_count(file) - 1 and hides_no_station(csv.table_of(file, ','))
 }
 
 pub fn parse(text: Str) -> Survey {
   claim if succeeds { is_read_whole(text, result.size) }
 
-  rows = csv.decode<Row>(text, ',', csv.RecordOptions { trim_cells: true })
+  rows = sheet.decode<Row>(text)
   refuse_hidden_stations(text)
   Survey.of(rows.map(row => row.to_station())) else fail NoStations {}
 }
