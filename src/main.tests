@@ -1329,3 +1329,20 @@ test "blank rows and repeated extra columns don't change the report" with scenar
       """)
   })
 }
+
+test "an exact fit is still called exact with 1e7 added to every move" with scenarios {
+  with_tool(() => {
+    for constant in [0.0, 1e7] {
+      var levels = "{scene_header}"
+      for station in survey.parse(caldera.utf8_lossy()) {
+        move = made_up.chamber.movement_at(station.place(), 0.2387)[2] + constant
+        levels += "levels,{station.name},{station.east},{station.north},0,0,1,{move},0.001\n"
+      }
+
+      run = invert_scenes([levels], "--volume 0:1e8 --rescale")
+      expect run.exit_code == 0
+      expect split_off_covariance(run.stdout).0
+        == undetermined("the fit is exact, so it shows no scatter for --rescale")
+    }
+  })
+}
