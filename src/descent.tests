@@ -248,6 +248,24 @@ test "a fit is exact if the data has no noise, whatever the size of the sigmas" 
   }
 }
 
+// The noise is at least 0.001, and the largest constant rounds a move by less than 0.00001.
+test "no constant in a scene's moves changes whether a fit is exact" (seed: u32) {
+  var rng = random.new(seed)
+  truth = any_source(edit rng)
+  has_noise = each(false, true)
+  var problem = made_up.noisy_scenes(edit rng, truth, 7)
+  if not has_noise { problem = made_up.without_noise(problem, truth) }
+  for edit scene in problem.scenes {
+    sign = if rng.chance(0.5) { 1.0 } else { -1.0 }
+    scene = made_up.shifted(scene, sign * 10.0.pow(11.0 * rng.float()))
+  }
+
+  problem = made_up.with_sigmas_times(problem, 10.0.pow(12.0 * rng.float() - 6.0))
+  near = nudged(truth, Int(Parameter.depth), 5.0)
+  :finished(fit) = descend(problem, roomy, near, 500) else panic("the search didn't finish")
+  expect is_exact(problem, roomy, fit) == not has_noise
+}
+
 test "a reading with a tiny sigma doesn't make a noisy fit look exact" {
   var problem = exact_survey(chamber, network)
   problem.stations[0].readings[2].uncertainty = 1e-12

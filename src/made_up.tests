@@ -213,6 +213,23 @@ pub fn noisy_scenes(edit rng: random.Rng, source: Source, least_points: Int = 2)
   Problem { stations, scenes, elastic }
 }
 
+// Keeps the places, looks and sigmas, and gives them just the movements that this source predicts.
+pub fn without_noise(take problem: Problem, source: Source) -> Problem {
+  for edit station in problem.stations {
+    for axis, movement in plain_movement(source, station.east, station.north) {
+      station.readings[axis].movement = movement
+    }
+  }
+
+  for edit scene in problem.scenes {
+    scene = with_readings(scene, (at, reading) => {
+      Reading { ..reading, movement: plain_look_movement(source, scene.points[at]) }
+    })
+  }
+
+  problem
+}
+
 // Returns data that says little about this source's depth: a line or a ring of levels, one site
 // with two marks, or stations whose sigmas drown the signal. Places are rounded to the meter.
 pub fn weak_problem(edit rng: random.Rng, source: Source) -> Problem {
