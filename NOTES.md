@@ -1,7 +1,7 @@
 # Notes
 
 ## Open questions about the spec
-- What should `--rescale` show when the fit has no scatter to scale by? That's when there are no more measurements than free parameters, or the fit is exact. For now the report says that the data can't determine the covariance, by rule 5. It could show the unscaled numbers instead, but those rest on sigmas that the user has said not to trust.
+None.
 
 ## Rules that must always hold
 1. The misfit that I'm shown is the spec's misfit for that source, and the source is inside my bounds.
@@ -61,4 +61,4 @@ Every rule that must hold for stations holds for a scene's points too.
 ### Rescaling
 - `--rescale` multiplies an accepted fit's covariance by the best misfit over the misfit that noise alone would give, whether that's above or below 1. The table's last row is the square root of that ratio. Nothing outside the covariance's section changes.
 - Whether the depth or the place is too uncertain for a covariance goes by the scaled variances. So the option can take the table away, or bring one where there was none.
-- With no more measurements than free parameters, or an exact fit, the data can't determine the scaled covariance. A fit is exact if its misfit is too small for a search to tell from zero, which usually means errors of about a billionth of the movements. No source, a bound or a singular matrix is given as the reason first.
+- With no more measurements than free parameters, or an exact fit, the data can't determine the scaled covariance. A fit is exact if its misfit is too small for a search to tell from zero, which usually means errors of about a billionth of the movements. So is one whose misfit could all be the rounding of a scene's moves, at 16 digits, as when they share a large constant. No source, a bound or a singular matrix is given as the reason first.

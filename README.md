@@ -194,7 +194,7 @@ The numbers are those of the rules in NOTES.md. The proofs cover runs that end, 
 - Only tested: that each number is read from the right cell, that spaces around a scene's name are ignored, the order of the scenes, that other damage and bad options are refused, the line numbers in messages, and that sound files are accepted, whatever blank rows and extra columns they have.
 
 **7. A scene's unknown zero**
-- Only tested: that a constant added to a scene's moves changes nothing but its offset, on whole reports of drawn scenes, and that equal moves show no movement.
+- Only tested: that a constant added to a scene's moves changes nothing but its offset, on whole reports of drawn scenes, that a constant of up to 1e11 doesn't change whether a drawn fit is exact, and that equal moves show no movement.
 
 **8. Rescaling changes only the covariance**
 - Proved: unless the input is refused as bad (exit code 2), the searches, the verdict and the exit code don't depend on `--rescale`.

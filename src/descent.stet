@@ -45,12 +45,15 @@ fn negligible_gain(fit: Fit, scale: F64, absorbed: F64) -> F64 {
     + absorbed * rounding * rounding
 }
 
-// True if a search could have stopped with this misfit on its way to a perfect fit. The gain that
-// it gives up is only an estimate, so this allows twice as much.
+// True if a search could have stopped with this misfit on its way to a fit that's perfect but for
+// the rounding of the moves. The gain that it gives up is only an estimate, so this allows twice as
+// much.
 pub fn is_exact(problem: Problem, bounds: Bounds, fit: Fit) -> Bool {
   scale = problem.misfit(Source { ..fit.source, volume: 0.0 }) + fit.misfit
   negligible = negligible_gain(fit, scale, problem.absorbed_signal(fit.source))
-  fit.misfit <= 2.0 * (negligible + Terrain.around(problem, bounds, fit.source).unreachable_gain())
+  unreachable = Terrain.around(problem, bounds, fit.source).unreachable_gain()
+  rounded = problem.scenes.sum(scene => scene.rounding_misfit())
+  fit.misfit <= 2.0 * (negligible + unreachable + rounded)
 }
 
 // A foothold is a position where the best allowed volume change isn't zero.

@@ -266,6 +266,20 @@ test "no constant in a scene's moves changes whether a fit is exact" (seed: u32)
   expect is_exact(problem, roomy, fit) == not has_noise
 }
 
+test "a huge constant excuses no noise beside a tiny sigma, or in a scene with equal moves" {
+  var rng = random.new(7)
+  levels = made_up.exact_scene(chamber, network)
+  pinned = made_up.with_readings(made_up.shifted(levels, 1e7), (at, reading) => {
+    if at == 2 { Reading { ..reading, uncertainty: 1e-12 } } else { reading }
+  })
+
+  sigma = each(0.002, 1e6)
+  flat = made_up.with_readings(levels, (_, _) => Reading { movement: 1e30, uncertainty: sigma })
+  problem = Problem { ..noisy_survey(edit rng, chamber, 4), scenes: [each(pinned, flat)] }
+  fit = Fit.at(problem, chamber) else panic("it doesn't overflow")
+  expect not is_exact(problem, roomy, fit)
+}
+
 test "a reading with a tiny sigma doesn't make a noisy fit look exact" {
   var problem = exact_survey(chamber, network)
   problem.stations[0].readings[2].uncertainty = 1e-12

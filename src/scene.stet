@@ -58,6 +58,22 @@ pub fn Scene.misfit_of(self, error: F64) -> F64 {
   misfit
 }
 
+// Returns the most misfit that the rounding of the moves could make. That grows with any constant
+// in them, though the offset takes the constant itself away.
+pub fn Scene.rounding_misfit(self) -> F64 {
+  anchor_move = @anchor().reading.movement
+  var misfit = 0.0, spread = 0.0
+  for at, point in @points {
+    Reading { movement, uncertainty } = point.reading
+    error = F64.epsilon() / 2.0 * (movement.abs() + anchor_move.abs())
+    if at != @anchor_index { misfit += (error / uncertainty).powi(2) }
+    spread += (@relative_move(point) / uncertainty).powi(2)
+  }
+
+  // Moves that are all equal have no scatter to excuse, however large they are.
+  min(misfit, spread)
+}
+
 // Returns how much more a point moved than its scene did.
 pub fn Scene.relative_move(self, point: Point) -> F64 { @mean_move.excess(point.reading.movement) }
 
