@@ -16,8 +16,8 @@ awk 'BEGIN {
 }' > survey.csv
 
 invert() {
-  "$PROGRAM" "$@" --elastic 0.25 --margin 4 \
-    --east 490000:510000 --north 4140000:4160000 --depth 200:10000 --volume 0:1e8
+  "$PROGRAM" --elastic 0.25 --margin 4 \
+    --east 490000:510000 --north 4140000:4160000 --depth 200:10000 --volume 0:1e8 "$@"
 }
 
 invert survey.csv > first
@@ -39,6 +39,24 @@ grep -q 'the fit is exact' exact
 awk -F, -v OFS=, 'NR > 1 { $6 += ($2 + $3) % 200 ? 0.015 : -0.015 } { print }' survey.csv > noisy.csv
 invert noisy.csv --rescale > rescaled
 grep -q '^deviations scaled by  *1\.73217$' rescaled
+
+# Blank rows and repeated extra columns change nothing.
+awk 'NR % 100 == 1 { print ",,"; print " \t" } { print $0 ",flag,flag" }' survey.csv > untidy.csv
+invert untidy.csv > third
+cmp first third
+
+# With the upward movements left out, 20,000 measurements remain.
+awk -F, -v OFS=, 'NR > 1 { $6 = -9999; $9 = 1e6 } { print }' survey.csv > partial.csv
+invert partial.csv > partial
+grep -q 'misfit of about 19996\.' partial
+
+# Sigmas of 1 drown the signal, so the fit on this bound is no better than one at half its depth.
+awk -F, -v OFS=, 'NR > 1 { $7 = $8 = $9 = 1 } { print }' survey.csv > faint.csv
+code=0
+invert faint.csv --depth 200:2000 > doubted || code=$?
+[ "$code" = 3 ]
+grep -q '^Refused: fits at very different depths' doubted
+grep -q ' 1000\.0 ' doubted
 
 code=0
 invert missing.csv 2> errors || code=$?
