@@ -25,7 +25,6 @@ pub fn decode<T: csv.Csv + Owned>(text: Str) -> List<T> {
 
   var records = List<T>()
   while next_filled_row(edit reader) {
-    invariant reader.separator_byte() == ',' and not reader.is_exact()
     invariant 1 + records.size + filled_count(reader.remaining()) == filled
 
     var decoded = decode_on_line<T>(header + to_line(reader.row), reader.line)
@@ -43,7 +42,6 @@ fn next_filled_row(edit reader: csv.Reader) -> Bool {
   claim if succeeds and not result { filled == 0 }
 
   while reader.next() {
-    invariant reader.separator_byte() == ',' and not reader.is_exact()
     invariant filled_count(reader.remaining()) == filled
 
     if reader.row.any(cell => cell.bytes.any(byte => byte != ' ' and byte != '\t')) { return true }
