@@ -1,7 +1,7 @@
 # Notes
 
 ## Open questions about the spec
-None.
+- Should a left-out measurement's own misfit count as scatter for `--rescale`? For now it does, since the fit and its misfit are unchanged. Each −9999 with a sigma of 1e6 adds 0.0001, which real noise drowns. But it stops an otherwise exact fit from being called exact, and that fit then gets very small deviations.
 
 ## Rules that must always hold
 1. The misfit that I'm shown is the spec's misfit for that source, and the source is inside my bounds.

@@ -146,7 +146,7 @@ Nothing else changes. Misfits, offsets, errors, warnings and the margin still us
 ## How it works
 Points count as stations wherever this speaks of the nearest station, or of looking under stations.
 
-- **Searching.** Half the starting points are spread through the bounds, and half lie under stations. Each search takes damped Newton steps, and has finished only when the slopes and curvature show a minimum. 250,000 stations take about 16 seconds on four cores, and points take about as long, or up to three times that if every scene has just two.
+- **Searching.** Half the starting points are spread through the bounds, and half lie under stations. Each search takes damped Newton steps, and has finished only when the slopes and curvature show a minimum. 250,000 stations take about 16 seconds on four cores, and points take about as long, or up to three times that if every scene has just two. The depth test runs the searches up to twice more.
 - **Offsets.** Like the volume change, they're solved for directly at each step, so the searches have no more unknowns however many scenes there are.
 - **No source.** Where no allowed volume change helps, a search has no slope to follow. So up to 1,024 positions are probed for one where some does, ending with those under the stations that rose and sank most clearly, and the first search moves there, as does any that may be on a saddle. Other searches that a bound holds at zero finish with no source, which can be a rival.
 - **Distinctness.** Two fits are the same if their positions differ by at most 0.1% of the distance to the nearest station, and their volume changes by at most 0.1%. Fits with no volume change are all the same.
@@ -184,7 +184,7 @@ The numbers are those of the rules in NOTES.md. The proofs cover runs that end, 
 - Checked on every call, and otherwise reported as undetermined: the numbers are finite, the deviations are above zero, the correlation is from −1 to 1, and the depth's deviation is less than the depth. With `--rescale`, it's the scaled numbers that are checked.
 - Only tested: the derivatives and the solver, and so the numbers themselves, against a plain version and the scatter of 4,000 noisy refits, for stations and for scenes. Also when the matrix counts as singular or the depth or the place as unresolved, and that a source ten deviations shallower fits clearly worse.
 - Only tested: that the table's rows show those numbers and the factor correctly, and that the printed reason is the one that was picked.
-- Only tested: counting the noise figure, and telling that a fit is exact. Also that with sigmas a third of the noise, the true depth is within two rescaled deviations in about 94% of 2,000 noisy refits, against 50% without.
+- Only tested: counting the noise figure, apart from the limit in 10, and telling that a fit is exact. Also that with sigmas a third of the noise, the true depth is within two rescaled deviations in about 94% of 2,000 noisy refits, against 50% without.
 
 **6. Reading the survey and the scenes**
 - Proved: there's no report unless every file that you gave was accepted, and then the report uses all of their stations and points.
