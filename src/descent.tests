@@ -4,6 +4,8 @@ import ./made_up {
   any_bounds, any_source, chamber, exact_survey, is_close, network, noisy_survey, nudged,
   plain_errors, plain_misfit, roomy, span,
 }
+import ./multistart
+import ./solutions
 import ./survey { Reading, Station }
 
 const start = Source { east: -2000.0, north: 3000.0, depth: 6000.0, volume: 0.0 }
@@ -249,10 +251,9 @@ test "a fit is exact if the data has no noise, whatever the size of the sigmas" 
 }
 
 // The noise is at least 0.001, and the largest constant rounds a move by less than 0.00001.
-test "no constant in a scene's moves changes whether a fit is exact" (seed: u32) {
+fn expect_exact_unless_noisy(seed: u32, has_noise: Bool) {
   var rng = random.new(seed)
   truth = any_source(edit rng)
-  has_noise = each(false, true)
   var problem = made_up.noisy_scenes(edit rng, truth, 7)
   if not has_noise { problem = made_up.without_noise(problem, truth) }
   for edit scene in problem.scenes {
@@ -262,8 +263,18 @@ test "no constant in a scene's moves changes whether a fit is exact" (seed: u32)
 
   problem = made_up.with_sigmas_times(problem, 10.0.pow(12.0 * rng.float() - 6.0))
   near = nudged(truth, Int(Parameter.depth), 5.0)
-  :finished(fit) = descend(problem, roomy, near, 500) else panic("the search didn't finish")
-  expect is_exact(problem, roomy, fit) == not has_noise
+  effort = multistart.Effort { starts: 4, max_steps: 500, seed: 1 }
+  searches = multistart.search_all(problem, roomy, effort) + [descend(problem, roomy, near, 500)]
+  [best, ..] = solutions.ranked_fits(searches) else panic("no search finished")
+  expect is_exact(problem, roomy, best) == not has_noise
+}
+
+test "no constant in a scene's moves changes whether a fit is exact" (seed: u32) {
+  expect_exact_unless_noisy(seed, each(false, true))
+}
+
+test "nor does a constant whose rounding hides the volume change at one start" {
+  expect_exact_unless_noisy(2488477741, true)
 }
 
 test "a huge constant excuses no noise beside a tiny sigma, or in a scene with equal moves" {
