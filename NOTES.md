@@ -1,8 +1,5 @@
 # Notes
 
-## Open questions about the spec
-- Should a left-out measurement's own misfit count as scatter for `--rescale`? For now it does, since the fit and its misfit are unchanged. Each −9999 with a sigma of 1e6 adds 0.0001, which real noise drowns. But it stops an otherwise exact fit from being called exact, and that fit then gets very small deviations.
-
 ## Rules that must always hold
 1. The misfit that I'm shown is the spec's misfit for that source, and the source is inside my bounds.
 2. I'm never handed one answer when a search found a better one, or a distinct one within my margin. I'm shown every such rival, and rounding error never chooses between them.
@@ -60,5 +57,6 @@ Every rule that must hold for stations holds for a scene's points too.
 
 ### Rescaling
 - `--rescale` multiplies an accepted fit's covariance by the best misfit over the misfit that noise alone would give, whether that's above or below 1. The table's last row is the square root of that ratio. Nothing outside the covariance's section changes.
+- A left-out value's own misfit counts as scatter, so a placeholder such as −9999 stops an otherwise exact fit from being called exact.
 - Whether the depth or the place is too uncertain for a covariance goes by the scaled variances. So the option can take the table away, or bring one where there was none.
 - With no more measurements than free parameters, or an exact fit, the data can't determine the scaled covariance. A fit is exact if its misfit is too small for a search to tell from zero, which usually means errors of about a billionth of the movements. So is one whose misfit could all be the rounding of a scene's moves, at 16 digits, as when they share a large constant. No source, a bound or a singular matrix is given as the reason first.

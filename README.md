@@ -38,7 +38,7 @@ A survey is a CSV file with these columns, in any order. Each sigma is one stand
 
     station,east,north,move_east,move_north,move_up,sigma_east,sigma_north,sigma_up
 
-To leave out a movement, or a point of a scene, give it a sigma of 1e6. It then doesn't count toward the misfit that noise alone would give, whatever its value. A smaller stand-in may count. It's still fitted with that sigma and listed in the tables, so keep its value far below 1e6.
+To leave out a movement, or a point of a scene, give it a sigma of 1e6. It then doesn't count toward the misfit that noise alone would give, whatever its value. A smaller stand-in may count. It's still fitted with that sigma and listed in the tables, and its own misfit counts as scatter for `--rescale`, so use 0 as the placeholder for its value.
 
 | Option | Meaning |
 |-|-|
