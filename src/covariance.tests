@@ -16,7 +16,7 @@ fn refit(problem: Problem, bounds: Bounds) -> Source {
 // With every station on one flank, the depth also trades off against the place.
 const flank = [(2000.0, 500.0), (3500.0, -900.0), (4500.0, 2000.0), (2500.0, 2500.0)]
 
-test "it matches the scatter of fits to many noisy repeats of a survey" {
+test "the covariance matches the scatter of fits to many noisy repeats of a survey" {
   exact = exact_survey(chamber, flank, 0.0002)
   var rng = random.new(7), depth_total = 0.0, volume_total = 0.0, joint_total = 0.0
   repeats = 4000
@@ -43,7 +43,7 @@ test "it matches the scatter of fits to many noisy repeats of a survey" {
 }
 
 // The offset is drawn anew each time, and a scene on one flank is easily mistaken for one.
-test "it matches the scatter of fits to many noisy repeats of a scene" {
+test "the covariance matches the scatter of fits to many noisy repeats of a scene" {
   exact = made_up.with_readings(
     made_up.exact_scene(chamber, network + flank, made_up.ascending),
     (at, reading) => Reading { ..reading, uncertainty: 0.0001 * F64(1 + at % 3) },
@@ -166,7 +166,9 @@ fn plain_place_variance(problem: Problem, source: Source, unknown_place: [Parame
   })
 }
 
-test "it matches a plain version, with uneven sigmas and any part of the place fixed" (seed: u32) {
+test "the covariance matches a plain version, with uneven sigmas and any part of the place fixed" (
+  seed: u32,
+) {
   var rng = random.new(seed)
   source = made_up.any_source(edit rng)
   problem = noisy_survey(edit rng, source, 5)
@@ -186,13 +188,13 @@ test "it matches a plain version, with uneven sigmas and any part of the place f
   expect_plain_answer(problem, bounds, source, unknown_place)
 }
 
-test "with scenes, it matches a plain version" (seed: u32) {
+test "with scenes, the covariance matches a plain version" (seed: u32) {
   var rng = random.new(seed)
   source = made_up.any_source(edit rng)
   expect_plain_answer(made_up.noisy_scenes(edit rng, source, 7), roomy, source, [:east, :north])
 }
 
-test "an offset uses up a point, so four can't determine it however precise they are" {
+test "an offset uses up a point, so four can't give a covariance however precise they are" {
   count = each(4, 5)
   scene = made_up.with_readings(made_up.exact_scene(chamber, network[..count]), (_, reading) => {
     Reading { ..reading, uncertainty: 1e-12 }
@@ -205,7 +207,7 @@ test "an offset uses up a point, so four can't determine it however precise they
   }
 }
 
-test "under a line of stations, it's given until the sideways movements are too uncertain" {
+test "under a line of stations, there's a covariance until sideways movements are too uncertain" {
   places = List.filled_by(7, at => (2000.0 * F64(at - 3), chamber.north))
   var problem = exact_survey(chamber, places)
   sideways = 0.005 * 1.2.powi(each(0..20))
@@ -245,7 +247,7 @@ fn expect_plain_answer(
   expect covariance.depth_volume.is_near(plain.depth_volume, scale * 1e-5)
 }
 
-test "either end of any parameter's bounds leaves it undetermined" {
+test "either end of any parameter's bounds leaves the covariance undetermined" {
   parameter = each(Parameter.all)
   value = chamber.to_vector()[Int(parameter)]
   var intervals = roomy.intervals()
@@ -260,7 +262,7 @@ test "either end of any parameter's bounds leaves it undetermined" {
   panic("it gave a covariance")
 }
 
-test "precise stations a meter apart determine it, but not a millimeter apart" {
+test "precise stations a meter apart determine the covariance, but not a millimeter apart" {
   expect estimate(exact_survey(chamber, made_up.huddle(0.5), 1e-12), roomy, chamber).correlation()
     > 0.999
   expect estimate(
@@ -270,14 +272,14 @@ test "precise stations a meter apart determine it, but not a millimeter apart" {
   ) fails :singular
 }
 
-test "stations in one place can't determine it" (seed: u32, is_repeated: Bool) {
+test "stations in one place can't determine the covariance" (seed: u32, is_repeated: Bool) {
   var rng = random.new(seed)
   source = made_up.any_source(edit rng)
   places = List.filled(if is_repeated { 5 } else { 1 }, (1000.0, 700.0))
   expect estimate(exact_survey(source, places, 1e-12), roomy, source) fails :singular
 }
 
-test "it says why it can't be determined" {
+test "a covariance that can't be determined comes with its reason" {
   problem = exact_survey(chamber, network)
   expect estimate(problem, roomy, Source { ..chamber, volume: 0.0 }) fails :no_source
   expect estimate(problem, Bounds { ..roomy, depth: span(2500.0, 2500.0) }, chamber) fails :fixed(
@@ -329,7 +331,7 @@ test "the scaled variances decide whether the place is resolved" {
   expect_plain_answer(stated, roomy, chamber, [:east, :north], scatter)
 }
 
-test "with no scatter to scale by, it can't be determined" {
+test "with no scatter to scale by, the covariance can't be determined" {
   problem = exact_survey(chamber, network)
   exact = Scatter { misfit: each(0.0, 1e-20), noise_misfit: 14, is_exact: true }
   expect estimate(problem, roomy, chamber, exact) fails :exact_fit

@@ -15,13 +15,13 @@ fn finish(problem: Problem, bounds: Bounds) -> Fit {
   fit
 }
 
-test "finds the source of exact data, swelling or shrinking" {
+test "a search finds the source of exact data, swelling or shrinking" {
   truth = Source { ..chamber, volume: each(2e6, -2e6) }
   found = finish(exact_survey(truth, network), roomy).source.to_vector()
   for index, value in truth.to_vector() { expect is_close(found[index], value, 1e-7) }
 }
 
-test "stops on a bound that keeps it from the source" {
+test "a search stops on a bound that keeps it from the source" {
   problem = exact_survey(chamber, network)
   expect finish(problem, Bounds { ..roomy, depth: span(3000.0, 9000.0) }).source.depth == 3000.0
   expect finish(problem, Bounds { ..roomy, volume: span(0.0, 1e6) }).source.volume == 1e6
@@ -194,12 +194,12 @@ test "a valley may rise from a bound for a few meters, and then fall" {
   expect_no_hidden_slope(3176689701, 4)
 }
 
-test "finishes on exact data, however small all of its sigmas are" {
+test "a search finishes on exact data, however small all of its sigmas are" {
   problem = exact_survey(chamber, network, 0.1.powi(each(3..30)))
   expect is_close(finish(problem, roomy).source.depth, chamber.depth, 1e-7)
 }
 
-test "finishes where map coordinates are too coarse to reach the exact minimum" {
+test "a search finishes where map coordinates are too coarse to reach the exact minimum" {
   places = network.map(((east, north)) => (5e5 + east * 1e-5, 9e6 + north * 1e-5))
   truth = Source { east: 5e5, north: 9e6, depth: 0.025, volume: 2e-4 }
   var problem = exact_survey(truth, places)
@@ -273,7 +273,7 @@ test "no constant in a scene's moves changes whether a fit is exact" (seed: u32)
   expect_exact_unless_noisy(seed, each(false, true))
 }
 
-test "nor does a constant whose rounding hides the volume change at one start" {
+test "a noisy fit is not exact when a constant's rounding hides its volume change at one start" {
   expect_exact_unless_noisy(2488477741, true)
 }
 

@@ -5,20 +5,33 @@ import ./made_up { any_bounds, any_source, noisy_survey, plain_misfit, roomy, sp
 import ./model { Source }
 import ./scene { Scene }
 
-const caldera: [u8] = embed "../surveys/caldera.csv"
-const twin_peaks: [u8] = embed "../surveys/twin-peaks.csv"
-const radar: [u8] = embed "../surveys/radar.csv"
-const huddle: [u8] = embed "../surveys/huddle.csv"
+const caldera: Str = embed "../surveys/caldera.csv"
+const twin_peaks: Str = embed "../surveys/twin-peaks.csv"
+const radar: Str = embed "../surveys/radar.csv"
+const huddle: Str = embed "../surveys/huddle.csv"
 
 const header = "station,east,north,move_east,move_north,move_up,sigma_east,sigma_north,sigma_up\n"
 
 fn with_tool(scene: fn()) { scenarios.run(main, autostart: false, files: [], scene) }
 
-// An option in `changes` overrides the usual one.
-fn invert(contents: [u8], changes: Str = "") -> CommandResult {
-  write_file("survey.csv", contents)
-  box = "--east -8000:8000 --north -8000:8000 --depth 200:10000 --volume -1e8:1e8"
-  run_command("survey.csv --elastic 0.2387 --margin 4 --starts 32 {box} {changes}".trim())
+const usual_options = "--elastic 0.2387 --margin 4"
+  + " --east -8000:8000 --north -8000:8000 --depth 200:10000 --volume -1e8:1e8"
+
+// Writes survey.csv and the scenes files 1.csv, 2.csv and so on, and runs the command on them.
+// Anything in `options` overrides the usual ones.
+fn invert(survey: Str? = none, scenes: [Str] = [], options: Str = "") -> CommandResult {
+  var line = "{usual_options}"
+  if survey is some(contents) {
+    write_file("survey.csv", contents)
+    line += " survey.csv"
+  }
+
+  for at, contents in scenes {
+    write_file("{at + 1}.csv", contents)
+    line += " --scenes {at + 1}.csv"
+  }
+
+  run_command("{line} {options}".trim())
 }
 
 fn is_refused_for_its_depth(run: CommandResult) -> Bool {
@@ -43,7 +56,7 @@ test "one clear source is accepted, with its covariance" with scenarios {
 
 test "README.md's example prints what it says" with scenarios {
   with_tool(() => {
-    expect invert(caldera, "--volume 0:1e8 --starts {default_effort.starts}").stdout == """
+    expect invert(caldera, options: "--volume 0:1e8").stdout == """
       Accepted: no other solution was found within 4 of the best misfit.
 
        east   north   depth  volume change   misfit  searches
@@ -74,8 +87,8 @@ test "the seed chooses the starting points" with scenarios {
   with_tool(() => {
     lone = "{header}A,0,0,0.01,0.02,0.05,0.002,0.002,0.005"
     usual = invert(lone)
-    expect invert(lone, "--seed 1") == usual
-    expect invert(lone, "--seed 2") != usual
+    expect invert(lone, options: "--seed 1") == usual
+    expect invert(lone, options: "--seed 2") != usual
   })
 }
 
@@ -86,18 +99,18 @@ test "two similar fits are refused, until the margin or the bounds rule one out"
     expect run.stdout.starts_with("Refused: 2 distinct solutions")
     expect run.stdout.contains("-3962.3") and run.stdout.contains(" 3962.1")
     expect not run.stdout.contains("covariance")
-    expect invert(twin_peaks, "--margin 0.1").exit_code == 0
-    expect invert(twin_peaks, "--east 0:8000").exit_code == 0
+    expect invert(twin_peaks, options: "--margin 0.1").exit_code == 0
+    expect invert(twin_peaks, options: "--east 0:8000").exit_code == 0
   })
 }
 
 test "stations that are too close together are refused, or have no covariance" with scenarios {
   with_tool(() => {
     expect is_refused_for_its_depth(invert(huddle))
-    expect invert(huddle, "--rescale") == invert(huddle)
+    expect invert(huddle, options: "--rescale") == invert(huddle)
 
     // These bounds leave no depth to hold.
-    run = invert(huddle, "--depth 3000:5000")
+    run = invert(huddle, options: "--depth 3000:5000")
     expect run.exit_code == 0
     expect run.stdout.contains("The data can't determine the depth-volume covariance")
   })
@@ -112,7 +125,7 @@ test "a straight line of levels is refused, or has no covariance" with scenarios
     }
 
     expect is_refused_for_its_depth(invert(levels))
-    run = invert(levels, "--depth 1500:4000")
+    run = invert(levels, options: "--depth 1500:4000")
     expect run.exit_code == 0
     expect run.stdout.contains("The data can't determine the depth-volume covariance")
   })
@@ -126,7 +139,8 @@ test "a lone station fits a whole line of sources, and is refused" with scenario
 
 test "a lone station is refused even with no margin" with scenarios {
   with_tool(() => {
-    expect invert("{header}A,0,0,0.01,0.02,0.05,0.002,0.002,0.005", "--margin 0").exit_code == 3
+    expect invert("{header}A,0,0,0.01,0.02,0.05,0.002,0.002,0.005", options: "--margin 0").exit_code
+      == 3
   })
 }
 
@@ -140,7 +154,10 @@ test "ground that didn't move has no source to locate" with scenarios {
 
 test "movements that cancel out are one solution, whatever rounding leaves" with scenarios {
   with_tool(() => {
-    run = invert("{header}A,0,0,5,1,3,0.2,0.2,0.2\nA,0,0,-5,-1,-3,0.2,0.2,0.2")
+    run = invert(
+      "{header}A,0,0,5,1,3,0.2,0.2,0.2\nA,0,0,-5,-1,-3,0.2,0.2,0.2",
+      options: "--starts 32",
+    )
     expect run.exit_code == 0
     expect run.stdout.contains("any              0    1750        32")
   })
@@ -148,7 +165,7 @@ test "movements that cancel out are one solution, whatever rounding leaves" with
 
 test "a start where no swelling helps doesn't make the answer no source" with scenarios {
   with_tool(() => {
-    run = invert(caldera, "--volume 0:1e8 --starts 1 --seed 2")
+    run = invert(caldera, options: "--volume 0:1e8 --starts 1 --seed 2")
     expect run.exit_code == 0
     expect run.stdout.contains("267.5  -221.2  2562.9    2.04042e+06  19.7672")
   })
@@ -156,7 +173,7 @@ test "a start where no swelling helps doesn't make the answer no source" with sc
 
 test "no source is a rival if it's a minimum within the margin" with scenarios {
   with_tool(() => {
-    run = invert(caldera, "--volume 0:1e8 --margin 2000")
+    run = invert(caldera, options: "--volume 0:1e8 --margin 2000")
     expect run.exit_code == 3
     expect run.stdout.contains("any              0  1173.05")
   })
@@ -183,7 +200,7 @@ test "movements that are left out don't count toward the misfit that noise gives
 
 test "searches that are cut short give no answer" with scenarios {
   with_tool(() => {
-    run = invert(caldera, "--max-steps 1")
+    run = invert(caldera, options: "--max-steps 1")
     expect run.exit_code == 4
     expect run.stdout.starts_with("No answer: no search finished.")
   })
@@ -199,8 +216,7 @@ test "bad options are refused" with scenarios {
       ("--elastic 0", "--elastic: must be above zero"),
       ("--starts 0", "--starts: must be at least 1"),
     ] {
-      expect invert(caldera, option)
-        == CommandResult { exit_code: 2, stderr: "mogi: {message} (see --help)\n" }
+      expect invert(caldera, options: option) == bad_input("{message} (see --help)")
     }
   })
 }
@@ -208,31 +224,37 @@ test "bad options are refused" with scenarios {
 test "a bad survey is refused" with scenarios {
   with_tool(() => {
     expect invert("{header}A,0,0,0,0,0,1,1,0")
-      == CommandResult { exit_code: 2, stderr: "mogi: sigma_up: must be above zero, on line 2\n" }
+      == bad_input("sigma_up: must be above zero, on line 2")
   })
 }
 
+// The drawn tests make many runs, so each has fewer searches than usual.
+const few_starts = Effort { ..default_effort, starts: 32 }
+
+// Writes a made-up problem out as files, and runs the command on them with `few_starts`.
 fn invert_problem(
   problem: Problem,
   bounds: Bounds,
   margin: F64,
-  changes: Str = "",
+  options: Str = "",
 ) -> CommandResult {
+  stations: Text? = if problem.stations.is_empty() { none } else { survey_text(problem.stations) }
+  scenes: List<Text> = if problem.scenes.is_empty() { [] } else { [scenes_text(problem.scenes)] }
+  given = "--elastic {problem.elastic} --margin {margin} --starts {few_starts.starts}"
+    + " --east {bounds.east} --north {bounds.north} --depth {bounds.depth} --volume {bounds.volume}"
+
+  invert(stations, scenes.map(file => file[..]), "{given} {options}")
+}
+
+fn survey_text(stations: [Station]) -> Text {
   var text = "{header}"
-  for station in problem.stations {
+  for station in stations {
     movements = station.readings.map(reading => "{reading.movement}").join(",")
     sigmas = station.readings.map(reading => "{reading.uncertainty}").join(",")
     text += "A,{station.east},{station.north},{movements},{sigmas}\n"
   }
 
-  place = "--east {bounds.east} --north {bounds.north} --depth {bounds.depth}"
-  var options = "{place} --volume {bounds.volume} --elastic {problem.elastic} --margin {margin}"
-  if not changes.is_empty() { options += " {changes}" }
-  if problem.scenes.is_empty() { return invert(text, options) }
-
-  write_file("survey.csv", text)
-  survey_name = if problem.stations.is_empty() { "" } else { "survey.csv" }
-  invert_scenes([scenes_text(problem.scenes)], "{options} --starts 32 {survey_name}")
+  text
 }
 
 fn scenes_text(scenes: [Scene]) -> Text {
@@ -348,7 +370,7 @@ test "what's shown is true where uneven sigmas magnify its rounding" with scenar
 
 test "a depth on a very shallow bound isn't shown as zero" with scenarios {
   with_tool(() => {
-    run = invert(caldera, "--depth 0.001:0.002 --east 8000:8000 --north 0:0")
+    run = invert(caldera, options: "--depth 0.001:0.002 --east 8000:8000 --north 0:0")
     expect shown_fits(run.stdout, roomy)[0].source.depth >= 0.001
   })
 }
@@ -385,21 +407,9 @@ const descending = scene_header + """
 
 const narrow = "--east -500:1000 --north -1000:500 --depth 1500:4000 --volume 1e5:1e7"
 
-// The files are named 1.csv, 2.csv and so on. Anything in `changes` overrides the usual options.
-fn invert_scenes(files: [Str], changes: Str = "") -> CommandResult {
-  var line = "--elastic 0.2387 --margin 4"
-  line += " --east -8000:8000 --north -8000:8000 --depth 200:10000 --volume -1e8:1e8"
-  for at, contents in files {
-    write_file("{at + 1}.csv", contents)
-    line += " --scenes {at + 1}.csv"
-  }
-
-  run_command("{line} {changes}".trim())
-}
-
 fn accepted(take stdout: Text) -> CommandResult { CommandResult { exit_code: 0, stdout } }
 
-fn refused(message: Str) -> CommandResult {
+fn bad_input(message: Str) -> CommandResult {
   CommandResult { exit_code: 2, stderr: "mogi: {message}\n" }
 }
 
@@ -414,7 +424,7 @@ test "levels alone are fitted, with their offset" with scenarios {
       """
 
     options = "--elastic 0.25 --east 0:0 --north 0:0 --depth 3000:3000 --volume 0:1e8"
-    expect invert_scenes([levels], options) == accepted("""
+    expect invert(scenes: [levels], options: options) == accepted("""
       Accepted: no other solution was found within 4 of the best misfit.
 
       east  north   depth  volume change    misfit  searches
@@ -458,7 +468,7 @@ const two_scene_report = """
 
 test "every scenes file is read" with scenarios {
   with_tool(() => {
-    expect invert_scenes([ascending, descending], narrow) == accepted(two_scene_report)
+    expect invert(scenes: [ascending, descending], options: narrow) == accepted(two_scene_report)
   })
 }
 
@@ -493,14 +503,13 @@ test "a scene may span files, and a constant changes only its offset" with scena
 
     lines = two_scene_report.lines()
     expected = two_scene_report.replace(lines[12..15].join("\n"), rows)
-    expect invert_scenes([one, two], narrow) == accepted(expected)
+    expect invert(scenes: [one, two], options: narrow) == accepted(expected)
   })
 }
 
 test "stations and points are fitted together" with scenarios {
   with_tool(() => {
-    write_file("survey.csv", three_stations)
-    expect invert_scenes([ascending], "survey.csv {narrow}") == accepted("""
+    expect invert(three_stations, scenes: [ascending], options: narrow) == accepted("""
       Accepted: no other solution was found within 4 of the best misfit.
 
        east   north   depth  volume change   misfit  searches
@@ -542,7 +551,7 @@ test "a scene whose moves are all equal has no source" with scenarios {
 
       """
 
-    expect invert_scenes([level]) == accepted("""
+    expect invert(scenes: [level]) == accepted("""
       Accepted: no other solution was found within 4 of the best misfit.
 
       east  north  depth  volume change  misfit  searches
@@ -564,7 +573,6 @@ test "a scene whose moves are all equal has no source" with scenarios {
 
 test "bad scenes are refused, even beside a sound survey and a sound file" with scenarios {
   with_tool(() => {
-    write_file("survey.csv", three_stations)
     for (damaged, message) in [
       (
         ascending.replace("ascending,A7", "acsending,A7"),
@@ -577,32 +585,31 @@ test "bad scenes are refused, even beside a sound survey and a sound file" with 
       (ascending.replace("0.0122", ""), "2.csv: move: is empty, but must be a number, on line 5"),
       (scene_header, "2.csv: the file has no points"),
     ] {
-      expect invert_scenes([descending, damaged], "survey.csv") == refused(message)
+      expect invert(three_stations, scenes: [descending, damaged]) == bad_input(message)
     }
   })
 }
 
 test "a scenes file that can't be read is named" with scenarios {
   with_tool(() => {
-    expect invert_scenes([ascending], "--scenes lost.csv")
-      == refused("\"lost.csv\": no such file or folder")
+    expect invert(scenes: [ascending], options: "--scenes lost.csv")
+      == bad_input("\"lost.csv\": no such file or folder")
 
     write_file("latin.csv", concat([ascending, [0xe9], ",B,1,1,0,0,1,1,1\n"]))
-    expect invert_scenes([], "--scenes latin.csv")
-      == refused("latin.csv: the text isn't UTF-8, on line 9")
+    expect invert(options: "--scenes latin.csv")
+      == bad_input("latin.csv: the text isn't UTF-8, on line 9")
   })
 }
 
 test "sound scenes don't excuse a bad survey" with scenarios {
   with_tool(() => {
-    write_file("survey.csv", header)
-    expect invert_scenes([ascending], "survey.csv") == refused("the survey has no stations")
+    expect invert(header, scenes: [ascending]) == bad_input("the survey has no stations")
   })
 }
 
 test "there has to be a survey or a scenes file" with scenarios {
   with_tool(() => {
-    expect invert_scenes([]) == refused("give a SURVEY, --scenes FILE or both (see --help)")
+    expect invert() == bad_input("give a SURVEY, --scenes FILE or both (see --help)")
   })
 }
 
@@ -618,7 +625,10 @@ test "if the offset hides every allowed source, no volume change is chosen" with
   with_tool(() => {
     for depth in ["200:10000", "3000:3000"] {
       for volume in ["-1e8:1e8", "0:1e8", "1e5:1e7"] {
-        run = invert_scenes([ring], "--east 0.1:0.1 --north 0:0 --depth {depth} --volume {volume}")
+        run = invert(
+          scenes: [ring],
+          options: "--east 0.1:0.1 --north 0:0 --depth {depth} --volume {volume}",
+        )
         expect run.exit_code == 3
       }
     }
@@ -627,9 +637,10 @@ test "if the offset hides every allowed source, no volume change is chosen" with
 
 test "a station, or a place off the middle, settles what a ring of levels can't" with scenarios {
   with_tool(() => {
-    write_file("survey.csv", three_stations)
-    expect invert_scenes([ring], "survey.csv --east 0.1:0.1 --north 0:0").exit_code == 0
-    expect invert_scenes([ring], "--east 50:50 --north 0:0 --depth 3000:3000").exit_code == 0
+    expect invert(three_stations, scenes: [ring], options: "--east 0.1:0.1 --north 0:0").exit_code
+      == 0
+    expect invert(scenes: [ring], options: "--east 50:50 --north 0:0 --depth 3000:3000").exit_code
+      == 0
   })
 }
 
@@ -689,8 +700,7 @@ test "a straight line of levels can't tell a deep source from one to the side" w
 
 test "README.md's radar example prints what it says" with scenarios {
   with_tool(() => {
-    text = radar.utf8() else panic("it's text")
-    expect invert_scenes([text], "--volume 0:1e8") == accepted("""
+    expect invert(scenes: [radar], options: "--volume 0:1e8") == accepted("""
       Accepted: no other solution was found within 4 of the best misfit.
 
        east   north   depth  volume change   misfit  searches
@@ -767,7 +777,7 @@ const rescaled_report = """
 
 test "--rescale widens the deviations if the misfit is above the noise's" with scenarios {
   with_tool(() => {
-    expect invert(overconfident, "{narrow} --starts 256 --rescale") == accepted(rescaled_report)
+    expect invert(overconfident, options: "{narrow} --rescale") == accepted(rescaled_report)
   })
 }
 
@@ -782,14 +792,14 @@ test "without --rescale, the sigmas are taken as given" with scenarios {
       """
 
     expected = rescaled_report.replace(rescaled_report.lines()[5..11].join("\n"), table)
-    expect invert(overconfident, "{narrow} --starts 256") == accepted(expected)
+    expect invert(overconfident, options: "{narrow}") == accepted(expected)
   })
 }
 
 test "--rescale narrows the deviations if the misfit is below the noise's" with scenarios {
   with_tool(() => {
     timid = caldera.replace("0.002,0.002,0.005", "0.004,0.004,0.01")
-    expect invert(timid, "{narrow} --starts 256 --rescale") == accepted("""
+    expect invert(timid, options: "{narrow} --rescale") == accepted("""
       Accepted: no other solution was found within 4 of the best misfit.
 
        east   north   depth  volume change   misfit  searches
@@ -815,13 +825,10 @@ test "--rescale narrows the deviations if the misfit is below the noise's" with 
   })
 }
 
-fn overconfident_radar() -> Text {
-  (radar.utf8() else panic("it's text")).replace(",0.002\n", ",0.001\n")
-}
-
 test "--rescale counts each scene's offset as a free parameter" with scenarios {
   with_tool(() => {
-    expect invert_scenes([overconfident_radar()], "{narrow} --rescale") == accepted("""
+    points = radar.replace(",0.002\n", ",0.001\n")
+    expect invert(scenes: [points], options: "{narrow} --rescale") == accepted("""
       Accepted: no other solution was found within 4 of the best misfit.
 
        east   north   depth  volume change   misfit  searches
@@ -858,8 +865,8 @@ test "--rescale counts no fixed parameter, and no movement that's left out" with
 
       """
 
-    options = "{narrow} --east 300:300 --north -200:-200 --starts 256 --rescale"
-    expect invert(partial, options) == accepted("""
+    options = "{narrow} --east 300:300 --north -200:-200 --rescale"
+    expect invert(partial, options: options) == accepted("""
       Accepted: no other solution was found within 4 of the best misfit.
 
        east   north   depth  volume change   misfit  searches
@@ -888,16 +895,13 @@ test "--rescale counts no fixed parameter, and no movement that's left out" with
 
 test "--rescale scales stations and points together" with scenarios {
   with_tool(() => {
-    write_file(
-      "survey.csv",
-      header + """
-        SUMMIT,0,0,-0.0063,0.0088,0.0744,0.001,0.001,0.003
-        RIM,2000,500,0.0256,0.009,0.0401,0.001,0.001,0.003
-        LAKE,-1500,1800,-0.0194,0.0164,0.0251,0.001,0.001,0.003
-        RIDGE,-2500,-1000,-0.0234,-0.0057,0.0165,0.001,0.001,0.003
+    stations = header + """
+      SUMMIT,0,0,-0.0063,0.0088,0.0744,0.001,0.001,0.003
+      RIM,2000,500,0.0256,0.009,0.0401,0.001,0.001,0.003
+      LAKE,-1500,1800,-0.0194,0.0164,0.0251,0.001,0.001,0.003
+      RIDGE,-2500,-1000,-0.0234,-0.0057,0.0165,0.001,0.001,0.003
 
-        """,
-    )
+      """
 
     points = scene_header + """
       ascending,A1,-4500,4500,-0.61,-0.11,0.78,-0.0088,0.001
@@ -911,7 +915,7 @@ test "--rescale scales stations and points together" with scenarios {
 
       """
 
-    expect invert_scenes([points], "survey.csv {narrow} --rescale") == accepted("""
+    expect invert(stations, scenes: [points], options: "{narrow} --rescale") == accepted("""
       Accepted: no other solution was found within 4 of the best misfit.
 
        east   north   depth  volume change   misfit  searches
@@ -958,8 +962,7 @@ test "a refusal reads the same with --rescale" with scenarios {
       """
 
     for option in ["", "--rescale"] {
-      expect invert(twin_peaks, "--volume 0:1e8 --starts 256 {option}")
-        == CommandResult { exit_code: 3, stdout }
+      expect invert(twin_peaks, options: "--volume 0:1e8 {option}") == refused(stdout)
     }
   })
 }
@@ -967,7 +970,7 @@ test "a refusal reads the same with --rescale" with scenarios {
 test "--rescale is in the help, and takes no value" with scenarios {
   with_tool(() => {
     expect run_command("--help").stdout.contains("--rescale          scale the covariance")
-    expect invert(caldera, "--rescale=2").exit_code == 2
+    expect invert(caldera, options: "--rescale=2").exit_code == 2
   })
 }
 
@@ -1011,7 +1014,7 @@ test "with --rescale, only the proportions of the sigmas matter to the covarianc
   with_tool(() => {
     expected = rescaled_report.lines()[5..10]
     for sigmas in ["2e-6,2e-6,5e-6", "0.002,0.002,0.005", "2,2,5", "2e5,2e5,5e5"] {
-      run = invert(caldera.replace("0.002,0.002,0.005", sigmas), "{narrow} --rescale")
+      run = invert(caldera.replace("0.002,0.002,0.005", sigmas), options: "{narrow} --rescale")
       expect run.stdout.lines()[5..10] == expected
     }
   })
@@ -1024,27 +1027,27 @@ fn undetermined(reason: Str) -> Text {
 test "with no measurement to spare, --rescale makes up no number" with scenarios {
   with_tool(() => {
     five = ascending.lines()[..6].join("\n")
-    expect invert_scenes([five], narrow).stdout.contains("depth standard deviation")
-    run = invert_scenes([five], "{narrow} --rescale")
+    expect invert(scenes: [five], options: narrow).stdout.contains("depth standard deviation")
+    run = invert(scenes: [five], options: "{narrow} --rescale")
     expect run.exit_code == 0
     expect split_off_covariance(run.stdout).0
       == undetermined("there are too few measurements to show a scatter for --rescale")
   })
 }
 
-test "nor does it when every movement is left out" with scenarios {
+test "with every movement left out, --rescale makes up no number" with scenarios {
   with_tool(() => {
-    run = invert(caldera.replace("0.002,0.002,0.005", "2e6,2e6,5e6"), "{narrow} --rescale")
+    run = invert(caldera.replace("0.002,0.002,0.005", "2e6,2e6,5e6"), options: "{narrow} --rescale")
     expect run.stdout.contains("Warning: there are too few measurements to test the model.")
     expect split_off_covariance(run.stdout).0
       == undetermined("there are too few measurements to show a scatter for --rescale")
   })
 }
 
-test "nor does it when repeated rows only seem to be spare measurements" with scenarios {
+test "with repeated rows that only seem to be spare, --rescale makes up no number" with scenarios {
   with_tool(() => {
     five = ascending.lines()[..6].join("\n")
-    run = invert_scenes([five, five], "{narrow} --rescale")
+    run = invert(scenes: [five, five], options: "{narrow} --rescale")
     expect run.exit_code == 0 and run.stdout.contains("misfit of about 5.")
     expect split_off_covariance(run.stdout).0
       == undetermined("the fit is exact, so it shows no scatter for --rescale")
@@ -1054,14 +1057,14 @@ test "nor does it when repeated rows only seem to be spare measurements" with sc
 test "--rescale keeps the other reasons why there's no covariance" with scenarios {
   with_tool(() => {
     still = "{header}A,0,0,0,0,0,1,1,1\nB,900,0,0,0,0,1,1,1"
-    expect invert(still, "--rescale") == invert(still)
+    expect invert(still, options: "--rescale") == invert(still)
     for bound in ["--depth 2500:2500", "--depth 3000:4000"] {
-      expect invert(caldera, "{bound} --rescale") == invert(caldera, bound)
+      expect invert(caldera, options: "{bound} --rescale") == invert(caldera, options: bound)
     }
   })
 }
 
-fn undecided(take stdout: Text) -> CommandResult { CommandResult { exit_code: 3, stdout } }
+fn refused(take stdout: Text) -> CommandResult { CommandResult { exit_code: 3, stdout } }
 
 // These were made from 3e6 at (1000, -1000), 2500 deep. Only rounding bends the line.
 const line_of_levels = scene_header + """
@@ -1078,7 +1081,7 @@ const line_of_levels = scene_header + """
 
 test "a line of levels that fits twice the depth as well is refused" with scenarios {
   with_tool(() => {
-    expect invert_scenes([line_of_levels], "--volume 0:1e8") == undecided("""
+    expect invert(scenes: [line_of_levels], options: "--volume 0:1e8") == refused("""
       Refused: fits at very different depths are within 4 of the best misfit.
 
         east   north  depth  volume change    misfit
@@ -1108,7 +1111,7 @@ test "a ring of levels that fits half the depth as well is refused" with scenari
       """
 
     options = "--east 0:4000 --north -2000:0 --depth 1500:4000 --volume 1e5:1e8"
-    expect invert_scenes([levels], options) == undecided("""
+    expect invert(scenes: [levels], options: options) == refused("""
       Refused: fits at very different depths are within 4 of the best misfit.
 
         east   north   depth  volume change    misfit
@@ -1130,7 +1133,7 @@ test "one site with two marks is refused" with scenarios {
 
       """
 
-    expect invert(site, "--volume 0:1e8 --starts 256") == undecided("""
+    expect invert(site, options: "--volume 0:1e8") == refused("""
       Refused: fits at very different depths are within 4 of the best misfit.
 
          east   north   depth  volume change   misfit
@@ -1158,9 +1161,9 @@ test "a signal that's weaker than its noise is refused, with or without --rescal
 
       """
 
-    options = "--east -2000:2000 --north -2000:2000 --depth 1000:6000 --volume 0:1e8 --starts 256"
+    options = "--east -2000:2000 --north -2000:2000 --depth 1000:6000 --volume 0:1e8"
     for option in ["", "--rescale"] {
-      expect invert(faint, "{options} {option}") == undecided("""
+      expect invert(faint, options: "{options} {option}") == refused("""
         Refused: fits at very different depths are within 4 of the best misfit.
 
          east   north   depth  volume change     misfit
@@ -1178,7 +1181,7 @@ test "a signal that's weaker than its noise is refused, with or without --rescal
 
 test "a fit on a bound is accepted if half its depth fits clearly worse" with scenarios {
   with_tool(() => {
-    expect invert(caldera, "{narrow} --depth 1000:2300 --starts 256") == accepted("""
+    expect invert(caldera, options: "{narrow} --depth 1000:2300") == accepted("""
       Accepted: no other solution was found within 4 of the best misfit.
 
        east   north   depth  volume change  misfit  searches
@@ -1204,7 +1207,7 @@ test "a fit on a bound is accepted if half its depth fits clearly worse" with sc
 fn fits_at_depth(problem: Problem, bounds: Bounds, depth: F64, ceiling: F64) -> Bool {
   if not bounds.depth.has(depth) { return false }
   held = Bounds { ..bounds, depth: span(depth, depth) }
-  search_all(problem, held, Effort { ..default_effort, starts: 32 }).any(search => {
+  search_all(problem, held, few_starts).any(search => {
     search is :finished(fit) and plain_misfit(problem, fit.source) <= ceiling
   })
 }
@@ -1218,7 +1221,7 @@ test "a source with no covariance is never accepted if half or twice its depth f
     problem = made_up.weak_problem(edit rng, truth)
     bounds = likely_bounds(edit rng)
     margin = [0.1, 4.0, 100.0][rng.below(3)]
-    searches = search_all(problem, bounds, Effort { ..default_effort, starts: 32 })
+    searches = search_all(problem, bounds, few_starts)
     :accepted(only, _) = verdict.decide(searches, margin) else return
     best = only.fit
     has_other_depth = best.source.volume != 0.0 and [0.5, 2.0].any(factor => {
@@ -1234,19 +1237,19 @@ test "a source with no covariance is never accepted if half or twice its depth f
 
 test "looks that are given from the satellite are refused" with scenarios {
   with_tool(() => {
-    downward = (radar.utf8() else panic("it's text"))
+    downward = radar
       .replace("-0.61,-0.11,0.78", "0.61,0.11,-0.78")
       .replace("0.62,-0.11,0.78", "-0.62,0.11,-0.78")
 
     reason = "can't be below zero, since a look points from the ground toward the satellite"
-    expect invert_scenes([downward]) == refused("1.csv: look_up: {reason}, on line 2")
+    expect invert(scenes: [downward]) == bad_input("1.csv: look_up: {reason}, on line 2")
   })
 }
 
 test "measurements with a sigma of 1e6 don't shrink the rescaled deviations" with scenarios {
   with_tool(() => {
-    var stations = "{header}", points = radar.utf8_lossy()
-    for line in caldera.utf8_lossy().lines()[1..] {
+    var stations = "{header}", points = "{radar}"
+    for line in caldera.lines()[1..] {
       stations += "{line.split(',').list()[..5].join(",")},-9999,0.002,0.002,1000000\n"
     }
 
@@ -1254,8 +1257,7 @@ test "measurements with a sigma of 1e6 don't shrink the rescaled deviations" wit
       points += "ascending,M{at},{500 * at},100,-0.61,-0.11,0.78,0,1000000\n"
     }
 
-    write_file("survey.csv", stations)
-    expect invert_scenes([points], "survey.csv {narrow} --rescale") == accepted("""
+    expect invert(stations, scenes: [points], options: "{narrow} --rescale") == accepted("""
       Accepted: no other solution was found within 4 of the best misfit.
 
        east   north   depth  volume change   misfit  searches
@@ -1299,9 +1301,9 @@ fn untidy(lines: [Str]) -> Text {
 
 test "blank rows and repeated extra columns don't change the report" with scenarios {
   with_tool(() => {
-    write_file("survey.csv", untidy(caldera.utf8_lossy().lines()))
-    points = untidy(radar.utf8_lossy().lines()[..17])
-    expect invert_scenes([points], "survey.csv {narrow}") == accepted("""
+    stations = untidy(caldera.lines())
+    points = untidy(radar.lines()[..17])
+    expect invert(stations, scenes: [points], options: narrow) == accepted("""
       Accepted: no other solution was found within 4 of the best misfit.
 
        east   north   depth  volume change   misfit  searches
@@ -1334,12 +1336,12 @@ test "an exact fit is still called exact with 1e7 added to every move" with scen
   with_tool(() => {
     for constant in [0.0, 1e7] {
       var levels = "{scene_header}"
-      for station in survey.parse(caldera.utf8_lossy()) {
+      for station in survey.parse(caldera) {
         move = made_up.chamber.movement_at(station.place(), 0.2387)[2] + constant
         levels += "levels,{station.name},{station.east},{station.north},0,0,1,{move},0.001\n"
       }
 
-      run = invert_scenes([levels], "--volume 0:1e8 --rescale")
+      run = invert(scenes: [levels], options: "--volume 0:1e8 --rescale")
       expect run.exit_code == 0
       expect split_off_covariance(run.stdout).0
         == undetermined("the fit is exact, so it shows no scatter for --rescale")

@@ -5,7 +5,7 @@ import ./made_up {
 }
 import ./survey { Reading }
 
-test "a case worked by hand" {
+test "a station's misfit matches a case worked by hand" {
   // The offset is (3, 4, 12), which is 13 long, so the station moves 4394 * 0.5 / 169 = 13.
   source = Source { east: 1.0, north: -1.0, depth: 12.0, volume: 4394.0 }
   readings = [
@@ -48,7 +48,7 @@ test "a faint source isn't taken for rounding error" {
   expect is_close(volume, 0.001, 1e-4)
 }
 
-test "a scene worked by hand" {
+test "a scene's offset and misfit match a case worked by hand" {
   // The ground moves by (3, 4, 12), as above. With weights of 1 and 4, the offset is (5 + 40) / 5.
   source = Source { east: 1.0, north: -1.0, depth: 12.0, volume: 4394.0 }
   reading = Reading { movement: 8.0, uncertainty: 2.0 }

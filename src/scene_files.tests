@@ -61,7 +61,7 @@ test "a look's length may be from 0.99 to 1.01" {
   expect complaint("{sound}S,B,1,1,{look},1,1") == "accepted"
 }
 
-test "a look of any other length is refused" {
+test "a look whose length is outside 0.99 to 1.01 is refused" {
   look = each("0,0,0.989999", "0,0,1.010001", "0,0,0", "0.6,0.6,0.6", "1e200,0,0")
   expect complaint("{sound}S,B,1,1,{look},1,1")
     == "the look's length must be from 0.99 to 1.01, on line 3"

@@ -11,7 +11,9 @@ test "the derivatives match finite differences, far from any fit" (seed: u32) {
   expect_finite_differences(problem, any_source(edit rng))
 }
 
-test "they match with scenes too, whose offsets follow the source" (seed: u32) {
+test "the derivatives match finite differences for scenes, whose offsets follow the source" (
+  seed: u32,
+) {
   var rng = random.new(seed)
   truth = any_source(edit rng)
   problem = made_up.noisy_scenes(edit rng, truth, 5)

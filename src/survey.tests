@@ -83,7 +83,7 @@ test "blank rows and extra columns change no station" (seed: u32) {
   expect parse(untidy_sheet(edit rng, tidy_rows).text) == parse(tidy_rows.join("\n"))
 }
 
-test "nor do they hide damage, or change the line that it's on" (seed: u32) {
+test "blank rows and extra columns hide no damage, and keep its line true" (seed: u32) {
   var rng = random.new(seed)
   (row, message) = each(
     ("D,0,0,0,0,0,1,1,0", "sigma_up: must be above zero"),
