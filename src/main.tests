@@ -1,41 +1,23 @@
 // These tests run the real main on a simulated machine.
 import random
-import server/scenarios { CommandResult, run_command, write_file }
-import ./made_up { any_bounds, any_source, noisy_survey, plain_misfit, roomy, span }
-import ./model { Source }
+import server/scenarios { run_command, write_file }
+import ./bounds { Bounds }
+import ./made_up { any_source, noisy_survey, plain_misfit, roomy, span }
+import ./model { Problem, Source }
+import ./multistart { search_all }
 import ./scene { Scene }
-
-const caldera: Str = embed "../surveys/caldera.csv"
-const twin_peaks: Str = embed "../surveys/twin-peaks.csv"
-const radar: Str = embed "../surveys/radar.csv"
-const huddle: Str = embed "../surveys/huddle.csv"
-
-const header = "station,east,north,move_east,move_north,move_up,sigma_east,sigma_north,sigma_up\n"
-
-fn with_tool(scene: fn()) { scenarios.run(main, autostart: false, files: [], scene) }
-
-const usual_options = "--elastic 0.2387 --margin 4"
-  + " --east -8000:8000 --north -8000:8000 --depth 200:10000 --volume -1e8:1e8"
-
-// Writes survey.csv and the scenes files 1.csv, 2.csv and so on, and runs the command on them.
-// Anything in `options` overrides the usual ones.
-fn invert(survey: Str? = none, scenes: [Str] = [], options: Str = "") -> CommandResult {
-  var line = "{usual_options}"
-  if survey is some(contents) {
-    write_file("survey.csv", contents)
-    line += " survey.csv"
-  }
-
-  for at, contents in scenes {
-    write_file("{at + 1}.csv", contents)
-    line += " --scenes {at + 1}.csv"
-  }
-
-  run_command("{line} {options}".trim())
+import ./survey
+import ./verdict
+import ./end_to_end/command {
+  StationCount, few_starts, invert, invert_problem, likely_bounds, with_tool,
 }
-
-fn is_refused_for_its_depth(run: CommandResult) -> Bool {
-  run.exit_code == 3 and run.stdout.starts_with("Refused: fits at very different depths")
+import ./end_to_end/printed {
+  accepted, bad_input, is_refused_for_its_depth, refused, shown_fits, split_off_covariance,
+  undetermined,
+}
+import ./end_to_end/samples {
+  ascending, caldera, descending, header, huddle, narrow, radar, scene_header, three_stations,
+  twin_peaks,
 }
 
 // The survey was made from a source at (300, -200), 2500 deep, that grew by 2e6.
@@ -228,87 +210,11 @@ test "a bad survey is refused" with scenarios {
   })
 }
 
-// The drawn tests make many runs, so each has fewer searches than usual.
-const few_starts = Effort { ..default_effort, starts: 32 }
-
-// Writes a made-up problem out as files, and runs the command on them with `few_starts`.
-fn invert_problem(
-  problem: Problem,
-  bounds: Bounds,
-  margin: F64,
-  options: Str = "",
-) -> CommandResult {
-  stations: Text? = if problem.stations.is_empty() { none } else { survey_text(problem.stations) }
-  scenes: List<Text> = if problem.scenes.is_empty() { [] } else { [scenes_text(problem.scenes)] }
-  given = "--elastic {problem.elastic} --margin {margin} --starts {few_starts.starts}"
-    + " --east {bounds.east} --north {bounds.north} --depth {bounds.depth} --volume {bounds.volume}"
-
-  invert(stations, scenes.map(file => file[..]), "{given} {options}")
-}
-
-fn survey_text(stations: [Station]) -> Text {
-  var text = "{header}"
-  for station in stations {
-    movements = station.readings.map(reading => "{reading.movement}").join(",")
-    sigmas = station.readings.map(reading => "{reading.uncertainty}").join(",")
-    text += "A,{station.east},{station.north},{movements},{sigmas}\n"
-  }
-
-  text
-}
-
-fn scenes_text(scenes: [Scene]) -> Text {
-  var text = "{scene_header}"
-  for scene in scenes {
-    for point in scene.points {
-      look = point.look.map(part => "{part}").join(",")
-      text += "{scene.name},{point.name},{point.east},{point.north},{look},"
-      text += "{point.reading.movement},{point.reading.uncertainty}\n"
-    }
-  }
-
-  text
-}
-
-type ShownFit { source: Source, misfit: F64 }
-
-// Reads a report's table of solutions. A position of "any" is read as a corner of the bounds.
-fn shown_fits(report: Str, bounds: Bounds) -> List<ShownFit> {
-  var fits = List<ShownFit>()
-  for line in report.lines()[3..] {
-    if line.is_empty() { break }
-    var values = List<F64>()
-    for column, word in line.words().list() {
-      value = if word == "any" {
-        bounds.intervals()[column].low
-      } else {
-        word.to_float() else panic("it's a number")
-      }
-
-      values.push(value)
-    }
-
-    expect values.size == if report.lines()[2].ends_with("searches") { 6 } else { 5 }
-    [east, north, depth, volume, misfit, ..] = values else panic("a row has a fit")
-    fits.push(ShownFit { source: Source { east, north, depth, volume }, misfit })
-  }
-
-  fits
-}
-
-type StationCount = Int where 1 <= it <= 6
-
 fn expect_true_table(seed: u32, stations: StationCount) {
   var rng = random.new(seed)
   truth = any_source(edit rng)
   problem = noisy_survey(edit rng, truth, stations)
   expect_true_table_for(edit rng, problem)
-}
-
-fn likely_bounds(edit rng: random.Rng) -> Bounds {
-  var bounds = if rng.chance(0.5) { roomy } else { any_bounds(edit rng) }
-  bounds.volume = [bounds.volume, span(0.0, 1e8), span(-1e8, 0.0)][rng.below(3)]
-  bounds
 }
 
 fn expect_true_table_for(edit rng: random.Rng, problem: Problem) {
@@ -373,44 +279,6 @@ test "a depth on a very shallow bound isn't shown as zero" with scenarios {
     run = invert(caldera, options: "--depth 0.001:0.002 --east 8000:8000 --north 0:0")
     expect shown_fits(run.stdout, roomy)[0].source.depth >= 0.001
   })
-}
-
-const scene_header = "scene,point,east,north,look_east,look_north,look_up,move,sigma\n"
-
-const three_stations = header + """
-  SUMMIT,0,0,-0.0063,0.0088,0.0744,0.002,0.002,0.005
-  RIM,2000,500,0.0256,0.009,0.0401,0.002,0.002,0.005
-  LAKE,-1500,1800,-0.0194,0.0164,0.0251,0.002,0.002,0.005
-
-  """
-
-const ascending = scene_header + """
-  ascending,A1,0,0,-0.61,-0.11,0.78,0.0481,0.002
-  ascending,A2,-2000,500,-0.61,-0.11,0.78,0.0262,0.002
-  ascending,A3,1800,900,-0.61,-0.11,0.78,0.0044,0.002
-  ascending,A4,500,-2500,-0.61,-0.11,0.78,0.0122,0.002
-  ascending,A5,-700,2600,-0.61,-0.11,0.78,0.0037,0.002
-  ascending,A6,-5000,-3000,-0.61,-0.11,0.78,-0.0027,0.004
-  ascending,A7,5200,-1000,-0.61,-0.11,0.78,-0.0127,0.004
-
-  """
-
-const descending = scene_header + """
-  descending,D1,400,-300,0.62,-0.11,0.78,0.0958,0.003
-  descending,D2,-1700,-1200,0.62,-0.11,0.78,0.0377,0.003
-  descending,D3,2300,-400,0.62,-0.11,0.78,0.0736,0.003
-  descending,D4,100,2100,0.62,-0.11,0.78,0.0522,0.003
-  descending,D5,4800,3500,0.62,-0.11,0.78,0.0405,0.003
-  descending,D6,-4500,2000,0.62,-0.11,0.78,0.0326,0.003
-
-  """
-
-const narrow = "--east -500:1000 --north -1000:500 --depth 1500:4000 --volume 1e5:1e7"
-
-fn accepted(take stdout: Text) -> CommandResult { CommandResult { exit_code: 0, stdout } }
-
-fn bad_input(message: Str) -> CommandResult {
-  CommandResult { exit_code: 2, stderr: "mogi: {message}\n" }
 }
 
 test "levels alone are fitted, with their offset" with scenarios {
@@ -974,13 +842,6 @@ test "--rescale is in the help, and takes no value" with scenarios {
   })
 }
 
-// Returns an accepted report's section on the covariance, and apart from it the other sections.
-fn split_off_covariance(report: Str) -> (Text, List<Text>) {
-  var sections: List<Text> = report.split_text("\n\n").map(section => "{section}")
-  covariance = if report.starts_with("Accepted") { sections.remove(2) } else { "" }
-  (covariance, sections)
-}
-
 test "--rescale changes nothing but an accepted fit's covariance" (
   seed: u32,
   stations: StationCount,
@@ -1018,10 +879,6 @@ test "with --rescale, only the proportions of the sigmas matter to the covarianc
       expect run.stdout.lines()[5..10] == expected
     }
   })
-}
-
-fn undetermined(reason: Str) -> Text {
-  "The data can't determine the depth-volume covariance:\n{reason}."
 }
 
 test "with no measurement to spare, --rescale makes up no number" with scenarios {
@@ -1063,8 +920,6 @@ test "--rescale keeps the other reasons why there's no covariance" with scenario
     }
   })
 }
-
-fn refused(take stdout: Text) -> CommandResult { CommandResult { exit_code: 3, stdout } }
 
 // These were made from 3e6 at (1000, -1000), 2500 deep. Only rounding bends the line.
 const line_of_levels = scene_header + """
