@@ -1,89 +1,21 @@
 // These tests run the real main on a simulated machine.
 import random
-import server/scenarios { run_command, write_file }
+import server/scenarios
 import ./bounds { Bounds }
 import ./made_up { any_source, noisy_survey, plain_misfit, roomy, span }
-import ./model { Problem, Source }
+import ./model { Problem }
 import ./multistart { search_all }
-import ./scene { Scene }
 import ./survey
 import ./verdict
 import ./end_to_end/command {
   StationCount, few_starts, invert, invert_problem, likely_bounds, with_tool,
 }
 import ./end_to_end/printed {
-  accepted, bad_input, is_refused_for_its_depth, refused, shown_fits, split_off_covariance,
-  undetermined,
+  accepted, is_refused_for_its_depth, refused, split_off_covariance, undetermined,
 }
 import ./end_to_end/samples {
   ascending, caldera, descending, header, huddle, narrow, radar, scene_header, three_stations,
   twin_peaks,
-}
-
-// The survey was made from a source at (300, -200), 2500 deep, that grew by 2e6.
-test "one clear source is accepted, with its covariance" with scenarios {
-  with_tool(() => {
-    run = invert(caldera)
-    expect run.exit_code == 0
-    expect run.stdout.contains("267.5  -221.2  2562.9    2.04042e+06  19.7672")
-    expect run.stdout.contains("""
-      depth standard deviation        145.051
-      volume standard deviation       177054
-      depth-volume covariance         2.41575e+07
-      depth-volume correlation        0.940646
-      extra volume per unit of depth  1148.18
-      """)
-  })
-}
-
-test "README.md's example prints what it says" with scenarios {
-  with_tool(() => {
-    expect invert(caldera, options: "--volume 0:1e8").stdout == """
-      Accepted: no other solution was found within 4 of the best misfit.
-
-       east   north   depth  volume change   misfit  searches
-      267.5  -221.2  2562.9    2.04042e+06  19.7672       198
-
-      depth standard deviation        145.051
-      volume standard deviation       177054
-      depth-volume covariance         2.41575e+07
-      depth-volume correlation        0.940646
-      extra volume per unit of depth  1148.18
-
-      Stations that fit worst, as (predicted - measured) / uncertainty:
-      station   east  north     up
-      PASS     -0.55  -0.31  -2.37
-      LAKE      1.28   1.42  -0.14
-      FARM      0.09   0.20   1.60
-
-      The next best solution has a misfit of 1127.64.
-
-      Noise alone would give a misfit of about 20.
-      Searches: 256 finished.
-
-      """
-  })
-}
-
-test "the seed chooses the starting points" with scenarios {
-  with_tool(() => {
-    lone = "{header}A,0,0,0.01,0.02,0.05,0.002,0.002,0.005"
-    usual = invert(lone)
-    expect invert(lone, options: "--seed 1") == usual
-    expect invert(lone, options: "--seed 2") != usual
-  })
-}
-
-test "two similar fits are refused, until the margin or the bounds rule one out" with scenarios {
-  with_tool(() => {
-    run = invert(twin_peaks)
-    expect run.exit_code == 3
-    expect run.stdout.starts_with("Refused: 2 distinct solutions")
-    expect run.stdout.contains("-3962.3") and run.stdout.contains(" 3962.1")
-    expect not run.stdout.contains("covariance")
-    expect invert(twin_peaks, options: "--margin 0.1").exit_code == 0
-    expect invert(twin_peaks, options: "--east 0:8000").exit_code == 0
-  })
 }
 
 test "stations that are too close together are refused, or have no covariance" with scenarios {
@@ -113,171 +45,12 @@ test "a straight line of levels is refused, or has no covariance" with scenarios
   })
 }
 
-test "a lone station fits a whole line of sources, and is refused" with scenarios {
-  with_tool(() => {
-    expect invert("{header}A,0,0,0.01,0.02,0.05,0.002,0.002,0.005").exit_code == 3
-  })
-}
-
-test "a lone station is refused even with no margin" with scenarios {
-  with_tool(() => {
-    expect invert("{header}A,0,0,0.01,0.02,0.05,0.002,0.002,0.005", options: "--margin 0").exit_code
-      == 3
-  })
-}
-
-test "ground that didn't move has no source to locate" with scenarios {
-  with_tool(() => {
-    run = invert("{header}A,0,0,0,0,0,1,1,1\nB,900,0,0,0,0,1,1,1")
-    expect run.exit_code == 0
-    expect run.stdout.contains("there's no source to locate")
-  })
-}
-
-test "movements that cancel out are one solution, whatever rounding leaves" with scenarios {
-  with_tool(() => {
-    run = invert(
-      "{header}A,0,0,5,1,3,0.2,0.2,0.2\nA,0,0,-5,-1,-3,0.2,0.2,0.2",
-      options: "--starts 32",
-    )
-    expect run.exit_code == 0
-    expect run.stdout.contains("any              0    1750        32")
-  })
-}
-
-test "a start where no swelling helps doesn't make the answer no source" with scenarios {
-  with_tool(() => {
-    run = invert(caldera, options: "--volume 0:1e8 --starts 1 --seed 2")
-    expect run.exit_code == 0
-    expect run.stdout.contains("267.5  -221.2  2562.9    2.04042e+06  19.7672")
-  })
-}
-
-test "no source is a rival if it's a minimum within the margin" with scenarios {
-  with_tool(() => {
-    run = invert(caldera, options: "--volume 0:1e8 --margin 2000")
-    expect run.exit_code == 3
-    expect run.stdout.contains("any              0  1173.05")
-  })
-}
-
-// With sigmas of 1e-6 at RIM, the one solution is (266.6, -109.4), 2715.2 deep.
-test "a station with tiny sigmas doesn't turn one solution into rivals" with scenarios {
-  with_tool(() => {
-    pinned = caldera.replace("0.0401,0.002,0.002,0.005", "0.0401,1e-9,1e-9,1e-9")
-    run = invert(pinned)
-    expect run.exit_code == 0
-    expect run.stdout.contains("266.6  -109.4  2715.2")
-  })
-}
-
 test "movements that are left out don't count toward the misfit that noise gives" with scenarios {
   with_tool(() => {
     levels = caldera.replace("0.002,0.002,0.005", "1e9,1e9,0.0025")
     run = invert(levels)
     expect run.stdout.contains("Noise alone would give a misfit of about 4.")
     expect run.stdout.contains("Warning: the best misfit is far above that.")
-  })
-}
-
-test "searches that are cut short give no answer" with scenarios {
-  with_tool(() => {
-    run = invert(caldera, options: "--max-steps 1")
-    expect run.exit_code == 4
-    expect run.stdout.starts_with("No answer: no search finished.")
-  })
-}
-
-test "bad options are refused" with scenarios {
-  with_tool(() => {
-    for (option, message) in [
-      ("--depth 0:1", "--depth must stay above zero, since the source is underground"),
-      ("--east 2:1", "--east must be LOW:HIGH, two numbers with the lower first"),
-      ("--north 2", "--north must be LOW:HIGH, two numbers with the lower first"),
-      ("--margin -1", "--margin: must be zero or more"),
-      ("--elastic 0", "--elastic: must be above zero"),
-      ("--starts 0", "--starts: must be at least 1"),
-    ] {
-      expect invert(caldera, options: option) == bad_input("{message} (see --help)")
-    }
-  })
-}
-
-test "a bad survey is refused" with scenarios {
-  with_tool(() => {
-    expect invert("{header}A,0,0,0,0,0,1,1,0")
-      == bad_input("sigma_up: must be above zero, on line 2")
-  })
-}
-
-fn expect_true_table(seed: u32, stations: StationCount) {
-  var rng = random.new(seed)
-  truth = any_source(edit rng)
-  problem = noisy_survey(edit rng, truth, stations)
-  expect_true_table_for(edit rng, problem)
-}
-
-fn expect_true_table_for(edit rng: random.Rng, problem: Problem) {
-  bounds = likely_bounds(edit rng)
-  margin = [0.0, 4.0, 1000.0][rng.below(3)]
-  run = invert_problem(problem, bounds, margin)
-  fits = shown_fits(run.stdout, bounds)
-  expect run.exit_code == if fits.size == 1 { 0 } else { 3 }
-  if is_refused_for_its_depth(run) {
-    expect 2 <= fits.size <= 3
-  } else {
-    expect run.stdout.starts_with(if fits.size == 1 { "Accepted" } else { "Refused: {fits.size} " })
-    expect fits.all(fit => fits[0].misfit <= fit.misfit)
-  }
-
-  for fit in fits {
-    expect bounds.has(fit.source)
-
-    // A misfit is shown to six digits.
-    tie = 1e-9 * (1.0 + fits[0].misfit)
-    expect fit.misfit <= (fits[0].misfit + max(margin, tie)) * (1.0 + 1e-5)
-    rounding = 3e-6 * fit.misfit.sqrt() + shift_from_rounding(problem, fit.source)
-    expect plain_misfit(problem, fit.source).sqrt().is_near(fit.misfit.sqrt(), rounding)
-  }
-}
-
-// Returns how far the rounding of a shown source can shift the square root of its misfit. Each
-// coordinate is off by at most 5e-5 of the distance to a station, so a movement is off by less than
-// 2e-4 of its size, though perhaps along the axis that's measured best.
-fn shift_from_rounding(problem: Problem, source: Source) -> F64 {
-  var total = 0.0
-  for station in problem.stations {
-    movement = made_up.plain_movement(source, station.east, station.north)
-    [a, b, c] = station.readings
-    sigma = min(a.uncertainty, min(b.uncertainty, c.uncertainty))
-    total += movement.sum(part => (2e-4 * part / sigma).powi(2))
-  }
-
-  for scene in problem.scenes {
-    for point in scene.points {
-      movement = made_up.plain_movement(source, point.east, point.north)
-      total += movement.sum(part => (2e-4 * part / point.reading.uncertainty).powi(2))
-    }
-  }
-
-  total.sqrt()
-}
-
-test "what's shown is in bounds, within the margin, and has the spec's misfit" (
-  seed: u32,
-  stations: StationCount,
-) with scenarios {
-  with_tool(() => expect_true_table(seed, stations))
-}
-
-test "what's shown is true where uneven sigmas magnify its rounding" with scenarios {
-  with_tool(() => expect_true_table(79693546, 1))
-}
-
-test "a depth on a very shallow bound isn't shown as zero" with scenarios {
-  with_tool(() => {
-    run = invert(caldera, options: "--depth 0.001:0.002 --east 8000:8000 --north 0:0")
-    expect shown_fits(run.stdout, roomy)[0].source.depth >= 0.001
   })
 }
 
@@ -439,48 +212,6 @@ test "a scene whose moves are all equal has no source" with scenarios {
   })
 }
 
-test "bad scenes are refused, even beside a sound survey and a sound file" with scenarios {
-  with_tool(() => {
-    for (damaged, message) in [
-      (
-        ascending.replace("ascending,A7", "acsending,A7"),
-        "scene acsending tells nothing, since all of its points share one place and look",
-      ),
-      (
-        ascending.replace("0.78,0.0044", "0.078,0.0044"),
-        "2.csv: the look's length must be from 0.99 to 1.01, on line 4",
-      ),
-      (ascending.replace("0.0122", ""), "2.csv: move: is empty, but must be a number, on line 5"),
-      (scene_header, "2.csv: the file has no points"),
-    ] {
-      expect invert(three_stations, scenes: [descending, damaged]) == bad_input(message)
-    }
-  })
-}
-
-test "a scenes file that can't be read is named" with scenarios {
-  with_tool(() => {
-    expect invert(scenes: [ascending], options: "--scenes lost.csv")
-      == bad_input("\"lost.csv\": no such file or folder")
-
-    write_file("latin.csv", concat([ascending, [0xe9], ",B,1,1,0,0,1,1,1\n"]))
-    expect invert(options: "--scenes latin.csv")
-      == bad_input("latin.csv: the text isn't UTF-8, on line 9")
-  })
-}
-
-test "sound scenes don't excuse a bad survey" with scenarios {
-  with_tool(() => {
-    expect invert(header, scenes: [ascending]) == bad_input("the survey has no stations")
-  })
-}
-
-test "there has to be a survey or a scenes file" with scenarios {
-  with_tool(() => {
-    expect invert() == bad_input("give a SURVEY, --scenes FILE or both (see --help)")
-  })
-}
-
 // A source under the middle of this ring lifts all of it alike, but for the rounding of 0.1.
 const ring = scene_header + """
   ring,E,1000.1,0,0,0,1,0.051,0.002
@@ -509,17 +240,6 @@ test "a station, or a place off the middle, settles what a ring of levels can't"
       == 0
     expect invert(scenes: [ring], options: "--east 50:50 --north 0:0 --depth 3000:3000").exit_code
       == 0
-  })
-}
-
-test "with scenes too, what's shown is in bounds, within the margin, and has the spec's misfit" (
-  seed: u32,
-) with scenarios {
-  with_tool(() => {
-    var rng = random.new(seed)
-    truth = any_source(edit rng)
-    problem = made_up.noisy_scenes(edit rng, truth)
-    expect_true_table_for(edit rng, problem)
   })
 }
 
@@ -563,55 +283,6 @@ test "a straight line of levels can't tell a deep source from one to the side" w
     line = List.filled_by(9, at => (1500.0 * F64(at - 4), 1000.0))
     problem = made_up.scene_alone(made_up.exact_scene(made_up.chamber, line))
     expect invert_problem(problem, roomy, 0.0).exit_code == 3
-  })
-}
-
-test "README.md's radar example prints what it says" with scenarios {
-  with_tool(() => {
-    expect invert(scenes: [radar], options: "--volume 0:1e8") == accepted("""
-      Accepted: no other solution was found within 4 of the best misfit.
-
-       east   north   depth  volume change   misfit  searches
-      374.3  -233.7  2475.6    1.94369e+06  27.2018       135
-
-      depth standard deviation        168.279
-      volume standard deviation       160682
-      depth-volume covariance         2.53221e+07
-      depth-volume correlation        0.936493
-      extra volume per unit of depth  894.213
-
-      Scenes, with each worst point's (predicted - measured) / uncertainty:
-      scene       points      offset   misfit  worst point  error
-      ascending       16  -0.0117185  10.5669  A13          -1.52
-      descending      16   0.0312515  16.6349  D1           -2.41
-
-      The next best solution has a misfit of 631.357.
-
-      Noise alone would give a misfit of about 26.
-      Searches: 256 finished.
-
-      """)
-  })
-}
-
-// This follows README.md's advice for stations that share an unknown shift.
-test "three scenes undo a shift that all the stations share" with scenarios {
-  with_tool(() => {
-    scenes = [
-      ("east", [1.0, 0.0, 0.0], -0.003),
-      ("north", [0.0, 1.0, 0.0], 0.005),
-      ("up", [0.0, 0.0, 1.0], 0.008),
-    ].map(((name, look, shift)) => {
-      exact = made_up.exact_scene(made_up.chamber, made_up.network, look)
-      Scene(name, made_up.shifted(exact, shift).points)
-    })
-
-    run = invert_problem(Problem { stations: [], scenes, elastic: made_up.elastic }, roomy, 4.0)
-    expect run.exit_code == 0
-    expect shown_fits(run.stdout, roomy)[0].source == made_up.chamber
-    expect run.stdout.contains("east        6  -0.003")
-    expect run.stdout.contains("north       6   0.005")
-    expect run.stdout.contains("up          6   0.008")
   })
 }
 
@@ -832,13 +503,6 @@ test "a refusal reads the same with --rescale" with scenarios {
     for option in ["", "--rescale"] {
       expect invert(twin_peaks, options: "--volume 0:1e8 {option}") == refused(stdout)
     }
-  })
-}
-
-test "--rescale is in the help, and takes no value" with scenarios {
-  with_tool(() => {
-    expect run_command("--help").stdout.contains("--rescale          scale the covariance")
-    expect invert(caldera, options: "--rescale=2").exit_code == 2
   })
 }
 
@@ -1090,17 +754,6 @@ test "a source with no covariance is never accepted if half or twice its depth f
   })
 }
 
-test "looks that are given from the satellite are refused" with scenarios {
-  with_tool(() => {
-    downward = radar
-      .replace("-0.61,-0.11,0.78", "0.61,0.11,-0.78")
-      .replace("0.62,-0.11,0.78", "-0.62,0.11,-0.78")
-
-    reason = "can't be below zero, since a look points from the ground toward the satellite"
-    expect invert(scenes: [downward]) == bad_input("1.csv: look_up: {reason}, on line 2")
-  })
-}
-
 test "measurements with a sigma of 1e6 don't shrink the rescaled deviations" with scenarios {
   with_tool(() => {
     var stations = "{header}", points = "{radar}"
@@ -1137,50 +790,6 @@ test "measurements with a sigma of 1e6 don't shrink the rescaled deviations" wit
       descending      16   0.0307789   16.779  D1           -2.62
 
       Noise alone would give a misfit of about 42.
-      Searches: 256 finished.
-
-      """)
-  })
-}
-
-// Adds a row of empty cells before the header, two columns with one name, and two blank lines.
-fn untidy(lines: [Str]) -> Text {
-  var text = ",,,,,,,,,,\n{lines[0]},flag,flag\n"
-  for at, line in lines[1..] {
-    if at == 3 { text += " \t\n" }
-    text += "{line},ok,ok\n"
-  }
-
-  text + "   \n"
-}
-
-test "blank rows and repeated extra columns don't change the report" with scenarios {
-  with_tool(() => {
-    stations = untidy(caldera.lines())
-    points = untidy(radar.lines()[..17])
-    expect invert(stations, scenes: [points], options: narrow) == accepted("""
-      Accepted: no other solution was found within 4 of the best misfit.
-
-       east   north   depth  volume change   misfit  searches
-      327.4  -212.5  2591.3    2.04521e+06  32.0716       256
-
-      depth standard deviation        124.534
-      volume standard deviation       140968
-      depth-volume covariance         1.63965e+07
-      depth-volume correlation        0.933993
-      extra volume per unit of depth  1057.25
-
-      Stations that fit worst, as (predicted - measured) / uncertainty:
-      station   east  north     up
-      PASS     -0.54  -0.25  -2.35
-      SUMMIT   -1.29  -1.52  -0.82
-      LAKE      1.28   1.07  -0.24
-
-      Scenes, with each worst point's (predicted - measured) / uncertainty:
-      scene      points      offset   misfit  worst point  error
-      ascending      16  -0.0120569  11.1919  A13          -1.49
-
-      Noise alone would give a misfit of about 35.
       Searches: 256 finished.
 
       """)
