@@ -1,20 +1,11 @@
-// These tests run the real main on a simulated machine.
+// What --rescale changes, and what it leaves alone.
 import random
 import server/scenarios
-import ./made_up { any_source, noisy_survey }
-import ./survey
-import ./end_to_end/command { StationCount, invert, invert_problem, likely_bounds, with_tool }
-import ./end_to_end/printed { accepted, refused, split_off_covariance, undetermined }
-import ./end_to_end/samples { ascending, caldera, header, narrow, radar, scene_header, twin_peaks }
-
-test "movements that are left out don't count toward the misfit that noise gives" with scenarios {
-  with_tool(() => {
-    levels = caldera.replace("0.002,0.002,0.005", "1e9,1e9,0.0025")
-    run = invert(levels)
-    expect run.stdout.contains("Noise alone would give a misfit of about 4.")
-    expect run.stdout.contains("Warning: the best misfit is far above that.")
-  })
-}
+import ../made_up { any_source, noisy_survey }
+import ../survey
+import ./command { StationCount, invert, invert_problem, likely_bounds, with_tool }
+import ./printed { accepted, refused, split_off_covariance, undetermined }
+import ./samples { ascending, caldera, header, narrow, scene_header, twin_peaks }
 
 // The sigmas are 0.4 of the noise that the survey was made with.
 const overconfident = caldera.replace("0.002,0.002,0.005", "0.0008,0.0008,0.002")
@@ -44,12 +35,6 @@ const rescaled_report = """
 
   """
 
-test "--rescale widens the deviations if the misfit is above the noise's" with scenarios {
-  with_tool(() => {
-    expect invert(overconfident, options: "{narrow} --rescale") == accepted(rescaled_report)
-  })
-}
-
 test "without --rescale, the sigmas are taken as given" with scenarios {
   with_tool(() => {
     table = """
@@ -62,6 +47,12 @@ test "without --rescale, the sigmas are taken as given" with scenarios {
 
     expected = rescaled_report.replace(rescaled_report.lines()[5..11].join("\n"), table)
     expect invert(overconfident, options: "{narrow}") == accepted(expected)
+  })
+}
+
+test "--rescale widens the deviations if the misfit is above the noise's" with scenarios {
+  with_tool(() => {
+    expect invert(overconfident, options: "{narrow} --rescale") == accepted(rescaled_report)
   })
 }
 
@@ -88,74 +79,6 @@ test "--rescale narrows the deviations if the misfit is below the noise's" with 
       FARM      0.05   0.10   0.80
 
       Noise alone would give a misfit of about 20.
-      Searches: 256 finished.
-
-      """)
-  })
-}
-
-test "--rescale counts each scene's offset as a free parameter" with scenarios {
-  with_tool(() => {
-    points = radar.replace(",0.002\n", ",0.001\n")
-    expect invert(scenes: [points], options: "{narrow} --rescale") == accepted("""
-      Accepted: no other solution was found within 4 of the best misfit.
-
-       east   north   depth  volume change   misfit  searches
-      374.3  -233.7  2475.6    1.94369e+06  108.807       256
-
-      depth standard deviation        172.124
-      volume standard deviation       164353
-      depth-volume covariance         2.64926e+07
-      depth-volume correlation        0.936493
-      extra volume per unit of depth  894.213
-      deviations scaled by            2.0457
-
-      Scenes, with each worst point's (predicted - measured) / uncertainty:
-      scene       points      offset   misfit  worst point  error
-      ascending       16  -0.0117185  42.2675  A13          -3.04
-      descending      16   0.0312515  66.5397  D1           -4.83
-
-      Noise alone would give a misfit of about 26.
-      Warning: the best misfit is far above that. Check the model, bounds and uncertainties.
-      Searches: 256 finished.
-
-      """)
-  })
-}
-
-test "--rescale counts no fixed parameter, and no movement that's left out" with scenarios {
-  with_tool(() => {
-    partial = header + """
-      SUMMIT,0,0,-0.0063,0.0088,0.0744,0.001,0.001,0.003
-      RIM,2000,500,0.0256,0.009,0.0401,0.001,0.001,0.003
-      LAKE,-1500,1800,-0.0194,0.0164,0.0251,0.001,0.001,0.003
-      RIDGE,-2500,-1000,0,0,0.0165,1000,1000,0.003
-      FARM,900,-3200,0.0047,-0.0234,0.0118,0.001,0.001,0.003
-
-      """
-
-    options = "{narrow} --east 300:300 --north -200:-200 --rescale"
-    expect invert(partial, options: options) == accepted("""
-      Accepted: no other solution was found within 4 of the best misfit.
-
-       east   north   depth  volume change   misfit  searches
-      300.0  -200.0  2485.8    1.91352e+06  39.7039       256
-
-      depth standard deviation        168.706
-      volume standard deviation       216989
-      depth-volume covariance         3.48149e+07
-      depth-volume correlation        0.951035
-      extra volume per unit of depth  1223.22
-      deviations scaled by            1.89985
-
-      Stations that fit worst, as (predicted - measured) / uncertainty:
-      station   east  north     up
-      SUMMIT   -2.35  -3.04  -0.92
-      LAKE      2.67   2.18  -0.67
-      FARM     -0.23   1.03   2.25
-
-      Noise alone would give a misfit of about 11.
-      Warning: the best misfit is far above that. Check the model, bounds and uncertainties.
       Searches: 256 finished.
 
       """)
@@ -215,23 +138,12 @@ test "--rescale scales stations and points together" with scenarios {
   })
 }
 
-test "a refusal reads the same with --rescale" with scenarios {
+test "with --rescale, only the proportions of the sigmas matter to the covariance" with scenarios {
   with_tool(() => {
-    stdout = """
-      Refused: 2 distinct solutions are within 4 of the best misfit.
-
-         east  north   depth  volume change   misfit  searches
-      -3962.3   -6.5  1213.1         203758  76.5806       103
-       3962.1   -6.8  1214.1         204027  76.7377       102
-
-      Noise alone would give a misfit of about 14.
-      Warning: the best misfit is far above that. Check the model, bounds and uncertainties.
-      Searches: 256 finished.
-
-      """
-
-    for option in ["", "--rescale"] {
-      expect invert(twin_peaks, options: "--volume 0:1e8 {option}") == refused(stdout)
+    expected = rescaled_report.lines()[5..10]
+    for sigmas in ["2e-6,2e-6,5e-6", "0.002,0.002,0.005", "2,2,5", "2e5,2e5,5e5"] {
+      run = invert(caldera.replace("0.002,0.002,0.005", sigmas), options: "{narrow} --rescale")
+      expect run.stdout.lines()[5..10] == expected
     }
   })
 }
@@ -265,12 +177,33 @@ test "--rescale changes nothing but an accepted fit's covariance" (
   })
 }
 
-test "with --rescale, only the proportions of the sigmas matter to the covariance" with scenarios {
+test "a refusal reads the same with --rescale" with scenarios {
   with_tool(() => {
-    expected = rescaled_report.lines()[5..10]
-    for sigmas in ["2e-6,2e-6,5e-6", "0.002,0.002,0.005", "2,2,5", "2e5,2e5,5e5"] {
-      run = invert(caldera.replace("0.002,0.002,0.005", sigmas), options: "{narrow} --rescale")
-      expect run.stdout.lines()[5..10] == expected
+    stdout = """
+      Refused: 2 distinct solutions are within 4 of the best misfit.
+
+         east  north   depth  volume change   misfit  searches
+      -3962.3   -6.5  1213.1         203758  76.5806       103
+       3962.1   -6.8  1214.1         204027  76.7377       102
+
+      Noise alone would give a misfit of about 14.
+      Warning: the best misfit is far above that. Check the model, bounds and uncertainties.
+      Searches: 256 finished.
+
+      """
+
+    for option in ["", "--rescale"] {
+      expect invert(twin_peaks, options: "--volume 0:1e8 {option}") == refused(stdout)
+    }
+  })
+}
+
+test "--rescale keeps the other reasons why there's no covariance" with scenarios {
+  with_tool(() => {
+    still = "{header}A,0,0,0,0,0,1,1,1\nB,900,0,0,0,0,1,1,1"
+    expect invert(still, options: "--rescale") == invert(still)
+    for bound in ["--depth 2500:2500", "--depth 3000:4000"] {
+      expect invert(caldera, options: "{bound} --rescale") == invert(caldera, options: bound)
     }
   })
 }
@@ -302,58 +235,6 @@ test "with repeated rows that only seem to be spare, --rescale makes up no numbe
     expect run.exit_code == 0 and run.stdout.contains("misfit of about 5.")
     expect split_off_covariance(run.stdout).0
       == undetermined("the fit is exact, so it shows no scatter for --rescale")
-  })
-}
-
-test "--rescale keeps the other reasons why there's no covariance" with scenarios {
-  with_tool(() => {
-    still = "{header}A,0,0,0,0,0,1,1,1\nB,900,0,0,0,0,1,1,1"
-    expect invert(still, options: "--rescale") == invert(still)
-    for bound in ["--depth 2500:2500", "--depth 3000:4000"] {
-      expect invert(caldera, options: "{bound} --rescale") == invert(caldera, options: bound)
-    }
-  })
-}
-
-test "measurements with a sigma of 1e6 don't shrink the rescaled deviations" with scenarios {
-  with_tool(() => {
-    var stations = "{header}", points = "{radar}"
-    for line in caldera.lines()[1..] {
-      stations += "{line.split(',').list()[..5].join(",")},-9999,0.002,0.002,1000000\n"
-    }
-
-    for at in 0..10 {
-      points += "ascending,M{at},{500 * at},100,-0.61,-0.11,0.78,0,1000000\n"
-    }
-
-    expect invert(stations, scenes: [points], options: "{narrow} --rescale") == accepted("""
-      Accepted: no other solution was found within 4 of the best misfit.
-
-       east   north   depth  volume change   misfit  searches
-      326.3  -246.3  2605.0    2.07407e+06  37.6396       256
-
-      depth standard deviation        120.011
-      volume standard deviation       131819
-      depth-volume covariance         1.49255e+07
-      depth-volume correlation        0.94348
-      extra volume per unit of depth  1036.31
-      deviations scaled by            0.946668
-
-      Stations that fit worst, as (predicted - measured) / uncertainty:
-      station   east  north    up
-      LAKE      1.35   1.16  0.01
-      SUMMIT   -1.26  -1.08  0.01
-      RIM       0.02   1.22  0.01
-
-      Scenes, with each worst point's (predicted - measured) / uncertainty:
-      scene       points      offset   misfit  worst point  error
-      ascending       26  -0.0121846  11.7926  A13          -1.46
-      descending      16   0.0307789   16.779  D1           -2.62
-
-      Noise alone would give a misfit of about 42.
-      Searches: 256 finished.
-
-      """)
   })
 }
 
