@@ -183,6 +183,56 @@ test "a fit on a bound is accepted if half its depth fits clearly worse" with sc
   })
 }
 
+test "a fixed volume has no covariance, and is accepted if no held depth fits as well"
+    with scenarios {
+  with_tool(() => {
+    expect invert(caldera, options: "{narrow} --volume 1.8e6:1.8e6") == accepted("""
+      Accepted: no other solution was found within 4 of the best misfit.
+
+       east   north   depth  volume change   misfit  searches
+      241.4  -211.3  2371.1        1.8e+06  21.7598       256
+
+      The data can't determine the depth-volume covariance:
+      --volume fixes the volume.
+
+      Stations that fit worst, as (predicted - measured) / uncertainty:
+      station   east  north     up
+      PASS     -0.88  -0.67  -2.52
+      LAKE      1.43   1.35  -0.52
+      MAST     -0.06  -1.50   0.07
+
+      Noise alone would give a misfit of about 21.
+      Searches: 256 finished.
+
+      """)
+  })
+}
+
+test "an unresolved depth is accepted if the bounds leave no depth to hold" with scenarios {
+  with_tool(() => {
+    vague = caldera.replace("0.002,0.002,0.005", "0.04,0.04,0.1")
+    expect invert(vague, options: narrow) == accepted("""
+      Accepted: no other solution was found within 4 of the best misfit.
+
+       east   north   depth  volume change     misfit  searches
+      267.5  -221.2  2562.9    2.04042e+06  0.0494181       256
+
+      The data can't determine the depth-volume covariance:
+      the depth's standard deviation would exceed the depth itself.
+
+      Stations that fit worst, as (predicted - measured) / uncertainty:
+      station   east  north     up
+      PASS     -0.03  -0.02  -0.12
+      LAKE      0.06   0.07  -0.01
+      FARM      0.00   0.01   0.08
+
+      Noise alone would give a misfit of about 20.
+      Searches: 256 finished.
+
+      """)
+  })
+}
+
 test "a source with no covariance is never accepted if half or twice its depth fits as well" (
   seed: u32,
 ) with scenarios {

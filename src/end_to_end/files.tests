@@ -17,6 +17,17 @@ fn untidy(lines: [Str]) -> Text {
   text + "   \n"
 }
 
+// Adds a column of notes, in which the second and third rows have a ditto mark.
+fn with_ditto_marks(lines: [Str]) -> Text {
+  var text = "{lines[0]},note\n"
+  for at, line in lines[1..] {
+    note = if at is 1 | 2 { "\"" } else { "ok" }
+    text += "{line},{note}\n"
+  }
+
+  text
+}
+
 test "blank rows and repeated extra columns don't change the report" with scenarios {
   with_tool(() => {
     stations = untidy(caldera.lines())
@@ -101,5 +112,16 @@ test "a scenes file that can't be read is named" with scenarios {
     write_file("latin.csv", concat([ascending, [0xe9], ",B,1,1,0,0,1,1,1\n"]))
     expect invert(options: "--scenes latin.csv")
       == bad_input("latin.csv: the text isn't UTF-8, on line 9")
+  })
+}
+
+test "ditto marks that would swallow a station or a point are refused" with scenarios {
+  with_tool(() => {
+    message = "a quote takes in what looks like another"
+    expect invert(with_ditto_marks(caldera.lines()), options: narrow)
+      == bad_input("{message} station, on line 3")
+
+    expect invert(scenes: [with_ditto_marks(radar.lines()[..9])], options: narrow)
+      == bad_input("1.csv: {message} point, on line 3")
   })
 }

@@ -13,6 +13,36 @@ test "movements that are left out don't count toward the misfit that noise gives
   })
 }
 
+// The smallest sigma is 0.002, so the 2 counts and the 2.5 doesn't.
+test "a movement is left out by a sigma that's over 1,000 times the smallest" with scenarios {
+  with_tool(() => {
+    partial = caldera.replace("0.0086,0.0081,0.0164,0.002,0.002", "0,0,0.0164,2,2.5")
+    expect invert(partial, options: "{narrow} --rescale") == accepted("""
+      Accepted: no other solution was found within 4 of the best misfit.
+
+       east   north   depth  volume change   misfit  searches
+      261.2  -222.1  2530.7    1.99727e+06  19.3084       256
+
+      depth standard deviation        151.631
+      volume standard deviation       184623
+      depth-volume covariance         2.64645e+07
+      depth-volume correlation        0.945345
+      extra volume per unit of depth  1151.03
+      deviations scaled by            1.00808
+
+      Stations that fit worst, as (predicted - measured) / uncertainty:
+      station  east  north     up
+      PASS     0.00   0.00  -2.40
+      LAKE     1.32   1.42  -0.21
+      FARM     0.10   0.27   1.53
+
+      Noise alone would give a misfit of about 19.
+      Searches: 256 finished.
+
+      """)
+  })
+}
+
 test "measurements with a sigma of 1e6 don't shrink the rescaled deviations" with scenarios {
   with_tool(() => {
     var stations = "{header}", points = "{radar}"

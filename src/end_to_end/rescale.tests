@@ -254,3 +254,38 @@ test "an exact fit is still called exact with 1e7 added to every move" with scen
     }
   })
 }
+
+test "a left-out value's own misfit counts as scatter" with scenarios {
+  with_tool(() => {
+    exact = header + """
+      SUMMIT,0,0,-0.00888735752042495,0.005924905013616633,-9999,0.002,0.002,1000000
+      RIM,2000,500,0.027157632391127715,0.011182554513993765,-999,0.002,0.002,1000000
+      LAKE,-1500,1800,-0.0173435100080513,0.019270566675612555,-99,0.002,0.002,1000000
+
+      """
+
+    expect invert(exact, options: "{narrow} --rescale") == accepted("""
+      Accepted: no other solution was found within 4 of the best misfit.
+
+       east   north   depth  volume change       misfit  searches
+      300.0  -200.0  2500.0          2e+06  0.000100989       256
+
+      depth standard deviation        3.36738
+      volume standard deviation       4756.32
+      depth-volume covariance         15838.4
+      depth-volume correlation        0.988891
+      extra volume per unit of depth  1396.78
+      deviations scaled by            0.00710596
+
+      Stations that fit worst, as (predicted - measured) / uncertainty:
+      station  east  north    up
+      SUMMIT   0.00   0.00  0.01
+      RIM      0.00   0.00  0.00
+      LAKE     0.00   0.00  0.00
+
+      Noise alone would give a misfit of about 2.
+      Searches: 256 finished.
+
+      """)
+  })
+}
