@@ -3,8 +3,8 @@ import ./bounds { Bounds }
 import ./fit { Misfit }
 import ./matrix { Mask, Matrix }
 import ./model { Parameter, Problem, Source }
+import ./numbers { Positive }
 import ./slopes { Slopes }
-import ./survey { Positive }
 
 pub data Covariance { depth_variance: Positive, volume_variance: Positive, depth_volume: F64 }
 

@@ -5,8 +5,8 @@ import ./made_up {
   chamber, exact_survey, is_close, network, noisy_survey, nudged, plain_errors, plain_misfit, roomy,
   span,
 }
+import ./measurement { Reading }
 import ./multistart { Effort, default_effort, search_all }
-import ./survey { Reading }
 
 fn refit(problem: Problem, bounds: Bounds) -> Source {
   :finished(fit) = descend(problem, bounds, chamber, 200) else panic("the search didn't finish")

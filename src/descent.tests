@@ -4,9 +4,9 @@ import ./made_up {
   any_bounds, any_source, chamber, exact_survey, is_close, network, noisy_survey, nudged,
   plain_errors, plain_misfit, roomy, span,
 }
+import ./measurement { Reading, Station }
 import ./multistart
 import ./solutions
-import ./survey { Reading, Station }
 
 const start = Source { east: -2000.0, north: 3000.0, depth: 6000.0, volume: 0.0 }
 

@@ -2,9 +2,9 @@
 import random
 import ./bounds { Bounds, Interval }
 import ./fit { Fit }
+import ./measurement { Reading, Station }
 import ./model { Problem, Source }
 import ./scene { Point, Scene }
-import ./survey { Reading, Station }
 
 pub const elastic = 0.25
 pub const chamber = Source { east: 300.0, north: -200.0, depth: 2500.0, volume: 2e6 }

@@ -4,11 +4,13 @@ import system
 import ./bounds { Bounds, Interval }
 import ./fit { Misfit }
 import ./held_depth { DepthTest }
+import ./measurement { Station }
 import ./model { Problem }
 import ./multistart { Count, Effort, default_effort, search_all }
+import ./numbers { Positive }
 import ./report { Report }
 import ./scene_files
-import ./survey { Positive, Station }
+import ./survey
 import ./verdict { Verdict, decide }
 
 // Estimates a buried pressure source from measured ground movement.

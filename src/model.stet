@@ -1,7 +1,8 @@
 // A point source under flat ground, and how badly it explains the stations and scenes.
 import ./matrix { Vector }
+import ./measurement { Place, Station }
+import ./numbers { Positive }
 import ./scene { Mean, Point, Scene }
-import ./survey { Place, Positive, Station }
 
 // The depth is positive downward, and `volume` is the change in volume.
 pub data Source { east: F64, north: F64, depth: F64, volume: F64 }

@@ -3,7 +3,8 @@ import ./made_up {
   any_source, chamber, exact_scene, is_close, network, noisy_scenes, noisy_survey, plain_misfit,
   scene_alone, shifted, with_readings,
 }
-import ./survey { Reading }
+import ./measurement { Reading }
+import ./numbers { Finite }
 
 test "a station's misfit matches a case worked by hand" {
   // The offset is (3, 4, 12), which is 13 long, so the station moves 4394 * 0.5 / 169 = 13.
@@ -91,7 +92,7 @@ test "the nearest station may be a point of any scene" {
   expect problem.reach(chamber) == chamber.depth
 }
 
-test "equal moves show exactly no movement" (seed: u32, movement: survey.Finite) {
+test "equal moves show exactly no movement" (seed: u32, movement: Finite) {
   var rng = random.new(seed)
   scene = made_up.noisy_scene(edit rng, chamber, "S", 7)
   problem = scene_alone(with_readings(scene, (_, reading) => Reading { ..reading, movement }))

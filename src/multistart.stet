@@ -4,8 +4,8 @@ import random
 import ./bounds { Bounds }
 import ./descent { Search, descend, is_foothold }
 import ./fit { Fit }
+import ./measurement { Place }
 import ./model { Problem, Source, Triple }
-import ./survey { Place }
 
 pub type Count = Int where it >= 1, "must be at least 1"
 

@@ -3,7 +3,7 @@ import ./made_up {
   roomy, span,
 }
 import ./fit { Fit }
-import ./survey { Reading }
+import ./measurement { Reading }
 
 test "starting points lie within the bounds" (seed: Int, index: u16) {
   bounds = Bounds { ..roomy, east: span(-10.0, 30.0), north: span(7.0, 7.0) }

@@ -1,9 +1,9 @@
 import random
 import ./held_depth { DepthTest }
 import ./made_up { chamber, exact_survey, fit_at, network, roomy }
+import ./measurement { Reading, Station }
 import ./multistart { Effort, search_all }
 import ./scene { Point, Scene }
-import ./survey { Reading }
 import ./verdict { decide }
 
 fn render(take verdict: Verdict, take searches: List<Search>) -> Text {
@@ -177,7 +177,7 @@ test "stations, points and scenes with sigmas of 1e6 or more don't change the no
   var padded = copy given
   for _ in 0..rng.below(3) {
     readings = [left_out(edit rng), left_out(edit rng), left_out(edit rng)]
-    padded.stations.push(survey.Station { name: "X", east: 0.0, north: 0.0, readings })
+    padded.stations.push(Station { name: "X", east: 0.0, north: 0.0, readings })
   }
 
   for scene in given.scenes {

@@ -1,6 +1,7 @@
 // A radar scene or a line of levels: points that were measured from one unknown zero.
+import ./measurement { Place, Reading }
 import ./model { Triple }
-import ./survey { Finite, Place, Reading }
+import ./numbers { Finite }
 
 // The reading is the ground's movement along `look`, plus the scene's offset.
 pub data Point { name: Text, east: Finite, north: Finite, look: Triple, reading: Reading }

@@ -1,10 +1,12 @@
 // Reads scenes files, and gathers their rows into scenes.
 import csv
 import unicode
+import ./measurement { Reading }
 import ./model { Triple, length }
+import ./numbers { Finite, Positive }
 import ./scene { Point, Scene }
 import ./sheet
-import ./survey { Finite, HiddenStation, Positive, Reading, refuse_hidden_stations }
+import ./survey { HiddenStation, refuse_hidden_stations }
 
 pub type NoPoints {}
 

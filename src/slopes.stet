@@ -1,8 +1,8 @@
 // The misfit's exact first and second derivatives by a source's four parameters.
 import ./matrix { Matrix, Vector }
+import ./measurement { Place }
 import ./model { Problem, Source, Triple, dot, length }
 import ./scene { Mean, Point, Scene }
-import ./survey { Place }
 
 // The gradient and the Hessian are those of half the misfit. The information is the part of the
 // Hessian that doesn't depend on the prediction errors, and its inverse is the covariance.

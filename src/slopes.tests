@@ -1,6 +1,6 @@
 import random
 import ./made_up { any_source, chamber, exact_survey, network, noisy_survey, nudged, plain_misfit }
-import ./survey { Reading }
+import ./measurement { Reading }
 
 const nudges = [0.01, 0.01, 0.01, 10.0]
 

@@ -1,20 +1,8 @@
 // Reads a survey: where each station is, how far it moved, and how well that was measured.
 import csv
+import ./measurement { Reading, Station }
+import ./numbers { Finite, Positive }
 import ./sheet
-
-pub type Finite = F64 where it.is_finite(), "must be a finite number"
-pub type Positive = F64 where it > 0.0 and it.is_finite(), "must be above zero"
-
-// One component of a station's movement. The uncertainty is one standard deviation.
-pub data Reading { movement: Finite, uncertainty: Positive }
-
-// The readings are eastward, northward and upward, in that order.
-pub data Station { name: Text, east: Finite, north: Finite, readings: [Reading; 3] }
-
-// A position on the ground.
-pub data Place { east: F64, north: F64 }
-
-pub fn Station.place(self) -> Place { Place { east: @east, north: @north } }
 
 pub type Survey = List<Station> where it.size > 0
 

@@ -2,9 +2,9 @@ import random
 import ./bounds { Bounds, Interval }
 import ./descent { descend }
 import ./made_up { any_source, chamber, fit_at, is_close, noisy_survey, plain_misfit, roomy, span }
+import ./measurement { Station }
 import ./model { Problem, Source }
 import ./multistart { Effort, default_effort, search_all }
-import ./survey { Station }
 
 fn once(fit: Fit) -> Solution { Solution { fit, searches: 1 } }
 

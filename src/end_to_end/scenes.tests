@@ -2,6 +2,7 @@
 import random
 import server/scenarios
 import ../made_up { any_source, roomy }
+import ../measurement { Reading }
 import ../survey
 import ./command { invert, invert_problem, likely_bounds, with_tool }
 import ./printed { accepted }
@@ -158,7 +159,7 @@ test "a constant added to a scene's moves changes nothing but its offset" (seed:
     var problem = made_up.noisy_scenes(edit rng, truth)
     bounds = likely_bounds(edit rng)
     problem.scenes[0] = made_up.with_readings(problem.scenes[0], (_, reading) => {
-      survey.Reading { ..reading, movement: (reading.movement * 1048576.0).round() / 1048576.0 }
+      Reading { ..reading, movement: (reading.movement * 1048576.0).round() / 1048576.0 }
     })
 
     usual = invert_problem(problem, bounds, 4.0)
