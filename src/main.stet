@@ -10,6 +10,7 @@ import ./multistart { Count, Effort, default_effort, search_all }
 import ./numbers { Positive }
 import ./report { Report }
 import ./scene_files
+import ./sheet
 import ./survey
 import ./verdict { Verdict, decide }
 
@@ -81,15 +82,22 @@ fn read_stations(file: cli.File?) -> List<Station> {
   survey.parse(io.read_text(given.path()))
 }
 
+// There may be several scenes files, so every message names its file. This reads bytes, to name the
+// line too if they aren't UTF-8.
 fn read_rows(file: cli.File) -> List<scene_files.Row> {
   claim if succeeds {
     any io.read(path, _) returned contents {
-      path == file.path() and scene_files.parse(contents) returns rows and identical(result, rows)
+      path == file.path()
+        and contents.utf8() is some(text)
+        and scene_files.parse(text) returns rows
+        and identical(result, rows)
     }
   }
 
   contents = io.read(file.path())
-  scene_files.parse(contents) catch e { fail BadScenesFile { name: file.text(), reason: "{e}" } }
+  scene_files.parse(sheet.text_of(contents)) catch e {
+    fail BadScenesFile { name: file.text(), reason: "{e}" }
+  }
 }
 
 // Returns each file's rows.

@@ -6,26 +6,11 @@ import ./model { Triple, length }
 import ./numbers { Finite, Positive }
 import ./scene { Point, Scene }
 import ./sheet
-import ./survey { HiddenStation, refuse_hidden_stations }
 
 pub type NoPoints {}
 
 pub NoPoints is Shown {
   fn text(self) -> LogLine { "the file has no points" }
-}
-
-pub data HiddenPoint { line: Int }
-
-pub HiddenPoint is Shown {
-  fn text(self) -> LogLine {
-    "a quote takes in what looks like another point, on line {@line}"
-  }
-}
-
-pub data NotUtf8 { line: Int }
-
-pub NotUtf8 is Shown {
-  fn text(self) -> LogLine { "the text isn't UTF-8, on line {@line}" }
 }
 
 pub data UselessScene { name: Text }
@@ -72,23 +57,14 @@ fn Row.to_point(self) -> Point {
   }
 }
 
-pub fn parse(contents: [u8]) -> List<Row> {
-  claim if succeeds {
-    contents.utf8() is some(text) and survey.is_read_whole(text, result.size)
-  }
+const row_kind = sheet.RowKind { noun: "point", column_count: csv.column_names<Row>().size }
 
-  text = contents.utf8() else fail NotUtf8 { line: first_invalid_line(contents) }
-  rows = sheet.decode<Row>(text)
+pub fn parse(text: Str) -> List<Row> {
+  claim if succeeds { sheet.is_read_whole(text, result.size, row_commas: 8) }
 
-  // A point has as many columns as a station.
-  refuse_hidden_stations(text) catch HiddenStation { line } { fail HiddenPoint { line } }
+  rows = sheet.decode<Row>(text, row_kind)
   if rows.is_empty() { fail NoPoints {} }
   rows
-}
-
-fn first_invalid_line(contents: [u8]) -> Int {
-  index = contents.split('\n').list().find_where(line => line.utf8() is none)
-  1 + (index else panic("no character spans two lines"))
 }
 
 // Takes each file's rows, and returns the scenes in order of first appearance.

@@ -1,6 +1,32 @@
-// Reads a CSV file's rows as records, leaving out its blank rows and the columns that aren't
-// needed.
+// What reading a survey and a scenes file have in common. A CSV file's rows become records, leaving
+// out its blank rows and the columns that aren't needed, and no row is lost to stray quotes.
 import csv
+
+// What a message calls one of a file's rows, and how many columns each must have.
+pub data RowKind { noun: Text, column_count: Size }
+
+pub data HiddenRow { noun: Text, line: Int }
+
+pub HiddenRow is Shown {
+  fn text(self) -> LogLine {
+    "a quote takes in what looks like another {@noun}, on line {@line}"
+  }
+}
+
+pub data NotUtf8 { line: Int }
+
+pub NotUtf8 is Shown {
+  fn text(self) -> LogLine { "the text isn't UTF-8, on line {@line}" }
+}
+
+pub fn text_of(contents: [u8]) -> Str {
+  contents.utf8() else fail NotUtf8 { line: first_invalid_line(contents) }
+}
+
+fn first_invalid_line(contents: [u8]) -> Int {
+  index = contents.split('\n').list().find_where(line => line.utf8() is none)
+  1 + (index else panic("no character spans two lines"))
+}
 
 pub spec fn is_blank_row(row: [List<u8>]) -> Bool {
   every cell in row {
@@ -12,11 +38,28 @@ pub spec fn filled_count(text: [u8]) -> Int {
   csv.table_of(text, ',').count(row => not is_blank_row(row))
 }
 
+pub spec fn could_hide_a_row(cell: [u8], row_commas: Int) -> Bool {
+  cell.has('\n') and cell.count(byte => byte == ',') >= row_commas
+}
+
+pub spec fn hides_no_row(rows: [List<List<u8>>], row_commas: Int) -> Bool {
+  every row in rows {
+    every cell in row { not could_hide_a_row(cell, row_commas) }
+  }
+}
+
+// Each row after the header gives one record, unless it's blank, and no cell could hide another.
+pub spec fn is_read_whole(text: Str, record_count: Int, row_commas: Int) -> Bool {
+  file = csv.without_bom(text, true)
+  record_count == filled_count(file) - 1 and hides_no_row(csv.table_of(file, ','), row_commas)
+}
+
 // The first row that isn't blank is the header. `csv.decode` can't read the whole file, since it
 // refuses most blank rows and any repeated name, so it's given the header and one row at a time.
-pub fn decode<T: csv.Csv + Owned>(text: Str) -> List<T> {
+pub fn decode<T: csv.Csv + Owned>(text: Str, kind: RowKind) -> List<T> {
   spec filled = filled_count(csv.without_bom(text, true))
   claim if succeeds { result.size == max(filled - 1, 0) }
+  claim if succeeds and result.size > 0 { is_read_whole(text, result.size, kind.column_count - 1) }
 
   var reader = csv.reader(text, ',')
   if not next_filled_row(edit reader) { return decode_on_line<T>("", 1) }
@@ -31,7 +74,30 @@ pub fn decode<T: csv.Csv + Owned>(text: Str) -> List<T> {
     records.push(decoded.pop() else panic("only an empty row is skipped"))
   }
 
+  refuse_hidden_rows(text, kind)
   records
+}
+
+// Two stray quotes, such as ditto marks in a column of notes, make valid CSV in which two rows are
+// one. The cell between them then has a line break, and a whole row's commas.
+fn refuse_hidden_rows(text: Str, kind: RowKind) {
+  spec all_rows = csv.table_of(csv.without_bom(text, true), ',')
+  claim if succeeds { hides_no_row(all_rows, kind.column_count - 1) }
+
+  row_commas = kind.column_count - 1
+  var reader = csv.reader(text, ',')
+  while reader.next() {
+    invariant reader.separator_byte() == ',' and not reader.is_exact()
+    invariant if hides_no_row(csv.table_of(reader.remaining(), ','), row_commas) {
+      hides_no_row(all_rows, row_commas)
+    }
+
+    if reader.row.any(
+      cell => cell.has('\n') and cell.bytes.count(byte => byte == ',') >= row_commas
+    ) {
+      fail HiddenRow { noun: kind.noun, line: reader.line }
+    }
+  }
 }
 
 fn next_filled_row(edit reader: csv.Reader) -> Bool {

@@ -12,14 +12,6 @@ pub NoStations is Shown {
   fn text(self) -> LogLine { "the survey has no stations" }
 }
 
-pub data HiddenStation { line: Int }
-
-pub HiddenStation is Shown {
-  fn text(self) -> LogLine {
-    "a quote takes in what looks like another station, on line {@line}"
-  }
-}
-
 data Row {
   station: Text,
   east: Finite,
@@ -44,49 +36,11 @@ fn Row.to_station(self) -> Station {
   Station { name: @station, east: @east, north: @north, readings }
 }
 
-// Each row after the header gives one record, unless it's blank.
-pub spec fn is_read_whole(text: Str, record_count: Int) -> Bool {
-  file = csv.without_bom(text, true)
-  record_count == sheet.filled_count(file) - 1 and hides_no_station(csv.table_of(file, ','))
-}
+const row_kind = sheet.RowKind { noun: "station", column_count: csv.column_names<Row>().size }
 
 pub fn parse(text: Str) -> Survey {
-  claim if succeeds { is_read_whole(text, result.size) }
+  claim if succeeds { sheet.is_read_whole(text, result.size, row_commas: 8) }
 
-  rows = sheet.decode<Row>(text)
-  refuse_hidden_stations(text)
+  rows = sheet.decode<Row>(text, row_kind)
   Survey.of(rows.map(row => row.to_station())) else fail NoStations {}
-}
-
-// Two stray quotes, such as ditto marks in a column of notes, make valid CSV in which two stations
-// are one row. The cell between them then has a line break, and a whole station's commas.
-const commas_per_station = 8
-
-pub spec fn could_hide_a_station(cell: [u8]) -> Bool {
-  cell.has('\n') and cell.count(byte => byte == ',') >= 8
-}
-
-pub spec fn hides_no_station(rows: [List<List<u8>>]) -> Bool {
-  every row in rows {
-    every cell in row { not could_hide_a_station(cell) }
-  }
-}
-
-pub fn refuse_hidden_stations(text: Str) {
-  spec all_rows = csv.table_of(csv.without_bom(text, true), ',')
-  claim if succeeds { hides_no_station(all_rows) }
-
-  var reader = csv.reader(text, ',')
-  while reader.next() {
-    invariant reader.separator_byte() == ',' and not reader.is_exact()
-    invariant if hides_no_station(csv.table_of(reader.remaining(), ',')) {
-      hides_no_station(all_rows)
-    }
-
-    if reader.row.any(
-      cell => cell.has('\n') and cell.bytes.count(byte => byte == ',') >= commas_per_station
-    ) {
-      fail HiddenStation { line: reader.line }
-    }
-  }
 }
