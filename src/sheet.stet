@@ -1,6 +1,7 @@
 // What reading a survey and a scenes file have in common. A CSV file's rows become records, leaving
 // out its blank rows and the columns that aren't needed, and no row is lost to stray quotes.
 import csv
+import system
 
 // What a message calls one of a file's rows, and how many columns each must have.
 pub data RowKind { noun: Text, column_count: Size }
@@ -54,24 +55,29 @@ pub spec fn is_read_whole(text: Str, record_count: Int, row_commas: Int) -> Bool
   record_count == filled_count(file) - 1 and hides_no_row(csv.table_of(file, ','), row_commas)
 }
 
+const cell_rules = csv.RecordOptions { trim_cells: true }
+
 // The first row that isn't blank is the header. `csv.decode` can't read the whole file, since it
-// refuses most blank rows and any repeated name, so it's given the header and one row at a time.
+// refuses most blank rows and any repeated name. So `reader` finds the rows that aren't blank, and
+// `decoder` is given just their lines.
 pub fn decode<T: csv.Csv + Owned>(text: Str, kind: RowKind) -> List<T> {
   spec filled = filled_count(csv.without_bom(text, true))
   claim if succeeds { result.size == max(filled - 1, 0) }
   claim if succeeds and result.size > 0 { is_read_whole(text, result.size, kind.column_count - 1) }
 
   var reader = csv.reader(text, ',')
-  if not next_filled_row(edit reader) { return decode_on_line<T>("", 1) }
-  header = to_line(without_repeated_extras(reader.row, csv.column_names<T>()))
-  _ = decode_on_line<T>(header, reader.line)
+  if not next_filled_row(edit reader) {
+    check_header<T>("", 1)
+    return []
+  }
 
+  var decoder = decoder_for<T>(reader.row, reader.line)
+  lines = text.split_inclusive('\n')
   var records = List<T>()
   while next_filled_row(edit reader) {
     invariant 1 + records.size + filled_count(reader.remaining()) == filled
 
-    var decoded = decode_on_line<T>(header + to_line(reader.row), reader.line)
-    records.push(decoded.pop() else panic("only an empty row is skipped"))
+    records.push(decode_row<T>(edit decoder, lines, reader.line))
   }
 
   refuse_hidden_rows(text, kind)
@@ -127,18 +133,38 @@ fn without_repeated_extras(names: [Text], required: [Text]) -> List<Text> {
   kept
 }
 
-fn to_line(cells: [Text]) -> Text {
-  var line = ""
-  csv.add_exact_row(edit line, cells, ',')
-  line
+// Returns a decoder for the rows under a header with these names.
+fn decoder_for<T: csv.Csv + Owned>(names: [Text], line: Size) -> csv.LineReader {
+  var header = ""
+  csv.add_exact_row(edit header, without_repeated_extras(names, csv.column_names<T>()), ',')
+  check_header<T>(header, line)
+
+  var decoder = csv.named_line_reader(',')
+  decoder.max_row_bytes = system.no_limit
+  for part in header.split_inclusive('\n') { _ = decoder.add_line(part) }
+  decoder
 }
 
-// Any failure is blamed on this line of the file.
-fn decode_on_line<T: csv.Csv + Owned>(text: Str, line: Size) -> List<T> {
-  csv.decode<T>(text, ',', csv.RecordOptions { trim_cells: true }) catch e {
+// Fails if a column is missing or repeated, and blames this line of the file.
+fn check_header<T: csv.Csv + Owned>(header: Str, line: Size) {
+  _ = csv.decode<T>(header, ',', cell_rules) catch e {
     match e {
       csv.ParseError(error) => fail csv.ParseError { ..error, line }
       csv.RecordError(error) => fail csv.RecordError { ..error, line }
     }
   }
+}
+
+// Decodes the row that starts on this line. The decoder doesn't see every line, so its own line
+// numbers are replaced.
+fn decode_row<T: csv.Csv + Owned>(edit decoder: csv.LineReader, lines: [Str], line: Size) -> T {
+  for part in lines[line - 1..] {
+    match decoder.add_line(part) {
+      :need_input => {}  // A quoted cell goes on to the next line.
+      :invalid(kind) => fail csv.ParseError { line, kind }
+      :row => return decoder.decode<T>(cell_rules) catch e { fail csv.RecordError { ..e, line } }
+    }
+  }
+
+  panic("the reader has found this row's end")
 }

@@ -58,6 +58,17 @@ test "a quoted note may have many commas, or several lines" {
   expect parse("{noted_header}A,0,0,1,1,1,1,1,1,\"{note}\"").size == 1
 }
 
+test "a quoted name keeps its line breaks, and the rows after it keep their lines" {
+  name = each("A\nB", "A\r\nB", "\n\r")
+  rows = "{header}\"{name}\",0,0,1,1,1,1,1,1\n"
+  expect parse(rows)[0].name == name
+  expect complaint("{rows}C,0,0,1,1,1,1,1,0") == "sigma_up: must be above zero, on line 4"
+}
+
+test "a row may be longer than the CSV library's usual limit of 1 MiB" {
+  expect parse("{noted_header}A,0,0,1,1,1,1,1,1,{"x".repeat(1_100_000)}").size == 1
+}
+
 test "no number may be missing or anything but finite" {
   var cells: List<Text> = List.filled(9, "1")
   cells[each(1..9)] = each("", "nan", "inf", "-inf", "1e999", "1 2", "2mm")
