@@ -19,10 +19,10 @@ pub fn Covariance.correlation(self) -> F64 {
 // Returns how much more volume change best makes up for each unit of extra depth.
 pub fn Covariance.volume_per_depth(self) -> F64 { @depth_volume / @depth_variance }
 
-// A fit's misfit, beside the one that noise alone would give if the sigmas were right.
-pub data Scatter { misfit: Misfit, noise_misfit: Int, is_exact: Bool }
+// A fit's misfit, beside the noise figure.
+pub data Scatter { misfit: Misfit, noise_figure: Int, is_exact: Bool }
 
-pub fn Scatter.ratio(self) -> F64 { @misfit / F64(@noise_misfit) }
+pub fn Scatter.ratio(self) -> F64 { @misfit / F64(@noise_figure) }
 
 // Why the data can't determine the covariance.
 pub type Undetermined =
@@ -83,13 +83,13 @@ pub fn estimate(
   }
 
   // It's never scaled by a scatter that the data can't show.
-  claim if succeeds and scatter is some(shown) { shown.noise_misfit > 0 and not shown.is_exact }
+  claim if succeeds and scatter is some(shown) { shown.noise_figure > 0 and not shown.is_exact }
 
   // The source, the bounds and the scatter are never blamed falsely.
   claim (fails :no_source) == (source.volume == 0.0)
   claim if fails :fixed(parameter) { bounds.intervals()[Int(parameter)].is_fixed() }
   claim if fails :on_bound(parameter) { not is_inside(bounds, source, parameter) }
-  claim if fails :too_few_measurements { scatter is some(shown) and shown.noise_misfit <= 0 }
+  claim if fails :too_few_measurements { scatter is some(shown) and shown.noise_figure <= 0 }
   claim if fails :exact_fit { scatter is some(shown) and shown.is_exact }
 
   if source.volume == 0.0 { fail Undetermined.no_source }
@@ -120,14 +120,14 @@ pub fn estimate(
 
 fn variance_factor(scatter: Scatter?) -> F64 {
   shown = scatter else return 1.0
-  if shown.noise_misfit <= 0 { fail Undetermined.too_few_measurements }
+  if shown.noise_figure <= 0 { fail Undetermined.too_few_measurements }
   if shown.is_exact { fail Undetermined.exact_fit }
   shown.ratio()
 }
 
 // This is README.md's rule for rescaling. Keep it separate from `variance_factor`, which it checks.
 spec fn scaled(entry: F64, scatter: Scatter?) -> F64 {
-  if scatter is some(shown) { entry * (shown.misfit / F64(shown.noise_misfit)) } else { entry }
+  if scatter is some(shown) { entry * (shown.misfit / F64(shown.noise_figure)) } else { entry }
 }
 
 // A source that moves sideways has to rise to keep its distance from the stations. A linear

@@ -226,7 +226,7 @@ fn expect_plain_answer(
   unknown_place: [Parameter],
   scatter: Scatter? = none,
 ) {
-  factor = scatter.map(shown => (shown.misfit / F64(shown.noise_misfit)).sqrt()) else 1.0
+  factor = scatter.map(shown => (shown.misfit / F64(shown.noise_figure)).sqrt()) else 1.0
   implied = made_up.with_sigmas_times(problem, factor)
   plain = plain_covariance(implied, source, unknown_place)
   if plain.depth_variance >= source.depth * source.depth {
@@ -297,8 +297,8 @@ test "a covariance that can't be determined comes with its reason" {
   expect estimate(exact_survey(chamber, network, 0.5), roomy, chamber) fails :depth_unresolved
 }
 
-fn scatter_of(misfit: Misfit, noise_misfit: Int) -> Scatter {
-  Scatter { misfit, noise_misfit, is_exact: false }
+fn scatter_of(misfit: Misfit, noise_figure: Int) -> Scatter {
+  Scatter { misfit, noise_figure, is_exact: false }
 }
 
 test "scaling to a scatter is the same as having had the right sigmas" (seed: u32) {
@@ -333,7 +333,7 @@ test "the scaled variances decide whether the place is resolved" {
 
 test "with no scatter to scale by, the covariance can't be determined" {
   problem = exact_survey(chamber, network)
-  exact = Scatter { misfit: each(0.0, 1e-20), noise_misfit: 14, is_exact: true }
+  exact = Scatter { misfit: each(0.0, 1e-20), noise_figure: 14, is_exact: true }
   expect estimate(problem, roomy, chamber, exact) fails :exact_fit
   expect estimate(problem, roomy, chamber, scatter_of(3.0, each(0, -1))) fails :too_few_measurements
   expect estimate(problem, roomy, Source { ..chamber, volume: 0.0 }, exact) fails :no_source

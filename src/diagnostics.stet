@@ -26,79 +26,27 @@ fn Report.unfinished_warning(self, best: Fit) -> Text {
   "Warning: {searches} stopped elsewhere with a misfit low enough to rival the best.\n"
 }
 
-// A movement or a point has been left out if its sigma is this or more, whatever its value.
-const left_out_sigma = 1e6
-
-// So has a station's movement whose sigma is over this many times both itself and the survey's
-// smallest sigma.
-const huge_sigma = 1000.0
-
-fn counted_points(scene: Scene) -> Int {
-  scene.points.count(point => point.reading.uncertainty < left_out_sigma)
-}
-
-fn Report.measurement_count(self) -> Int {
-  var smallest = F64.infinity()
-  for station in @problem.stations {
-    for reading in station.readings { smallest = min(smallest, reading.uncertainty) }
-  }
-
-  @problem.stations.sum(station => {
-    station.readings.count(reading => {
-      reading.uncertainty < left_out_sigma
-        and reading.uncertainty <= huge_sigma * max(reading.movement.abs(), smallest)
-    })
-  }) + @problem.scenes.sum(scene => counted_points(scene))
-}
-
-// The degrees of freedom, which is the misfit that noise alone would give.
-fn Report.freedom(self) -> Int {
-  // It's never more than the sigmas below 1e6 can account for, with one of each scene's spent on
-  // its offset.
-  spec movements =
-    @problem.stations.sum(station => station.readings.count(reading => reading.uncertainty < 1e6))
-
-  spec spare_points = @problem.scenes.sum(scene => {
-    max(scene.points.count(point => point.reading.uncertainty < 1e6) - 1, 0)
-  })
-
-  spec unknowns = @bounds.intervals().count(interval => interval.low < interval.high)
-  claim result <= movements + spare_points - unknowns
-
-  free_count = @bounds.intervals().count(interval => not interval.is_fixed())
-  offset_count = @problem.scenes.count(scene => counted_points(scene) > 0)
-  @measurement_count() - free_count - offset_count
-}
-
-fn Report.fit_quality(self, best: Fit) -> Text {
-  freedom = @freedom()
-  if freedom <= 0 {
+fn fit_quality(best: Fit, figure: Int) -> Text {
+  if figure <= 0 {
     return "Warning: there are too few measurements to test the model.\n"
   }
 
-  var text = "Noise alone would give a misfit of about {freedom}.\n"
-  if best.misfit > largest_likely_misfit(freedom) {
+  var text = "Noise alone would give a misfit of about {figure}.\n"
+  if best.misfit > largest_likely_misfit(figure) {
     text += "Warning: the best misfit is far above that. Check the model, bounds and uncertainties.\n"
   }
 
   text
 }
 
-// Returns the 99.9th percentile of the chi-squared distribution, by Wilson and Hilferty's formula.
-fn largest_likely_misfit(freedom: Int) -> F64 {
-  normal_percentile = 3.0902
-  variance = 2.0 / (9.0 * F64(freedom))
-  F64(freedom) * (1.0 - variance + normal_percentile * variance.sqrt()).powi(3)
-}
-
 const worst_station_count = 3
 
-fn Report.worst_stations(self, source: Source) -> Text {
-  ranked = @problem.stations.sorted_by(station => -@problem.misfit_at(station, source))
+fn worst_stations(problem: Problem, source: Source) -> Text {
+  ranked = problem.stations.sorted_by(station => -problem.misfit_at(station, source))
   var rows: List<List<Text>> = [["station", "east", "north", "up"]]
   for station in ranked.first_items(worst_station_count) {
     var row: List<Text> = [station.name]
-    for error in @problem.errors_at(station, source) { row.push(fixed(error, 2)) }
+    for error in problem.errors_at(station, source) { row.push(fixed(error, 2)) }
     rows.push(row)
   }
 
@@ -106,9 +54,9 @@ fn Report.worst_stations(self, source: Source) -> Text {
     + unicode.format_table(rows, [:left, :right, :right, :right])
 }
 
-fn Report.scene_table(self, source: Source) -> Text {
+fn scene_table(problem: Problem, source: Source) -> Text {
   var rows: List<List<Text>> = [["scene", "points", "offset", "misfit", "worst point", "error"]]
-  for scene in @problem.scenes { rows.push(scene_row(@problem, scene, source)) }
+  for scene in problem.scenes { rows.push(scene_row(problem, scene, source)) }
   "Scenes, with each worst point's (predicted - measured) / uncertainty:\n"
     + unicode.format_table(rows, [:left, :right, :right, :right, :left, :right])
 }

@@ -8,6 +8,7 @@ import ./covariance { Covariance, Scatter, Undetermined, estimate }
 import ./descent { Search, is_exact }
 import ./fit { Fit, Misfit }
 import ./model { Problem, Source }
+import ./noise_figure { largest_likely_misfit, noise_figure }
 import ./scene { Scene }
 import ./solutions { Solution, is_same }
 import ./verdict { Verdict, is_within_margin }
@@ -57,8 +58,8 @@ fn Report.acceptance(self, best: Solution, runner_up: Solution?) -> Text {
     @covariance_section(best.fit),
   ]
 
-  if not @problem.stations.is_empty() { sections.push(@worst_stations(best.fit.source)) }
-  if not @problem.scenes.is_empty() { sections.push(@scene_table(best.fit.source)) }
+  if not @problem.stations.is_empty() { sections.push(worst_stations(@problem, best.fit.source)) }
+  if not @problem.scenes.is_empty() { sections.push(scene_table(@problem, best.fit.source)) }
   if runner_up is some(other) {
     sections.push("The next best solution has a misfit of {number(other.fit.misfit)}.\n")
   }
@@ -80,7 +81,7 @@ fn Report.depth_refusal(self, best: Fit, held: [Fit]) -> Text {
 fn Report.no_answer(self, reason: Str) -> Text { "No answer: {reason}.\n\n{@search_summary()}" }
 
 fn Report.footer(self, best: Fit) -> Text {
-  @fit_quality(best) + @search_summary() + @unfinished_warning(best)
+  fit_quality(best, noise_figure(@problem, @bounds)) + @search_summary() + @unfinished_warning(best)
 }
 
 // Six significant digits. Adding zero turns a negative zero into a plain one.
@@ -153,13 +154,13 @@ fn Report.depth_table(self, best: Fit, held: [Fit]) -> Text {
 fn Report.scatter(self, best: Fit) -> Scatter? {
   claim (result is not none) == @rescale
   claim if result is some(shown) {
-    shown.misfit == best.misfit and shown.noise_misfit == @freedom()
+    shown.misfit == best.misfit and shown.noise_figure == noise_figure(@problem, @bounds)
   }
 
   if not @rescale { return none }
   Scatter {
     misfit: best.misfit,
-    noise_misfit: @freedom(),
+    noise_figure: noise_figure(@problem, @bounds),
     is_exact: is_exact(@problem, @bounds, best),
   }
 }

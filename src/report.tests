@@ -71,131 +71,31 @@ test "a misfit that noise can't explain gets a warning" {
   expect text.contains("far above") == (misfit > 36.12)
 }
 
-test "a refusal's warning goes by its best rival" {
-  rivals = [fit_at(0.0, 35.0), fit_at(900.0, 38.0)].map(fit => Solution { fit, searches: 1 })
-  expect not render(:ambiguous(rivals), []).contains("Warning")
-}
-
-test "a lone station only tests the model if two parameters are fixed" {
-  problem = exact_survey(chamber, network[..1])
-  bounds = Bounds { ..roomy, east: made_up.span(0.0, 0.0) }
-  var report = Report { problem, bounds, margin: 4.0, searches: [], verdict: :nothing_finished }
-  expect report.fit_quality(fit_at(0.0, 1.0)).starts_with("Warning: there are too few measurements")
-  report.bounds.north = made_up.span(-200.0, -200.0)
-  expect report.fit_quality(fit_at(0.0, 1.0)) == "Noise alone would give a misfit of about 1.\n"
-}
-
-type StationCount = Int where 1 <= it <= 6
-
-test "the fit is judged by the movements that weren't left out" (
-  seed: u32,
-  stations: StationCount,
-) {
-  var rng = random.new(seed), used = 0
-  var problem = made_up.noisy_survey(edit rng, chamber, stations)
-  for edit station in problem.stations {
-    for edit reading in station.readings {
-      if used == 0 or rng.chance(0.5) {
-        used += 1
-      } else {
-        reading.movement = [reading.movement, 0.0, -9999.0][rng.below(3)]
-        reading.uncertainty = 10.0.pow(8.0 + 200.0 * rng.float())
-      }
-    }
-  }
-
-  report = Report { problem, bounds: roomy, margin: 4.0, searches: [], verdict: :nothing_finished }
-  expect report.fit_quality(fit_at(0.0, 1.0))
-    == if used > 4 {
-      "Noise alone would give a misfit of about {used - 4}.\n"
+test "the noise figure is shown if it's above zero, and otherwise there's a warning" {
+  figure = each(-3..15)
+  expect fit_quality(fit_at(0.0, 1.0), figure)
+    == if figure > 0 {
+      "Noise alone would give a misfit of about {figure}.\n"
     } else {
       "Warning: there are too few measurements to test the model.\n"
     }
 }
 
-test "a movement isn't left out for being zero, or for being less precise than another" {
-  var problem = exact_survey(chamber, network[1..])
-  problem.stations[0].readings[0] = each(
-    Reading { movement: 0.0, uncertainty: 0.002 },
-    Reading { movement: 0.03, uncertainty: 1e-9 },
-    Reading { movement: -9999.0, uncertainty: 999_999.9 },
-  )
-
-  report = Report { problem, bounds: roomy, margin: 4.0, searches: [], verdict: :nothing_finished }
-  expect report.measurement_count() == 15
+test "a refusal's warning goes by its best rival" {
+  rivals = [fit_at(0.0, 35.0), fit_at(900.0, 38.0)].map(fit => Solution { fit, searches: 1 })
+  expect not render(:ambiguous(rivals), []).contains("Warning")
 }
 
 test "the station that fits worst is listed first" {
   var problem = exact_survey(chamber, network)
   problem.stations[3].name = "BUMPED"
   problem.stations[3].readings[2].movement += 0.01
-  report = Report { problem, bounds: roomy, margin: 4.0, searches: [], verdict: :nothing_finished }
-  text = report.worst_stations(chamber)
+  text = worst_stations(problem, chamber)
   expect text.lines()[2].words().list() == ["BUMPED", "0.00", "0.00", "-5.00"]
 }
 
 fn report_of(take problem: Problem) -> Report {
   Report { problem, bounds: roomy, margin: 4.0, searches: [], verdict: :nothing_finished }
-}
-
-test "each point with a sigma below 1e6 is a measurement, and each offset is a free parameter" {
-  (uncertainty, points) = each((1e-12, 12), (0.002, 12), (999_999.9, 12), (1e6, 10), (1e12, 10))
-  scene = made_up.with_readings(made_up.exact_scene(chamber, network), (at, reading) => {
-    if at == 0 { Reading { ..reading, uncertainty } } else { reading }
-  })
-
-  // A point's tiny sigma doesn't leave out the movements of the station above the source.
-  var problem = exact_survey(chamber, [(chamber.east, chamber.north)])
-  problem.scenes = [scene, scene]
-  expect report_of(problem).fit_quality(fit_at(0.0, 1.0))
-    == "Noise alone would give a misfit of about {3 + points - 4 - 2}.\n"
-}
-
-test "a scene's offset counts unless all of its points are left out" {
-  kept = each(0..4)
-  scene = made_up.with_readings(made_up.exact_scene(chamber, network), (at, reading) => {
-    if at < kept { reading } else { Reading { ..reading, uncertainty: 1e6 } }
-  })
-
-  problem = Problem { ..exact_survey(chamber, network), scenes: [scene] }
-  expect report_of(problem).freedom() == [14, 14, 15, 16][kept]
-}
-
-fn left_out(edit rng: random.Rng) -> Reading {
-  Reading {
-    movement: [0.0, 0.03, -9999.0, 1e6, -1e30][rng.below(5)],
-    uncertainty: [1e6, 1e6 * 10.0.pow(rng.float()), 1e300][rng.below(3)],
-  }
-}
-
-test "stations, points and scenes with sigmas of 1e6 or more don't change the noise figure" (
-  seed: u32,
-) {
-  var rng = random.new(seed)
-  drawn = made_up.noisy_scenes(edit rng, chamber)
-  given = made_up.with_sigmas_times(drawn, each(1.0, 1e7))
-  var padded = copy given
-  for _ in 0..rng.below(3) {
-    readings = [left_out(edit rng), left_out(edit rng), left_out(edit rng)]
-    padded.stations.push(Station { name: "X", east: 0.0, north: 0.0, readings })
-  }
-
-  for scene in given.scenes {
-    unused = made_up.with_readings(scene, (_, _) => left_out(edit rng))
-    match rng.below(3) {
-      0 => padded.scenes.push(unused)
-      1 => padded.scenes[0] = Scene("S0", unused.points + padded.scenes[0].points)
-      else => {}
-    }
-  }
-
-  expect report_of(padded).freedom() == report_of(given).freedom()
-}
-
-test "five points of one scene are too few to test the model" {
-  count = each(5, 6)
-  problem = made_up.scene_alone(made_up.exact_scene(chamber, network[..count]))
-  expect report_of(problem).fit_quality(fit_at(0.0, 1.0)).contains("too few") == (count == 5)
 }
 
 test "of the points whose errors look equal in size, the first is the worst" {
