@@ -58,14 +58,12 @@ pub fn is_exact(problem: Problem, bounds: Bounds, fit: Fit) -> Bool {
 
 // A foothold is a position where the best allowed volume change isn't zero.
 pub fn is_foothold(problem: Problem, bounds: Bounds, position: Source) -> Bool {
-  Fit.near(problem, bounds, position) is some(fit) and fit.source.volume != 0.0
+  Fit.near(problem, bounds, position) is some(fit) and fit.has_source()
 }
 
 pub fn descend(problem: Problem, bounds: Bounds, start: Source, max_steps: Int) -> Search {
   claim result.is_true_to(problem, bounds)
-  claim if result is :finished(fit) and is_foothold(problem, bounds, start) {
-    fit.source.volume != 0.0
-  }
+  claim if result is :finished(fit) and is_foothold(problem, bounds, start) { fit.has_source() }
 
   var fit = Fit.near(problem, bounds, start) else return :overflowed
   signal = problem.misfit(Source { ..fit.source, volume: 0.0 })
@@ -78,7 +76,7 @@ pub fn descend(problem: Problem, bounds: Bounds, start: Source, max_steps: Int) 
     // With no volume change, every position fits alike. That can be a minimum if a bound holds the
     // volume there. Otherwise it may be a saddle, where some volume change would help just to one
     // side.
-    has_no_source = fit.source.volume == 0.0
+    has_no_source = not fit.has_source()
     if has_no_source and terrain.is_free[Int(Parameter.volume)] { return :stalled(fit) }
 
     (scale, absorbed) = (signal + fit.misfit, problem.absorbed_signal(fit.source))
@@ -106,7 +104,7 @@ pub fn descend(problem: Problem, bounds: Bounds, start: Source, max_steps: Int) 
       if terrain.proposal(damping) is some(wanted)
           and Fit.near(problem, bounds, wanted) is some(next)
           and next.misfit <= ceiling
-          and next.source.volume != 0.0
+          and next.has_source()
           and next.source != fit.source {
         fit = next
         break
@@ -127,9 +125,7 @@ const small_move = 0.001
 // A bound that's just past the crest of a ridge makes a minimum too narrow to be a solution.
 // Returns a better fit that's a small move in from such a bound, if there is one.
 fn step_off_bound(problem: Problem, bounds: Bounds, fit: Fit, noise: F64) -> Fit? {
-  claim if result is some(next) {
-    next.is_true_to(problem, bounds) and next.source.volume != 0.0
-  }
+  claim if result is some(next) { next.is_true_to(problem, bounds) and next.has_source() }
 
   for axis, interval in [bounds.east, bounds.north, bounds.depth] {
     var point = fit.source.to_vector()
@@ -137,7 +133,7 @@ fn step_off_bound(problem: Problem, bounds: Bounds, fit: Fit, noise: F64) -> Fit
     inward = if point[axis] == interval.low { 1.0 } else { -1.0 }
     point[axis] += inward * small_move * fit.reach
     next = Fit.near(problem, bounds, Source.from_vector(point)) else continue
-    if next.misfit < fit.misfit - noise and next.source.volume != 0.0 { return next }
+    if next.misfit < fit.misfit - noise and next.has_source() { return next }
   }
 
   none
@@ -146,9 +142,7 @@ fn step_off_bound(problem: Problem, bounds: Bounds, fit: Fit, noise: F64) -> Fit
 // Returns a fit with some volume change that's a small move from this one with none, if there is
 // one. The move goes the way that eases the volume's pressure against its bound.
 fn step_to_foothold(problem: Problem, bounds: Bounds, fit: Fit, slopes: Slopes) -> Fit? {
-  claim if result is some(next) {
-    next.is_true_to(problem, bounds) and next.source.volume != 0.0
-  }
+  claim if result is some(next) { next.is_true_to(problem, bounds) and next.has_source() }
 
   volume = Int(Parameter.volume)
   var point = fit.source.to_vector()
@@ -158,7 +152,7 @@ fn step_to_foothold(problem: Problem, bounds: Bounds, fit: Fit, slopes: Slopes) 
   }
 
   next = try Fit.near(problem, bounds, Source.from_vector(point))
-  if next.source.volume != 0.0 { next } else { none }
+  if next.has_source() { next } else { none }
 }
 
 // The misfit's shape around a point. A parameter is free unless it's fixed, or the slope presses it

@@ -24,6 +24,13 @@ pub fn Fit.at(problem: Problem, source: Source) -> Fit? {
   Fit { source, misfit: try Misfit.of(problem.misfit(source)), reach: problem.reach(source) }
 }
 
+// A fit with no volume change is "no source", and fits alike at every position.
+pub fn Fit.has_source(self) -> Bool {
+  claim result == (@source.volume != 0.0)  // Other modules' claims go by this meaning.
+
+  @source.volume != 0.0
+}
+
 // Misfits that are closer than this are a tie. Rounding, or just where a search happened to stop,
 // could put either one first.
 pub fn Fit.resolution(self) -> F64 { 1e-9 * (1.0 + @misfit) }

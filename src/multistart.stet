@@ -18,7 +18,7 @@ pub fn search_all(problem: Problem, bounds: Bounds, effort: Effort) -> List<Sear
   claim every search in result { search.is_true_to(problem, bounds) }
 
   // However few searches there are, one doesn't settle for no source if a probe shows a better fit.
-  claim if result[0] is :finished(fit) and fit.source.volume == 0.0 {
+  claim if result[0] is :finished(fit) and not fit.has_source() {
     no_probe_helps(problem, bounds, effort.seed)
   }
 
@@ -42,13 +42,13 @@ fn search_one(
 ) -> Search {
   proved require if foothold is some(position) { is_foothold(problem, bounds, position) }
   claim result.is_true_to(problem, bounds)
-  claim if index == 0 and result is :finished(fit) and fit.source.volume == 0.0 { foothold is none }
+  claim if index == 0 and result is :finished(fit) and not fit.has_source() { foothold is none }
 
   start = starting_point(problem, bounds, effort.seed, index)
   search = descend(problem, bounds, start, effort.max_steps)
   no_source = match search {
-    :finished(fit) if fit.source.volume == 0.0 and index == 0 => fit
-    :stalled(fit) if fit.source.volume == 0.0 => fit
+    :finished(fit) if not fit.has_source() and index == 0 => fit
+    :stalled(fit) if not fit.has_source() => fit
     else => return search
   }
 

@@ -108,7 +108,7 @@ const fit_headings: List<Text> = ["east", "north", "depth", "volume change", "mi
 
 fn fit_row(fit: Fit, bounds: Bounds) -> List<Text> {
   source = fit.source
-  position: List<Text> = if source.volume == 0.0 {
+  position: List<Text> = if not fit.has_source() {
     ["any", "any", "any"]
   } else {
     List.filled_by(3, axis => {

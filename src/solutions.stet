@@ -15,9 +15,9 @@ const same_within = 0.001
 // Positions are compared against the distance to the nearest station, which is the scale on which
 // the predictions change. So the answer doesn't depend on the units, the origin or the bounds.
 pub fn is_same(a: Fit, b: Fit) -> Bool {
-  (one, other) = (a.source, b.source)
-  if one.volume == 0.0 and other.volume == 0.0 { return true }
+  if not a.has_source() and not b.has_source() { return true }
 
+  (one, other) = (a.source, b.source)
   apart = model.length([one.east - other.east, one.north - other.north, one.depth - other.depth])
   apart <= same_within * min(a.reach, b.reach)
     and (one.volume - other.volume).abs() <= same_within * max(one.volume.abs(), other.volume.abs())
