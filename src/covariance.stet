@@ -1,9 +1,9 @@
 // How uncertain a fit's depth and volume change are, and how they trade off.
 import ./bounds { Bounds }
-import ./fit { Misfit }
 import ./matrix { Mask, Matrix }
 import ./model { Parameter, Problem, Source }
 import ./numbers { Positive }
+import ./scatter { Scatter }
 import ./slopes { Slopes }
 
 pub data Covariance { depth_variance: Positive, volume_variance: Positive, depth_volume: F64 }
@@ -18,11 +18,6 @@ pub fn Covariance.correlation(self) -> F64 {
 
 // Returns how much more volume change best makes up for each unit of extra depth.
 pub fn Covariance.volume_per_depth(self) -> F64 { @depth_volume / @depth_variance }
-
-// A fit's misfit, beside the noise figure.
-pub data Scatter { misfit: Misfit, noise_figure: Int, is_exact: Bool }
-
-pub fn Scatter.ratio(self) -> F64 { @misfit / F64(@noise_figure) }
 
 // Why the data can't determine the covariance.
 pub type Undetermined =

@@ -1,6 +1,7 @@
 import math
 import random
 import ./descent { descend }
+import ./fit { Misfit }
 import ./made_up {
   chamber, exact_survey, is_close, network, noisy_survey, nudged, plain_errors, plain_misfit, roomy,
   span,

@@ -1,9 +1,10 @@
 // One search: damped Newton steps downhill from a starting point, within the bounds.
 import ./bounds { Bounds }
 import ./fit { Fit }
-import ./model { Parameter, Problem, Source, rounding }
+import ./model { Parameter, Problem, Source }
 import ./slopes { Slopes }
 import ./terrain { Terrain, least_damping, small_move }
+import ./tolerance { Tolerance }
 
 // How a search ended. Only one that's `finished` has found a solution.
 pub type Search =
@@ -30,28 +31,6 @@ pub spec fn Search.is_true_to(self, problem: Problem, bounds: Bounds) -> Bool {
 const first_damping = 0.1
 const most_damping = 1e30
 
-// A search has finished when a full Newton step would change the predicted movements by less than
-// this fraction of the measured ones.
-const finish_tolerance = 1e-9
-
-// With tiny sigmas, even such a step could gain a lot. So the gain also has to be below the
-// misfit's resolution, as far as rounding allows.
-fn negligible_gain(fit: Fit, scale: F64, absorbed: F64) -> F64 {
-  min(scale * finish_tolerance * finish_tolerance, fit.resolution() + scale * rounding * rounding)
-    + absorbed * rounding * rounding
-}
-
-// True if a search could have stopped with this misfit on its way to a fit that's perfect but for
-// the rounding of the moves. The gain that it gives up is only an estimate, so this allows twice as
-// much.
-pub fn is_exact(problem: Problem, bounds: Bounds, fit: Fit) -> Bool {
-  scale = problem.misfit(Source { ..fit.source, volume: 0.0 }) + fit.misfit
-  negligible = negligible_gain(fit, scale, problem.absorbed_signal(fit.source))
-  unreachable = Terrain.around(problem, bounds, fit.source).unreachable_gain()
-  rounded = problem.scenes.sum(scene => scene.rounding_misfit())
-  fit.misfit <= 2.0 * (negligible + unreachable + rounded)
-}
-
 // A foothold is a position where the best allowed volume change isn't zero.
 pub fn is_foothold(problem: Problem, bounds: Bounds, position: Source) -> Bool {
   Fit.near(problem, bounds, position) is some(fit) and fit.has_source()
@@ -62,7 +41,7 @@ pub fn descend(problem: Problem, bounds: Bounds, start: Source, max_steps: Int) 
   claim if result is :finished(fit) and is_foothold(problem, bounds, start) { fit.has_source() }
 
   var fit = Fit.near(problem, bounds, start) else return :overflowed
-  signal = problem.misfit(Source { ..fit.source, volume: 0.0 })
+  signal = problem.signal(fit.source)
   if not (signal + fit.misfit).is_finite() { return :overflowed }
 
   var damping = first_damping, steps = 0
@@ -75,15 +54,14 @@ pub fn descend(problem: Problem, bounds: Bounds, start: Source, max_steps: Int) 
     has_no_source = not fit.has_source()
     if has_no_source and terrain.is_free[Int(Parameter.volume)] { return :stalled(fit) }
 
-    (scale, absorbed) = (signal + fit.misfit, problem.absorbed_signal(fit.source))
-    if not absorbed.is_finite() { return :stalled(fit) }
+    tolerance = Tolerance.of(problem, fit, signal)
+    if tolerance.has_overflowed() { return :stalled(fit) }
 
-    noise = rounding * fit.misfit.sqrt() * (scale.sqrt() + absorbed.sqrt())
-    if has_no_source or terrain.is_minimum(fit, negligible_gain(fit, scale, absorbed)) {
+    if has_no_source or terrain.is_minimum(fit, tolerance.negligible_gain()) {
       nearby = if has_no_source {
         step_to_foothold(problem, bounds, fit, terrain.slopes)
       } else {
-        step_off_bound(problem, bounds, fit, noise)
+        step_off_bound(problem, bounds, fit, tolerance.rounding_error())
       }
 
       fit = nearby else return :finished(fit)
@@ -95,7 +73,7 @@ pub fn descend(problem: Problem, bounds: Bounds, start: Source, max_steps: Int) 
     if steps >= max_steps { return :out_of_steps(fit) }
 
     // Close to a minimum, the slopes still show the way after rounding hides the misfit's fall.
-    ceiling = fit.misfit + noise
+    ceiling = fit.misfit + tolerance.rounding_error()
     loop {
       if terrain.proposal(damping) is some(wanted)
           and Fit.near(problem, bounds, wanted) is some(next)
@@ -117,7 +95,7 @@ pub fn descend(problem: Problem, bounds: Bounds, start: Source, max_steps: Int) 
 
 // A bound that's just past the crest of a ridge makes a minimum too narrow to be a solution.
 // Returns a better fit that's a small move in from such a bound, if there is one.
-fn step_off_bound(problem: Problem, bounds: Bounds, fit: Fit, noise: F64) -> Fit? {
+fn step_off_bound(problem: Problem, bounds: Bounds, fit: Fit, rounding_error: F64) -> Fit? {
   claim if result is some(next) { next.is_true_to(problem, bounds) and next.has_source() }
 
   for axis, interval in [bounds.east, bounds.north, bounds.depth] {
@@ -126,7 +104,7 @@ fn step_off_bound(problem: Problem, bounds: Bounds, fit: Fit, noise: F64) -> Fit
     inward = if point[axis] == interval.low { 1.0 } else { -1.0 }
     point[axis] += inward * small_move * fit.reach
     next = Fit.near(problem, bounds, Source.from_vector(point)) else continue
-    if next.misfit < fit.misfit - noise and next.has_source() { return next }
+    if next.misfit < fit.misfit - rounding_error and next.has_source() { return next }
   }
 
   none

@@ -167,6 +167,9 @@ fn Source.distance_to_scene(self, scene: Scene) -> F64 {
 // A generous bound on the relative rounding error in a predicted movement.
 pub const rounding = 1e-13
 
+// Returns the size of the measured movements, as the misfit of no volume change at this position.
+pub fn Problem.signal(self, position: Source) -> F64 { @misfit(Source { ..position, volume: 0.0 }) }
+
 // Returns the size, as a misfit, of the predicted movement that the offsets make up for. It can be
 // far more than what's left to fit, and its rounding error stays behind.
 pub fn Problem.absorbed_signal(self, source: Source) -> F64 {

@@ -4,11 +4,12 @@ part diagnostics
 import printf
 import unicode
 import ./bounds { Bounds, Interval }
-import ./covariance { Covariance, Scatter, Undetermined, estimate }
-import ./descent { Search, is_exact }
+import ./covariance { Covariance, Undetermined, estimate }
+import ./descent { Search }
 import ./fit { Fit, Misfit }
 import ./model { Problem, Source }
 import ./noise_figure { largest_likely_misfit, noise_figure }
+import ./scatter { Scatter }
 import ./scene { Scene }
 import ./solutions { Solution, is_same }
 import ./verdict { Verdict, is_within_margin }
@@ -157,12 +158,7 @@ fn Report.scatter(self, best: Fit) -> Scatter? {
     shown.misfit == best.misfit and shown.noise_figure == noise_figure(@problem, @bounds)
   }
 
-  if not @rescale { return none }
-  Scatter {
-    misfit: best.misfit,
-    noise_figure: noise_figure(@problem, @bounds),
-    is_exact: is_exact(@problem, @bounds, best),
-  }
+  if @rescale { Scatter.of(@problem, @bounds, best) } else { none }
 }
 
 fn Report.covariance_section(self, best: Fit) -> Text {

@@ -34,6 +34,10 @@ pub fn Slopes.at(problem: Problem, source: Source) -> Slopes {
   slopes
 }
 
+// A point's prediction takes some twenty operations, and each can round it by half an epsilon. This
+// covers those with a little to spare, and so is far tighter than `model.rounding`.
+const prediction_rounding = 16.0 * F64.epsilon()
+
 // The offset follows the source, and takes up the mean of any change in the predictions. Leaving
 // that out gives the same covariance as solving for the offset as one more unknown.
 fn Slopes.add_scene(edit self, scene: Scene, source: Source, elastic: F64) {
@@ -48,12 +52,13 @@ fn Slopes.add_scene(edit self, scene: Scene, source: Source, elastic: F64) {
     }
 
     // Movement is proportional to the volume change.
-    error = source.volume * derivatives[3] - scene.relative_move(point) * precision
+    predicted = source.volume * derivatives[3]
+    error = predicted - scene.relative_move(point) * precision
     @add_reading(derivatives, error)
 
     // An error that's only rounding could make a flat valley of exact fits look like a saddle.
-    is_exact = error.abs() <= 16.0 * F64.epsilon() * (source.volume * derivatives[3]).abs()
-    pull = if is_exact { 0.0 } else { error * precision }
+    is_only_rounding = error.abs() <= prediction_rounding * predicted.abs()
+    pull = if is_only_rounding { 0.0 } else { error * precision }
     view.add_second_derivatives(edit @hessian, scaled(point.look, pull))
     total_pull += pull
   }
