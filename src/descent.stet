@@ -2,7 +2,6 @@
 import ./bounds { Bounds }
 import ./fit { Fit }
 import ./model { Parameter, Problem, Source }
-import ./slopes { Slopes }
 import ./terrain { Terrain, least_damping, small_move }
 import ./tolerance { Tolerance }
 
@@ -28,9 +27,6 @@ pub spec fn Search.is_true_to(self, problem: Problem, bounds: Bounds) -> Bool {
   }
 }
 
-const first_damping = 0.1
-const most_damping = 1e30
-
 // A foothold is a position where the best allowed volume change isn't zero.
 pub fn is_foothold(problem: Problem, bounds: Bounds, position: Source) -> Bool {
   Fit.near(problem, bounds, position) is some(fit) and fit.has_source()
@@ -47,55 +43,85 @@ pub fn descend(problem: Problem, bounds: Bounds, start: Source, max_steps: Int) 
   var damping = first_damping, steps = 0
   loop {
     terrain = Terrain.around(problem, bounds, fit.source)
-
-    // With no volume change, every position fits alike. That can be a minimum if a bound holds the
-    // volume there. Otherwise it may be a saddle, where some volume change would help just to one
-    // side.
-    has_no_source = not fit.has_source()
-    if has_no_source and terrain.is_free[Int(Parameter.volume)] { return :stalled(fit) }
-
     tolerance = Tolerance.of(problem, fit, signal)
-    if tolerance.has_overflowed() { return :stalled(fit) }
-
-    if has_no_source or terrain.is_minimum(fit, tolerance.negligible_gain()) {
-      nearby = if has_no_source {
-        step_to_foothold(problem, bounds, fit, terrain.slopes)
-      } else {
-        step_off_bound(problem, bounds, fit, tolerance.rounding_error())
+    match judge(problem, terrain, fit, tolerance) {
+      :minimum => return :finished(fit)
+      :unclear => return :stalled(fit)
+      :beside_better(better) => {
+        fit = better
+        if steps >= max_steps { return :out_of_steps(fit) }
       }
-
-      fit = nearby else return :finished(fit)
-      steps += 1
-      if steps > max_steps { return :out_of_steps(fit) }
-      continue
+      :on_slope => {
+        if steps >= max_steps { return :out_of_steps(fit) }
+        fit = step_downhill(problem, terrain, fit, tolerance, edit damping)
+          else return :stalled(fit)
+      }
     }
 
-    if steps >= max_steps { return :out_of_steps(fit) }
-
-    // Close to a minimum, the slopes still show the way after rounding hides the misfit's fall.
-    ceiling = fit.misfit + tolerance.rounding_error()
-    loop {
-      if terrain.proposal(damping) is some(wanted)
-          and Fit.near(problem, bounds, wanted) is some(next)
-          and next.misfit <= ceiling
-          and next.has_source()
-          and next.source != fit.source {
-        fit = next
-        break
-      }
-
-      damping *= 4.0
-      if damping > most_damping { return :stalled(fit) }
-    }
-
-    damping = max(damping / 8.0, least_damping)
     steps += 1
   }
 }
 
+// Where a search stands.
+type Standing =
+  | minimum
+  | beside_better(Fit)  // The slopes show a minimum, but a small move fits better.
+  | on_slope
+  | unclear  // The slopes show neither a minimum nor a way on.
+
+fn judge(problem: Problem, terrain: Terrain, fit: Fit, tolerance: Tolerance) -> Standing {
+  if tolerance.has_overflowed() { return :unclear }
+  if not fit.has_source() { return judge_no_source(problem, terrain, fit) }
+  if not terrain.is_minimum(fit, tolerance.negligible_gain()) { return :on_slope }
+
+  :beside_better(step_off_bound(problem, terrain.bounds, fit, tolerance) else return :minimum)
+}
+
+// With no volume change, every position fits alike. That can be a minimum if a bound holds the
+// volume there. Otherwise it may be a saddle, where some volume change would help just to one side.
+fn judge_no_source(problem: Problem, terrain: Terrain, fit: Fit) -> Standing {
+  if terrain.is_free[Int(Parameter.volume)] { return :unclear }
+
+  :beside_better(step_to_foothold(problem, terrain, fit) else return :minimum)
+}
+
+const first_damping = 0.1
+const most_damping = 1e30
+
+// Raises the damping until a Newton step helps, and eases it for the next. Returns none if no step
+// helps.
+fn step_downhill(
+  problem: Problem,
+  terrain: Terrain,
+  fit: Fit,
+  tolerance: Tolerance,
+  edit damping: F64,
+) -> Fit? {
+  claim if result is some(next) {
+    next.is_true_to(problem, terrain.bounds) and next.has_source()
+  }
+
+  // Close to a minimum, the slopes still show the way after rounding hides the misfit's fall.
+  ceiling = fit.misfit + tolerance.rounding_error()
+  while damping <= most_damping {
+    if terrain.proposal(damping) is some(wanted)
+        and Fit.near(problem, terrain.bounds, wanted) is some(next)
+        and next.misfit <= ceiling
+        and next.has_source()
+        and next.source != fit.source {
+      damping = max(damping / 8.0, least_damping)
+      return next
+    }
+
+    damping *= 4.0
+  }
+
+  none
+}
+
 // A bound that's just past the crest of a ridge makes a minimum too narrow to be a solution.
 // Returns a better fit that's a small move in from such a bound, if there is one.
-fn step_off_bound(problem: Problem, bounds: Bounds, fit: Fit, rounding_error: F64) -> Fit? {
+fn step_off_bound(problem: Problem, bounds: Bounds, fit: Fit, tolerance: Tolerance) -> Fit? {
   claim if result is some(next) { next.is_true_to(problem, bounds) and next.has_source() }
 
   for axis, interval in [bounds.east, bounds.north, bounds.depth] {
@@ -104,7 +130,7 @@ fn step_off_bound(problem: Problem, bounds: Bounds, fit: Fit, rounding_error: F6
     inward = if point[axis] == interval.low { 1.0 } else { -1.0 }
     point[axis] += inward * small_move * fit.reach
     next = Fit.near(problem, bounds, Source.from_vector(point)) else continue
-    if next.misfit < fit.misfit - rounding_error and next.has_source() { return next }
+    if next.misfit < fit.misfit - tolerance.rounding_error() and next.has_source() { return next }
   }
 
   none
@@ -112,16 +138,18 @@ fn step_off_bound(problem: Problem, bounds: Bounds, fit: Fit, rounding_error: F6
 
 // Returns a fit with some volume change that's a small move from this one with none, if there is
 // one. The move goes the way that eases the volume's pressure against its bound.
-fn step_to_foothold(problem: Problem, bounds: Bounds, fit: Fit, slopes: Slopes) -> Fit? {
-  claim if result is some(next) { next.is_true_to(problem, bounds) and next.has_source() }
+fn step_to_foothold(problem: Problem, terrain: Terrain, fit: Fit) -> Fit? {
+  claim if result is some(next) {
+    next.is_true_to(problem, terrain.bounds) and next.has_source()
+  }
 
-  volume = Int(Parameter.volume)
+  (slopes, volume) = (terrain.slopes, Int(Parameter.volume))
   var point = fit.source.to_vector()
   for axis in 0..3 {
     is_rising = (slopes.hessian[axis][volume] > 0.0) == (slopes.gradient[volume] > 0.0)
     point[axis] += (if is_rising { -small_move } else { small_move }) * fit.reach
   }
 
-  next = try Fit.near(problem, bounds, Source.from_vector(point))
+  next = try Fit.near(problem, terrain.bounds, Source.from_vector(point))
   if next.has_source() { next } else { none }
 }
