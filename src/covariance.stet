@@ -113,6 +113,14 @@ pub fn estimate(
   covariance
 }
 
+// True if the data determines the covariance with the sigmas as given.
+pub fn has_covariance(problem: Problem, bounds: Bounds, source: Source) -> Bool {
+  require bounds.has(source)
+
+  _ = estimate(problem, bounds, source) catch _ { return false }
+  true
+}
+
 fn variance_factor(scatter: Scatter?) -> F64 {
   shown = scatter else return 1.0
   if shown.noise_figure <= 0 { fail Undetermined.too_few_measurements }

@@ -2,8 +2,8 @@ import cli
 import io
 import system
 import ./bounds { Bounds, Interval }
+import ./depth_test { DepthTest }
 import ./fit { Misfit }
-import ./held_depth { DepthTest }
 import ./measurement { Station }
 import ./model { Problem }
 import ./multistart { Count, Effort, default_effort, search_all }
@@ -56,9 +56,9 @@ Options is cli.Cli {
 }
 
 table exit_code(verdict: Verdict) -> u8 {
-  :accepted(_, _)                        => 0
-  :ambiguous(_) or :depth_in_doubt(_, _) => 3
-  :outdone(_) or :nothing_finished       => 4
+  :accepted(_, _)                           => 0
+  :ambiguous(_) or :failed_depth_test(_, _) => 3
+  :outdone(_) or :nothing_finished          => 4
 }
 
 type BadScenesFile { name: Text, reason: Text }
@@ -164,7 +164,7 @@ fn main() -> u8 {
     after cli.read(_, _, _, _, _) returned _ {
       any Report.render(report) returned text {
         (result == 0) == (report.verdict is :accepted(_, _))
-          and (result == 3) == (report.verdict is :ambiguous(_) | :depth_in_doubt(_, _))
+          and (result == 3) == (report.verdict is :ambiguous(_) | :failed_depth_test(_, _))
           and any Console.print(line) returned _ { line == text.trim_end() }
       }
     }

@@ -28,12 +28,18 @@ pub fn Report.render(self) -> Text {
   claim if @verdict is :accepted(best, _) { result.contains(@solution_table([best])) }
   claim if @verdict is :accepted(best, _) { result.contains(@footer(best.fit)) }
   claim if @verdict is :ambiguous(rivals) { result.contains(@solution_table(rivals)) }
-  claim if @verdict is :depth_in_doubt(best, held) { result.contains(@depth_table(best, held)) }
+  claim if @verdict is :failed_depth_test(best, held) {
+    result.contains(@depth_test_table(best, held))
+  }
 
   match @verdict {
     :accepted(best, runner_up) => @acceptance(best, runner_up)
-    :ambiguous(rivals) => @refusal(rivals)
-    :depth_in_doubt(best, held) => @depth_refusal(best, held)
+    :ambiguous(rivals) => {
+      @refusal("{rivals.size} distinct solutions", @solution_table(rivals), rivals[0].fit)
+    }
+    :failed_depth_test(best, held) => {
+      @refusal("fits at very different depths", @depth_test_table(best, held), best)
+    }
     :outdone(best) => {
       misfit = number(best.fit.misfit)
       @no_answer("an unfinished search beats the best solution's misfit of {misfit}")
@@ -69,14 +75,8 @@ fn Report.acceptance(self, best: Solution, runner_up: Solution?) -> Text {
   sections.join("\n")
 }
 
-fn Report.refusal(self, rivals: [Solution]) -> Text {
-  headline = "Refused: {rivals.size} distinct solutions are within {@margin} of the best misfit."
-  "{headline}\n\n{@solution_table(rivals)}\n{@footer(rivals[0].fit)}"
-}
-
-fn Report.depth_refusal(self, best: Fit, held: [Fit]) -> Text {
-  headline = "Refused: fits at very different depths are within {@margin} of the best misfit."
-  "{headline}\n\n{@depth_table(best, held)}\n{@footer(best)}"
+fn Report.refusal(self, subject: Str, table: Str, best: Fit) -> Text {
+  "Refused: {subject} are within {@margin} of the best misfit.\n\n{table}\n{@footer(best)}"
 }
 
 fn Report.no_answer(self, reason: Str) -> Text { "No answer: {reason}.\n\n{@search_summary()}" }
@@ -127,28 +127,28 @@ fn solution_row(solution: Solution, bounds: Bounds) -> List<Text> {
 }
 
 fn Report.solution_table(self, solutions: [Solution]) -> Text {
-  claim any unicode.format_table(cells, _) returned text {
-    result == text
-      and cells.size == solutions.size + 1
-      and every at, solution in solutions { cells[at + 1] == solution_row(solution, @bounds) }
+  claim any number_table(_, rows) returned text {
+    result == text and rows == solutions.map(solution => solution_row(solution, @bounds))
   }
 
-  var rows: List<List<Text>> = [fit_headings + ["searches"]]
-  for solution in solutions { rows.push(solution_row(solution, @bounds)) }
-  unicode.format_table(rows, [unicode.Align.right; 6])
+  rows = solutions.map(solution => solution_row(solution, @bounds))
+  number_table(fit_headings + ["searches"], rows)
 }
 
-fn Report.depth_table(self, best: Fit, held: [Fit]) -> Text {
-  claim any unicode.format_table(cells, _) returned text {
-    result == text
-      and cells.size == held.size + 2
-      and cells[1] == fit_row(best, @bounds)
-      and every at, fit in held { cells[at + 2] == fit_row(fit, @bounds) }
+fn Report.depth_test_table(self, best: Fit, held: [Fit]) -> Text {
+  claim any number_table(_, rows) returned text {
+    result == text and rows == ([best] + held).map(fit => fit_row(fit, @bounds))
   }
 
-  var rows: List<List<Text>> = [fit_headings, fit_row(best, @bounds)]
-  for fit in held { rows.push(fit_row(fit, @bounds)) }
-  unicode.format_table(rows, [unicode.Align.right; 5])
+  number_table(fit_headings, ([best] + held).map(fit => fit_row(fit, @bounds)))
+}
+
+fn number_table(headings: List<Text>, rows: [List<Text>]) -> Text {
+  claim any unicode.format_table(cells, _) returned text {
+    result == text and cells == [headings] + rows
+  }
+
+  unicode.format_table([headings] + rows, List.filled(headings.size, unicode.Align.right))
 }
 
 // Returns the scatter that the covariance is scaled to, or none if the sigmas are taken as given.

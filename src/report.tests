@@ -1,5 +1,5 @@
 import random
-import ./held_depth { DepthTest }
+import ./depth_test { DepthTest }
 import ./made_up { chamber, exact_survey, fit_at, network, roomy }
 import ./measurement { Reading, Station }
 import ./multistart { Effort, search_all }

@@ -8,9 +8,9 @@ import ./solutions {
 
 pub type Verdict =
   | accepted(best: Solution, runner_up: Solution?)
-  | ambiguous(rivals: List<Solution>)           // The best is first.
-  | depth_in_doubt(best: Fit, held: List<Fit>)  // Half or twice its depth fits about as well.
-  | outdone(best: Solution)                     // An unfinished search fits better elsewhere.
+  | ambiguous(rivals: List<Solution>)              // The best is first.
+  | failed_depth_test(best: Fit, held: List<Fit>)  // Half or twice its depth fits about as well.
+  | outdone(best: Solution)                        // An unfinished search fits better elsewhere.
   | nothing_finished
 
 // A misfit that's exactly the margin above the best is within it, and a tie is within any margin.
@@ -24,7 +24,7 @@ fn outdoes(search: Search, best: Fit) -> Bool {
 
 pub fn decide(searches: [Search], margin: Misfit) -> Verdict {
   claim (result is :nothing_finished) == every search in searches { search is not :finished(_) }
-  claim result is not :depth_in_doubt(_, _)
+  claim result is not :failed_depth_test(_, _)
 
   // An accepted fit comes from a finished search, and nothing that was found rivals or beats it.
   claim if result is :accepted(best, _) {

@@ -65,7 +65,7 @@ fn all_solutions(problem: Problem, bounds: Bounds) -> List<Solution> {
   match decide(search_all(problem, bounds, Effort { ..default_effort, starts: 16 }), 1e300) {
     :accepted(only, _) => [only]
     :ambiguous(rivals) => rivals
-    :depth_in_doubt(_, _) => panic("no depth was held")
+    :failed_depth_test(_, _) => panic("no depth was held")
     :outdone(_) | :nothing_finished => panic("the searches didn't finish")
   }
 }

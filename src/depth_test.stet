@@ -1,7 +1,7 @@
 // Tests an accepted fit's depth, by holding the source at others. The searches only compare minima,
 // and a valley that's all but flat may have just one, at a depth that rounding or noise chose.
 import ./bounds { Bounds, Interval }
-import ./covariance { estimate }
+import ./covariance { estimate, has_covariance }
 import ./descent { Search, descend }
 import ./fit { Fit, Misfit }
 import ./model { Problem }
@@ -30,7 +30,7 @@ pub fn DepthTest.review(self, verdict: Verdict) -> Verdict {
     if evidence.is_empty() {
       identical(result, verdict)
     } else {
-      result is :depth_in_doubt(fit, held)
+      result is :failed_depth_test(fit, held)
         and identical(fit, best.fit)
         and identical(held, evidence)
     }
@@ -43,7 +43,7 @@ pub fn DepthTest.review(self, verdict: Verdict) -> Verdict {
 
   depth = best.source.depth
   held = @evidence_at(best, depth / 2.0) + @evidence_at(best, depth * 2.0)
-  if held.is_empty() { verdict } else { :depth_in_doubt(best, held) }
+  if held.is_empty() { verdict } else { :failed_depth_test(best, held) }
 }
 
 // The sigmas are taken as given, so that --rescale can't change the verdict.
@@ -53,8 +53,7 @@ fn DepthTest.applies_to(self, best: Fit) -> Bool {
     == (best.source.volume != 0.0
       and not (estimate(@problem, @bounds, best.source, none) returns _))
 
-  _ = estimate(@problem, @bounds, best.source) catch reason { return reason is not :no_source }
-  false
+  best.has_source() and not has_covariance(@problem, @bounds, best.source)
 }
 
 // Returns the best finished fit at this depth if it counts against `best`, and otherwise no fit.

@@ -15,7 +15,7 @@ fn evidence(
   effort: Effort = default_effort,
 ) -> List<Fit> {
   reviewed = DepthTest { problem, bounds, effort, margin }.review(acceptance(problem))
-  if reviewed is :depth_in_doubt(_, held) { return held }
+  if reviewed is :failed_depth_test(_, held) { return held }
   expect reviewed == acceptance(problem)
   []
 }
