@@ -14,7 +14,7 @@ fn evidence(
   margin: Misfit,
   effort: Effort = default_effort,
 ) -> List<Fit> {
-  reviewed = DepthTest { problem, bounds, effort, margin }.review(acceptance(problem))
+  reviewed = Inversion { problem, bounds, effort, margin }.apply_depth_test(acceptance(problem))
   if reviewed is :failed_depth_test(_, held) { return held }
   expect reviewed == acceptance(problem)
   []

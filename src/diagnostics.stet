@@ -1,12 +1,12 @@
 // The parts of a report that help the user judge a verdict.
 part of report
 
-fn Report.search_summary(self) -> Text {
+fn search_summary(searches: [Search]) -> Text {
   endings: List<(Int, Text)> = [
-    (@searches.count(search => search is :finished(_)), "finished"),
-    (@searches.count(search => search is :out_of_steps(_)), "ran out of steps (see --max-steps)"),
-    (@searches.count(search => search is :stalled(_)), "stalled"),
-    (@searches.count(search => search is :overflowed), "overflowed (check the units)"),
+    (searches.count(search => search is :finished(_)), "finished"),
+    (searches.count(search => search is :out_of_steps(_)), "ran out of steps (see --max-steps)"),
+    (searches.count(search => search is :stalled(_)), "stalled"),
+    (searches.count(search => search is :overflowed), "overflowed (check the units)"),
   ]
 
   counts = endings.filter(ending => ending.0 > 0).map(((count, ending)) => "{count} {ending}")
@@ -15,9 +15,9 @@ fn Report.search_summary(self) -> Text {
 
 // Unfinished searches aren't rivals, but these ones might have become rivals.
 fn Report.unfinished_warning(self, best: Fit) -> Text {
-  count = @searches.count(search => {
+  count = @findings.searches.count(search => {
     search.unfinished_fit() is some(fit)
-      and is_within_margin(fit, best, @margin)
+      and is_within_margin(fit, best, @inversion.margin)
       and not is_same(best, fit)
   })
 

@@ -2,17 +2,17 @@ import cli
 import io
 import system
 import ./bounds { Bounds, Interval }
-import ./depth_test { DepthTest }
 import ./fit { Misfit }
+import ./inversion { Inversion }
 import ./measurement { Station }
 import ./model { Problem }
-import ./multistart { Count, Effort, default_effort, search_all }
+import ./multistart { Count, Effort, default_effort }
 import ./numbers { Positive }
 import ./report { Report }
 import ./scene_files
 import ./sheet
 import ./survey
-import ./verdict { Verdict, decide }
+import ./verdict { Verdict }
 
 // Estimates a buried pressure source from measured ground movement.
 //
@@ -136,17 +136,15 @@ fn read_problem(options: Options) -> Problem {
 
 // True if the report is the verdict on this problem, under the user's own options.
 spec fn answers(report: Report, options: Options, problem: Problem) -> Bool {
-  effort = Effort { starts: options.starts, max_steps: options.max_steps, seed: options.seed }
-  depth_test = DepthTest { problem, bounds: report.bounds, effort, margin: options.margin }
-  identical(report.problem, problem)
-    and report.problem.elastic == options.elastic
-    and report.bounds.intervals() == [options.east, options.north, options.depth, options.volume]
-    and report.margin == options.margin
+  Inversion { bounds, effort, margin, .. } = report.inversion
+  identical(report.inversion.problem, problem)
+    and report.inversion.problem.elastic == options.elastic
+    and bounds.intervals() == [options.east, options.north, options.depth, options.volume]
+    and effort
+      == Effort { starts: options.starts, max_steps: options.max_steps, seed: options.seed }
+    and margin == options.margin
     and report.rescale == options.rescale
-    and report.searches.size == options.starts
-    and identical(report.searches, search_all(report.problem, report.bounds, effort))
-    and identical(report.verdict, depth_test.review(decide(report.searches, options.margin)))
-    and every search in report.searches { search.is_true_to(report.problem, report.bounds) }
+    and report.inversion.led_to(report.findings)
 }
 
 fn main() -> u8 {
@@ -163,15 +161,15 @@ fn main() -> u8 {
   claim if result != 2 {
     after cli.read(_, _, _, _, _) returned _ {
       any Report.render(report) returned text {
-        (result == 0) == (report.verdict is :accepted(_, _))
-          and (result == 3) == (report.verdict is :ambiguous(_) | :failed_depth_test(_, _))
+        (result == 0) == (report.findings.verdict is :accepted(_, _))
+          and (result == 3) == (report.findings.verdict is :ambiguous(_) | :failed_depth_test(_, _))
           and any Console.print(line) returned _ { line == text.trim_end() }
       }
     }
   }
 
   claim every Report.render(report) returned _ {
-    (result == 4) == (report.verdict is :outdone(_) | :nothing_finished)
+    (result == 4) == (report.findings.verdict is :outdone(_) | :nothing_finished)
   }
 
   options = cli.read<Options>("mogi") catch e { return cli.report(e) }
@@ -187,18 +185,9 @@ fn main() -> u8 {
   }
 
   effort = Effort { starts: options.starts, max_steps: options.max_steps, seed: options.seed }
-  searches = search_all(problem, bounds, effort)
-  depth_test = DepthTest { problem, bounds, effort, margin: options.margin }
-  verdict = depth_test.review(decide(searches, options.margin))
-  report = Report {
-    problem,
-    bounds,
-    margin: options.margin,
-    rescale: options.rescale,
-    searches,
-    verdict,
-  }
-
+  inversion = Inversion { problem, bounds, effort, margin: options.margin }
+  findings = inversion.run()
+  report = Report { inversion, findings, rescale: options.rescale }
   Console.print(report.render().trim_end())
-  exit_code(report.verdict)
+  exit_code(report.findings.verdict)
 }

@@ -6,7 +6,8 @@ import unicode
 import ./bounds { Bounds, Interval }
 import ./covariance { Covariance, Undetermined, estimate }
 import ./descent { Search }
-import ./fit { Fit, Misfit }
+import ./fit { Fit }
+import ./inversion { Findings, Inversion }
 import ./model { Problem, Source }
 import ./noise_figure { largest_likely_misfit, noise_figure }
 import ./scatter { Scatter }
@@ -14,25 +15,19 @@ import ./scene { Scene }
 import ./solutions { Solution, is_same }
 import ./verdict { Verdict, is_within_margin }
 
-pub data Report {
-  problem: Problem,
-  bounds: Bounds,
-  margin: Misfit,
-  rescale: Bool = false,
-  searches: List<Search>,
-  verdict: Verdict,
-}
+pub data Report { inversion: Inversion, findings: Findings, rescale: Bool = false }
 
 pub fn Report.render(self) -> Text {
-  claim if @verdict is :accepted(best, _) { result.contains(@covariance_section(best.fit)) }
-  claim if @verdict is :accepted(best, _) { result.contains(@solution_table([best])) }
-  claim if @verdict is :accepted(best, _) { result.contains(@footer(best.fit)) }
-  claim if @verdict is :ambiguous(rivals) { result.contains(@solution_table(rivals)) }
-  claim if @verdict is :failed_depth_test(best, held) {
+  spec verdict = @findings.verdict
+  claim if verdict is :accepted(best, _) { result.contains(@covariance_section(best.fit)) }
+  claim if verdict is :accepted(best, _) { result.contains(@solution_table([best])) }
+  claim if verdict is :accepted(best, _) { result.contains(@footer(best.fit)) }
+  claim if verdict is :ambiguous(rivals) { result.contains(@solution_table(rivals)) }
+  claim if verdict is :failed_depth_test(best, held) {
     result.contains(@depth_test_table(best, held))
   }
 
-  match @verdict {
+  match @findings.verdict {
     :accepted(best, runner_up) => @acceptance(best, runner_up)
     :ambiguous(rivals) => {
       @refusal("{rivals.size} distinct solutions", @solution_table(rivals), rivals[0].fit)
@@ -51,8 +46,8 @@ pub fn Report.render(self) -> Text {
 // Rescaling keeps an accepted fit's row and its warnings, and all of any other report.
 pub proof fn rescaling_keeps_the_answer(report: Report, rescale: Bool) {
   spec other = Report { ..report, rescale }
-  claim if report.verdict is not :accepted(_, _) { other.render() == report.render() }
-  claim if report.verdict is :accepted(best, _) {
+  claim if report.findings.verdict is not :accepted(_, _) { other.render() == report.render() }
+  claim if report.findings.verdict is :accepted(best, _) {
     other.solution_table([best]) == report.solution_table([best])
       and other.footer(best.fit) == report.footer(best.fit)
   }
@@ -60,13 +55,14 @@ pub proof fn rescaling_keeps_the_answer(report: Report, rescale: Bool) {
 
 fn Report.acceptance(self, best: Solution, runner_up: Solution?) -> Text {
   var sections: List<Text> = [
-    "Accepted: no other solution was found within {@margin} of the best misfit.\n",
+    "Accepted: no other solution was found within {@inversion.margin} of the best misfit.\n",
     @solution_table([best]),
     @covariance_section(best.fit),
   ]
 
-  if not @problem.stations.is_empty() { sections.push(worst_stations(@problem, best.fit.source)) }
-  if not @problem.scenes.is_empty() { sections.push(scene_table(@problem, best.fit.source)) }
+  problem = @inversion.problem
+  if not problem.stations.is_empty() { sections.push(worst_stations(problem, best.fit.source)) }
+  if not problem.scenes.is_empty() { sections.push(scene_table(problem, best.fit.source)) }
   if runner_up is some(other) {
     sections.push("The next best solution has a misfit of {number(other.fit.misfit)}.\n")
   }
@@ -76,13 +72,17 @@ fn Report.acceptance(self, best: Solution, runner_up: Solution?) -> Text {
 }
 
 fn Report.refusal(self, subject: Str, table: Str, best: Fit) -> Text {
-  "Refused: {subject} are within {@margin} of the best misfit.\n\n{table}\n{@footer(best)}"
+  "Refused: {subject} are within {@inversion.margin} of the best misfit.\n\n{table}\n{@footer(best)}"
 }
 
-fn Report.no_answer(self, reason: Str) -> Text { "No answer: {reason}.\n\n{@search_summary()}" }
+fn Report.no_answer(self, reason: Str) -> Text {
+  "No answer: {reason}.\n\n{search_summary(@findings.searches)}"
+}
 
 fn Report.footer(self, best: Fit) -> Text {
-  fit_quality(best, noise_figure(@problem, @bounds)) + @search_summary() + @unfinished_warning(best)
+  fit_quality(best, noise_figure(@inversion.problem, @inversion.bounds))
+    + search_summary(@findings.searches)
+    + @unfinished_warning(best)
 }
 
 // Six significant digits. Adding zero turns a negative zero into a plain one.
@@ -109,13 +109,13 @@ const fit_headings: List<Text> = ["east", "north", "depth", "volume change", "mi
 
 fn fit_row(fit: Fit, bounds: Bounds) -> List<Text> {
   source = fit.source
-  position: List<Text> = if not fit.has_source() {
-    ["any", "any", "any"]
-  } else {
+  position: List<Text> = if fit.has_source() {
     List.filled_by(3, axis => {
       value = source.to_vector()[axis]
       kept_inside(bounds.intervals()[axis], value, coordinate(value, fit.reach))
     })
+  } else {
+    ["any", "any", "any"]
   }
 
   volume = kept_inside(bounds.volume, source.volume, number(source.volume))
@@ -128,19 +128,19 @@ fn solution_row(solution: Solution, bounds: Bounds) -> List<Text> {
 
 fn Report.solution_table(self, solutions: [Solution]) -> Text {
   claim any number_table(_, rows) returned text {
-    result == text and rows == solutions.map(solution => solution_row(solution, @bounds))
+    result == text and rows == solutions.map(solution => solution_row(solution, @inversion.bounds))
   }
 
-  rows = solutions.map(solution => solution_row(solution, @bounds))
+  rows = solutions.map(solution => solution_row(solution, @inversion.bounds))
   number_table(fit_headings + ["searches"], rows)
 }
 
 fn Report.depth_test_table(self, best: Fit, held: [Fit]) -> Text {
   claim any number_table(_, rows) returned text {
-    result == text and rows == ([best] + held).map(fit => fit_row(fit, @bounds))
+    result == text and rows == ([best] + held).map(fit => fit_row(fit, @inversion.bounds))
   }
 
-  number_table(fit_headings, ([best] + held).map(fit => fit_row(fit, @bounds)))
+  number_table(fit_headings, ([best] + held).map(fit => fit_row(fit, @inversion.bounds)))
 }
 
 fn number_table(headings: List<Text>, rows: [List<Text>]) -> Text {
@@ -155,21 +155,23 @@ fn number_table(headings: List<Text>, rows: [List<Text>]) -> Text {
 fn Report.scatter(self, best: Fit) -> Scatter? {
   claim (result is not none) == @rescale
   claim if result is some(shown) {
-    shown.misfit == best.misfit and shown.noise_figure == noise_figure(@problem, @bounds)
+    shown.misfit == best.misfit
+      and shown.noise_figure == noise_figure(@inversion.problem, @inversion.bounds)
   }
 
-  if @rescale { Scatter.of(@problem, @bounds, best) } else { none }
+  if @rescale { Scatter.of(@inversion.problem, @inversion.bounds, best) } else { none }
 }
 
 fn Report.covariance_section(self, best: Fit) -> Text {
-  claim if estimate(@problem, @bounds, best.source, @scatter(best)) returns covariance {
+  spec given = @inversion
+  claim if estimate(given.problem, given.bounds, best.source, @scatter(best)) returns covariance {
     result == covariance_table(covariance, @scatter(best))
   } else {
     result.starts_with("The data can't determine the depth-volume covariance")
   }
 
   scatter = @scatter(best)
-  covariance = estimate(@problem, @bounds, best.source, scatter) catch reason {
+  covariance = estimate(@inversion.problem, @inversion.bounds, best.source, scatter) catch reason {
     return "The data can't determine the depth-volume covariance:\n{explain(reason)}.\n"
   }
 

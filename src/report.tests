@@ -1,14 +1,19 @@
 import random
-import ./depth_test { DepthTest }
+import ./fit { Misfit }
 import ./made_up { chamber, exact_survey, fit_at, network, roomy }
-import ./measurement { Reading, Station }
-import ./multistart { Effort, search_all }
+import ./measurement { Reading }
+import ./multistart { Effort, default_effort }
 import ./scene { Point, Scene }
-import ./verdict { decide }
+
+fn report_on(take problem: Problem, take verdict: Verdict, take searches: List<Search>) -> Report {
+  Report {
+    inversion: Inversion { problem, bounds: roomy, effort: default_effort, margin: 4.0 },
+    findings: Findings { searches, verdict },
+  }
+}
 
 fn render(take verdict: Verdict, take searches: List<Search>) -> Text {
-  problem = exact_survey(chamber, network)
-  Report { problem, bounds: roomy, margin: 4.0, searches, verdict }.render()
+  report_on(exact_survey(chamber, network), verdict, searches).render()
 }
 
 expect coordinate(4_150_003.26, 2500.0) == "4150003.3"
@@ -94,10 +99,6 @@ test "the station that fits worst is listed first" {
   expect text.lines()[2].words().list() == ["BUMPED", "0.00", "0.00", "-5.00"]
 }
 
-fn report_of(take problem: Problem) -> Report {
-  Report { problem, bounds: roomy, margin: 4.0, searches: [], verdict: :nothing_finished }
-}
-
 test "of the points whose errors look equal in size, the first is the worst" {
   (moves, expected) = each(
     ([0.0, 1.231, -1.234, 0.003], "1/0 -1.23"),
@@ -117,11 +118,11 @@ test "of the points whose errors look equal in size, the first is the worst" {
 }
 
 test "only an accepted report has the table of scenes" {
-  var report = report_of(made_up.scene_alone(made_up.exact_scene(chamber, network)))
   best = Solution { fit: fit_at(0.0, 1.0), searches: 1 }
-  report.verdict = each(Verdict.accepted(best, best), :ambiguous([best, best]), :outdone(best))
-  expect report.render().contains("Scenes, with") == (report.verdict is :accepted(_, _))
-  expect not report.render().contains("Stations")
+  verdict = each(Verdict.accepted(best, best), :ambiguous([best, best]), :outdone(best))
+  text = report_on(made_up.scene_alone(made_up.exact_scene(chamber, network)), verdict, []).render()
+  expect text.contains("Scenes, with") == (verdict is :accepted(_, _))
+  expect not text.contains("Stations")
 }
 
 test "no numbers are so extreme that the report has one that isn't finite" (
@@ -137,10 +138,8 @@ test "no numbers are so extreme that the report has one that isn't finite" (
   }
 
   effort = Effort { starts: 2, max_steps: 30, seed: 1 }
-  searches = search_all(unnamed, bounds, effort)
-  verdict = DepthTest { problem: unnamed, bounds, effort, margin }.review(decide(searches, margin))
-  report = Report { problem: unnamed, bounds, margin, rescale, searches, verdict }
-  text = report.render().lower_ascii()
+  inversion = Inversion { problem: unnamed, bounds, effort, margin }
+  text = Report { inversion, findings: inversion.run(), rescale }.render().lower_ascii()
   expect not text.contains("nan") and not text.contains("inf")
 }
 
@@ -163,7 +162,7 @@ test "sigmas that are a third of the noise mislead half the time, unless rescale
     }
 
     :finished(best) = descent.descend(problem, roomy, chamber, 200) else panic("it didn't finish")
-    report = report_of(problem)
+    report = report_on(problem, :accepted(Solution { fit: best, searches: 1 }, none), [])
     as_stated += Int(covers_true_depth(report, best))
     rescaled += Int(covers_true_depth(Report { ..report, rescale: true }, best))
   }
