@@ -2,12 +2,14 @@ import math
 import random
 import ./descent { descend }
 import ./fit { Misfit }
-import ./made_up {
-  chamber, exact_survey, is_close, network, noisy_survey, nudged, plain_errors, plain_misfit, roomy,
-  span,
-}
 import ./measurement { Reading }
 import ./multistart { Effort, default_effort, search_all }
+import ./testing/drawn { any_source, noisy_scenes, noisy_survey }
+import ./testing/made_up {
+  chamber, exact_scene, exact_survey, is_close, network, nudged, roomy, scene_alone, span,
+  with_readings, with_sigmas_times,
+}
+import ./testing/plain_model { plain_errors, plain_misfit }
 
 fn refit(problem: Problem, bounds: Bounds) -> Source {
   :finished(fit) = descend(problem, bounds, chamber, 200) else panic("the search didn't finish")
@@ -45,26 +47,26 @@ test "the covariance matches the scatter of fits to many noisy repeats of a surv
 
 // The offset is drawn anew each time, and a scene on one flank is easily mistaken for one.
 test "the covariance matches the scatter of fits to many noisy repeats of a scene" {
-  exact = made_up.with_readings(
-    made_up.exact_scene(chamber, network + flank, made_up.ascending),
+  exact = with_readings(
+    exact_scene(chamber, network + flank, made_up.ascending),
     (at, reading) => Reading { ..reading, uncertainty: 0.0001 * F64(1 + at % 3) },
   )
 
   var rng = random.new(7)
   found = List.filled_by(4000, _ => {
     offset = rng.normal()
-    scene = made_up.with_readings(exact, (_, reading) => {
+    scene = with_readings(exact, (_, reading) => {
       Reading {
         ..reading,
         movement: reading.movement + offset + reading.uncertainty * rng.normal(),
       }
     })
 
-    source = refit(made_up.scene_alone(scene), roomy)
+    source = refit(scene_alone(scene), roomy)
     (source.depth - chamber.depth, source.volume - chamber.volume)
   })
 
-  covariance = estimate(made_up.scene_alone(exact), roomy, chamber)
+  covariance = estimate(scene_alone(exact), roomy, chamber)
   expect is_close(found.sum(error => error.0 * error.0) / 4000.0, covariance.depth_variance, 0.07)
   expect is_close(found.sum(error => error.1 * error.1) / 4000.0, covariance.volume_variance, 0.07)
   expect is_close(found.sum(error => error.0 * error.1) / 4000.0, covariance.depth_volume, 0.07)
@@ -171,7 +173,7 @@ test "the covariance matches a plain version, with uneven sigmas and any part of
   seed: u32,
 ) {
   var rng = random.new(seed)
-  source = made_up.any_source(edit rng)
+  source = any_source(edit rng)
   problem = noisy_survey(edit rng, source, 5)
   var bounds = roomy, unknown_place = List<Parameter>()
   if each(false, true) {
@@ -191,20 +193,20 @@ test "the covariance matches a plain version, with uneven sigmas and any part of
 
 test "with scenes, the covariance matches a plain version" (seed: u32) {
   var rng = random.new(seed)
-  source = made_up.any_source(edit rng)
-  expect_plain_answer(made_up.noisy_scenes(edit rng, source, 7), roomy, source, [:east, :north])
+  source = any_source(edit rng)
+  expect_plain_answer(noisy_scenes(edit rng, source, 7), roomy, source, [:east, :north])
 }
 
 test "an offset uses up a point, so four can't give a covariance however precise they are" {
   count = each(4, 5)
-  scene = made_up.with_readings(made_up.exact_scene(chamber, network[..count]), (_, reading) => {
+  scene = with_readings(exact_scene(chamber, network[..count]), (_, reading) => {
     Reading { ..reading, uncertainty: 1e-12 }
   })
 
   if count == 4 {
-    expect estimate(made_up.scene_alone(scene), roomy, chamber) fails :singular
+    expect estimate(scene_alone(scene), roomy, chamber) fails :singular
   } else {
-    expect estimate(made_up.scene_alone(scene), roomy, chamber).depth_deviation() < 1.0
+    expect estimate(scene_alone(scene), roomy, chamber).depth_deviation() < 1.0
   }
 }
 
@@ -228,7 +230,7 @@ fn expect_plain_answer(
   scatter: Scatter? = none,
 ) {
   factor = scatter.map(shown => (shown.misfit / F64(shown.noise_figure)).sqrt()) else 1.0
-  implied = made_up.with_sigmas_times(problem, factor)
+  implied = with_sigmas_times(problem, factor)
   plain = plain_covariance(implied, source, unknown_place)
   if plain.depth_variance >= source.depth * source.depth {
     expect estimate(problem, bounds, source, scatter) fails :depth_unresolved
@@ -275,7 +277,7 @@ test "precise stations a meter apart determine the covariance, but not a millime
 
 test "stations in one place can't determine the covariance" (seed: u32, is_repeated: Bool) {
   var rng = random.new(seed)
-  source = made_up.any_source(edit rng)
+  source = any_source(edit rng)
   places = List.filled(if is_repeated { 5 } else { 1 }, (1000.0, 700.0))
   expect estimate(exact_survey(source, places, 1e-12), roomy, source) fails :singular
 }
@@ -304,10 +306,10 @@ fn scatter_of(misfit: Misfit, noise_figure: Int) -> Scatter {
 
 test "scaling to a scatter is the same as having had the right sigmas" (seed: u32) {
   var rng = random.new(seed)
-  source = made_up.any_source(edit rng)
-  right = each(noisy_survey(edit rng, source, 5), made_up.noisy_scenes(edit rng, source, 7))
+  source = any_source(edit rng)
+  right = each(noisy_survey(edit rng, source, 5), noisy_scenes(edit rng, source, 7))
   factor = 10.0.pow(6.0 * rng.float() - 3.0)
-  stated = made_up.with_sigmas_times(right, 1.0 / factor)
+  stated = with_sigmas_times(right, 1.0 / factor)
   scatter = scatter_of(11.0 * factor * factor, 11)
   expect_plain_answer(stated, roomy, source, [:east, :north], scatter)
 }
@@ -327,7 +329,7 @@ test "the scaled variances decide whether the place is resolved" {
   }
 
   factor = each(0.1, 10.0)
-  stated = made_up.with_sigmas_times(right, 1.0 / factor)
+  stated = with_sigmas_times(right, 1.0 / factor)
   scatter = scatter_of(17.0 * factor * factor, 17)
   expect_plain_answer(stated, roomy, chamber, [:east, :north], scatter)
 }

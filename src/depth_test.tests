@@ -1,6 +1,6 @@
-import ./made_up { chamber, exact_survey, network, roomy, span }
 import ./model { Source }
 import ./multistart { default_effort }
+import ./testing/made_up { chamber, exact_survey, network, roomy, span }
 
 fn acceptance(problem: Problem) -> Verdict {
   fit = Fit.at(problem, chamber) else panic("it doesn't overflow")

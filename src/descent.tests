@@ -1,10 +1,12 @@
 import random
 import ./bounds { Interval }
-import ./made_up {
-  any_bounds, any_source, chamber, exact_survey, is_close, network, noisy_survey, nudged,
-  plain_errors, plain_misfit, roomy, span,
-}
 import ./measurement { Reading, Station }
+import ./testing/drawn { any_bounds, any_source, noisy_scenes, noisy_survey }
+import ./testing/made_up {
+  chamber, exact_scene, exact_survey, is_close, network, nudged, roomy, scene_alone, span,
+  with_readings,
+}
+import ./testing/plain_model { plain_errors, plain_misfit, plain_movement }
 
 const start = Source { east: -2000.0, north: 3000.0, depth: 6000.0, volume: 0.0 }
 
@@ -97,7 +99,7 @@ test "a search finishes where no small move fits better" (seed: u32, stations: S
 test "a search of scenes finishes where no small move fits better" (seed: u32) {
   var rng = random.new(seed)
   truth = any_source(edit rng)
-  problem = made_up.noisy_scenes(edit rng, truth, 5)
+  problem = noisy_scenes(edit rng, truth, 5)
   expect_finish_at_minimum(edit rng, problem, each(none, span(0.0, 5e6), span(-5e6, 0.0)))
 }
 
@@ -141,7 +143,7 @@ fn pinned_survey(edit rng: random.Rng, truth: Source, stations: StationCount) ->
   var problem = noisy_survey(edit rng, truth, stations)
   edit pinned = problem.stations[0]
   uncertainty = 10.0.pow(-4.0 - 9.0 * rng.float())
-  for axis, movement in made_up.plain_movement(truth, pinned.east, pinned.north) {
+  for axis, movement in plain_movement(truth, pinned.east, pinned.north) {
     if rng.chance(0.7) { pinned.readings[axis] = Reading { movement, uncertainty } }
   }
 
@@ -213,17 +215,17 @@ test "no search of a very small scene stalls" {
     var rng = random.new(seed)
     truth = any_source(edit rng)
     places = List.filled_by(8, _ => (width * rng.normal(), width * rng.normal()))
-    scene = made_up.with_readings(made_up.exact_scene(truth, places), (_, reading) => {
+    scene = with_readings(exact_scene(truth, places), (_, reading) => {
       uncertainty = 1e-6 * width
       Reading { movement: reading.movement + uncertainty * rng.normal(), uncertainty }
     })
 
-    expect descend(made_up.scene_alone(scene), roomy, any_source(edit rng), 500) is not :stalled(_)
+    expect descend(scene_alone(scene), roomy, any_source(edit rng), 500) is not :stalled(_)
   }
 }
 
 test "no search stalls among the exact fits to two points" {
-  problem = made_up.scene_alone(made_up.exact_scene(chamber, network[1..3], made_up.ascending))
+  problem = scene_alone(exact_scene(chamber, network[1..3], made_up.ascending))
   for seed in 0..3000 {
     var rng = random.new(seed)
     expect descend(problem, roomy, any_source(edit rng), 500) is :finished(_)

@@ -1,10 +1,11 @@
 import random
-import ./made_up {
-  any_source, chamber, exact_scene, is_close, network, noisy_scenes, noisy_survey, plain_misfit,
-  scene_alone, shifted, with_readings,
-}
 import ./measurement { Reading }
 import ./numbers { Finite }
+import ./testing/drawn { any_source, noisy_scene, noisy_scenes, noisy_survey }
+import ./testing/made_up {
+  chamber, exact_scene, exact_survey, is_close, network, scene_alone, shifted, with_readings,
+}
+import ./testing/plain_model { plain_misfit, plain_point_errors }
 
 test "a station's misfit matches a case worked by hand" {
   // The offset is (3, 4, 12), which is 13 long, so the station moves 4394 * 0.5 / 169 = 13.
@@ -43,9 +44,9 @@ test "no other volume change fits as well as the best" (seed: u32) {
 }
 
 test "a faint source isn't taken for rounding error" {
-  var problem = made_up.exact_survey(made_up.chamber, [(0.0, 0.0), (0.0, 0.0)])
+  var problem = exact_survey(chamber, [(0.0, 0.0), (0.0, 0.0)])
   for edit reading in problem.stations[1].readings { reading.movement *= -1.0 + 1e-9 }
-  volume = problem.best_volume(made_up.chamber) else panic("these numbers are ordinary")
+  volume = problem.best_volume(chamber) else panic("these numbers are ordinary")
   expect is_close(volume, 0.001, 1e-4)
 }
 
@@ -72,7 +73,7 @@ test "with scenes, the misfit matches the plain version, and no other offset or 
     for scene in problem.scenes {
       offset = problem.offset(scene, source)
       for change in [-1e-6, 1e-6] {
-        errors = made_up.plain_point_errors(scene, source, offset + change)
+        errors = plain_point_errors(scene, source, offset + change)
         expect errors.sum(error => error * error) > problem.scene_misfit(scene, source)
       }
     }
@@ -86,7 +87,7 @@ test "with scenes, the misfit matches the plain version, and no other offset or 
 }
 
 test "the nearest station may be a point of any scene" {
-  var problem = made_up.exact_survey(chamber, network)
+  var problem = exact_survey(chamber, network)
   problem.scenes = List.filled(3, exact_scene(chamber, network))
   problem.scenes[each(0..3)] = exact_scene(chamber, [(0.0, 0.0), (chamber.east, chamber.north)])
   expect problem.reach(chamber) == chamber.depth
@@ -94,7 +95,7 @@ test "the nearest station may be a point of any scene" {
 
 test "equal moves show exactly no movement" (seed: u32, movement: Finite) {
   var rng = random.new(seed)
-  scene = made_up.noisy_scene(edit rng, chamber, "S", 7)
+  scene = noisy_scene(edit rng, chamber, "S", 7)
   problem = scene_alone(with_readings(scene, (_, reading) => Reading { ..reading, movement }))
   no_source = Source { ..chamber, volume: 0.0 }
   expect problem.best_volume(chamber) == 0.0

@@ -1,9 +1,10 @@
-import ./made_up {
-  any_bounds, any_source, chamber, exact_scene, exact_survey, network, noisy_survey, plain_misfit,
-  roomy, span,
-}
 import ./fit { Fit }
 import ./measurement { Reading }
+import ./testing/drawn { any_bounds, any_source, noisy_scenes, noisy_survey }
+import ./testing/made_up {
+  chamber, exact_scene, exact_survey, network, roomy, scene_alone, shifted, span, with_readings,
+}
+import ./testing/plain_model { plain_misfit, plain_movement }
 
 test "starting points lie within the bounds" (seed: Int, index: u16) {
   bounds = Bounds { ..roomy, east: span(-10.0, 30.0), north: span(7.0, 7.0) }
@@ -41,12 +42,12 @@ test "the last probes are under the points that rose and sank most, whatever the
   var problem = exact_survey(Source { ..chamber, volume: 1.0 }, network[..1])
 
   // An offset that was left in would draw a probe to the point with the smallest sigma.
-  scene = made_up.with_readings(exact_scene(chamber, network[1..]), (at, _) => {
+  scene = with_readings(exact_scene(chamber, network[1..]), (at, _) => {
     uncertainty = if at == 0 { 0.001 } else { 0.002 }
     Reading { movement: [0.0, 0.02, 0.0, -0.01, 0.0][at], uncertainty }
   })
 
-  problem.scenes = [made_up.shifted(scene, each(0.0, 5.0, -5.0))]
+  problem.scenes = [shifted(scene, each(0.0, 5.0, -5.0))]
   (rose, sank) = (probe(problem, roomy, 1, 1022), probe(problem, roomy, 1, 1023))
   expect (rose.east, rose.north, rose.depth) == (-1500.0, 1800.0, 200.0)
   expect (sank.east, sank.north, sank.depth) == (900.0, -3200.0, 200.0)
@@ -74,7 +75,7 @@ test "some search fits as well as the true source" (seed: u32, stations: Station
 test "some search fits scenes as well as the true source" (seed: u32) {
   var rng = random.new(seed)
   truth = any_source(edit rng)
-  problem = made_up.noisy_scenes(edit rng, truth, 5)
+  problem = noisy_scenes(edit rng, truth, 5)
   target = plain_misfit(problem, truth)
   searches = search_all(problem, roomy, Effort { ..default_effort, starts: 32 })
   expect searches.any(search => search is :finished(fit) and fit.misfit <= target)
@@ -109,7 +110,7 @@ fn two_source_survey(deep_volume: F64, shallow: Source) -> Problem {
   places = List.filled_by(900, at => (600.0 * F64(at / 30 - 15), 600.0 * F64(at % 30 - 15)))
   var problem = exact_survey(Source { ..chamber, depth: 5000.0, volume: deep_volume }, places)
   for edit station in problem.stations {
-    for axis, movement in made_up.plain_movement(shallow, station.east, station.north) {
+    for axis, movement in plain_movement(shallow, station.east, station.north) {
       station.readings[axis].movement += movement
     }
   }
@@ -144,8 +145,8 @@ test "there's a source if one helps under any point of a large scene" (seed: u8)
   shallow = Source { east, north, depth: 200.0, volume: sign * between(edit rng, 2e4, 5e4) }
   stations = two_source_survey(-sign * 4e6, shallow).stations
   grid = exact_scene(shallow, stations.map(station => (station.east, station.north)))
-  levels = made_up.with_readings(grid, (at, _) => stations[at].readings[2])
-  problem = made_up.scene_alone(made_up.shifted(levels, -sign))
+  levels = with_readings(grid, (at, _) => stations[at].readings[2])
+  problem = scene_alone(shifted(levels, -sign))
   bounds = Bounds { ..middle, volume: span(min(0.0, sign * 1e8), max(0.0, sign * 1e8)) }
   faint = Source { ..shallow, volume: sign }
   helps = plain_misfit(problem, faint) < plain_misfit(problem, Source { ..faint, volume: 0.0 })
@@ -189,7 +190,7 @@ test "no search stays on a saddle with no volume change" {
 
 // Starts that are clamped to east = 0 are as far from one point as from the other.
 test "a search moves on from a start where the offset hides any source" {
-  problem = made_up.scene_alone(exact_scene(chamber, [(-1000.0, 0.0), (1000.0, 0.0)]))
+  problem = scene_alone(exact_scene(chamber, [(-1000.0, 0.0), (1000.0, 0.0)]))
   bounds = Bounds { ..roomy, east: span(0.0, 8000.0) }
   searches = search_all(problem, bounds, Effort { ..default_effort, starts: 32 })
   expect searches.all(search => search is :finished(fit) and fit.misfit < 1e-12)

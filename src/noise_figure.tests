@@ -1,6 +1,10 @@
 import random
-import ./made_up { chamber, exact_scene, exact_survey, network, roomy, span, with_readings }
 import ./measurement { Reading }
+import ./testing/drawn { noisy_scenes, noisy_survey }
+import ./testing/made_up {
+  chamber, exact_scene, exact_survey, network, roomy, scene_alone, span, with_readings,
+  with_sigmas_times,
+}
 
 type StationCount = Int where 1 <= it <= 6
 
@@ -23,7 +27,7 @@ test "the noise figure counts just the movements that weren't left out" (
   stations: StationCount,
 ) {
   var rng = random.new(seed), used = 0
-  var problem = made_up.noisy_survey(edit rng, chamber, stations)
+  var problem = noisy_survey(edit rng, chamber, stations)
   for edit station in problem.stations {
     for edit reading in station.readings {
       if used == 0 or rng.chance(0.5) {
@@ -73,7 +77,7 @@ test "a scene's offset counts unless all of its points are left out" {
 
 test "five points of one scene leave none to spare" {
   count = each(5, 6)
-  problem = made_up.scene_alone(exact_scene(chamber, network[..count]))
+  problem = scene_alone(exact_scene(chamber, network[..count]))
   expect noise_figure(problem, roomy) == count - 5
 }
 
@@ -81,8 +85,8 @@ test "stations, points and scenes with sigmas of 1e6 or more don't change the no
   seed: u32,
 ) {
   var rng = random.new(seed)
-  drawn = made_up.noisy_scenes(edit rng, chamber)
-  given = made_up.with_sigmas_times(drawn, each(1.0, 1e7))
+  drawn = noisy_scenes(edit rng, chamber)
+  given = with_sigmas_times(drawn, each(1.0, 1e7))
   var padded = copy given
   for _ in 0..rng.below(3) {
     readings = [left_out(edit rng), left_out(edit rng), left_out(edit rng)]

@@ -1,9 +1,11 @@
 import random
 import ./fit { Misfit }
-import ./made_up { chamber, exact_survey, fit_at, network, roomy }
 import ./measurement { Reading }
 import ./multistart { Effort, default_effort }
 import ./scene { Point, Scene }
+import ./testing/made_up {
+  chamber, exact_scene, exact_survey, fit_at, network, roomy, scene_alone, with_readings,
+}
 
 fn report_on(take problem: Problem, take verdict: Verdict, take searches: List<Search>) -> Report {
   Report {
@@ -109,18 +111,18 @@ test "of the points whose errors look equal in size, the first is the worst" {
   )
 
   places = List.filled_by(4, at => (F64(at), 0.0))
-  scene = made_up.with_readings(made_up.exact_scene(chamber, places), (at, _) => {
+  scene = with_readings(exact_scene(chamber, places), (at, _) => {
     Reading { movement: moves[at], uncertainty: 1.0 }
   })
 
-  row = scene_row(made_up.scene_alone(scene), scene, Source { ..chamber, volume: 0.0 })
+  row = scene_row(scene_alone(scene), scene, Source { ..chamber, volume: 0.0 })
   expect row[4..].join(" ") == expected
 }
 
 test "only an accepted report has the table of scenes" {
   best = Solution { fit: fit_at(0.0, 1.0), searches: 1 }
   verdict = each(Verdict.accepted(best, best), :ambiguous([best, best]), :outdone(best))
-  text = report_on(made_up.scene_alone(made_up.exact_scene(chamber, network)), verdict, []).render()
+  text = report_on(scene_alone(exact_scene(chamber, network)), verdict, []).render()
   expect text.contains("Scenes, with") == (verdict is :accepted(_, _))
   expect not text.contains("Stations")
 }

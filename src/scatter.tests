@@ -1,23 +1,25 @@
 import random
 import ./descent { descend }
-import ./made_up { any_source, chamber, exact_survey, network, noisy_survey, nudged, roomy }
 import ./measurement { Reading }
 import ./model { Parameter }
 import ./multistart
 import ./solutions
+import ./testing/drawn { any_source, noisy_scenes, noisy_survey }
+import ./testing/made_up {
+  chamber, exact_scene, exact_survey, network, nudged, roomy, scene_alone, shifted, with_readings,
+  with_sigmas_times, without_noise,
+}
 
 test "a fit is exact if the data has no noise, whatever the size of the sigmas" (seed: u32) {
   var rng = random.new(seed)
   factor = 10.0.pow(12.0 * rng.float() - 6.0)
   truth = any_source(edit rng)
-  exact = each(
-    exact_survey(truth, network),
-    made_up.scene_alone(made_up.shifted(made_up.exact_scene(truth, network), 0.03)),
-  )
+  exact =
+    each(exact_survey(truth, network), scene_alone(shifted(exact_scene(truth, network), 0.03)))
 
-  noisy = each(noisy_survey(edit rng, truth, 4), made_up.noisy_scenes(edit rng, truth, 7))
+  noisy = each(noisy_survey(edit rng, truth, 4), noisy_scenes(edit rng, truth, 7))
   for (given, expected) in [(exact, true), (noisy, false)] {
-    problem = made_up.with_sigmas_times(given, factor)
+    problem = with_sigmas_times(given, factor)
     near = nudged(truth, Int(Parameter.depth), 5.0)
     :finished(fit) = descend(problem, roomy, near, 500) else panic("the search didn't finish")
     expect is_exact(problem, roomy, fit) == expected
@@ -28,14 +30,14 @@ test "a fit is exact if the data has no noise, whatever the size of the sigmas" 
 fn expect_exact_unless_noisy(seed: u32, has_noise: Bool) {
   var rng = random.new(seed)
   truth = any_source(edit rng)
-  var problem = made_up.noisy_scenes(edit rng, truth, 7)
-  if not has_noise { problem = made_up.without_noise(problem, truth) }
+  var problem = noisy_scenes(edit rng, truth, 7)
+  if not has_noise { problem = without_noise(problem, truth) }
   for edit scene in problem.scenes {
     sign = if rng.chance(0.5) { 1.0 } else { -1.0 }
-    scene = made_up.shifted(scene, sign * 10.0.pow(11.0 * rng.float()))
+    scene = shifted(scene, sign * 10.0.pow(11.0 * rng.float()))
   }
 
-  problem = made_up.with_sigmas_times(problem, 10.0.pow(12.0 * rng.float() - 6.0))
+  problem = with_sigmas_times(problem, 10.0.pow(12.0 * rng.float() - 6.0))
   near = nudged(truth, Int(Parameter.depth), 5.0)
   effort = multistart.Effort { starts: 4, max_steps: 500, seed: 1 }
   searches = multistart.search_all(problem, roomy, effort) + [descend(problem, roomy, near, 500)]
@@ -53,13 +55,13 @@ test "a noisy fit is not exact when a constant's rounding hides its volume chang
 
 test "a huge constant excuses no noise beside a tiny sigma, or in a scene with equal moves" {
   var rng = random.new(7)
-  levels = made_up.exact_scene(chamber, network)
-  pinned = made_up.with_readings(made_up.shifted(levels, 1e7), (at, reading) => {
+  levels = exact_scene(chamber, network)
+  pinned = with_readings(shifted(levels, 1e7), (at, reading) => {
     if at == 2 { Reading { ..reading, uncertainty: 1e-12 } } else { reading }
   })
 
   sigma = each(0.002, 1e6)
-  flat = made_up.with_readings(levels, (_, _) => Reading { movement: 1e30, uncertainty: sigma })
+  flat = with_readings(levels, (_, _) => Reading { movement: 1e30, uncertainty: sigma })
   problem = Problem { ..noisy_survey(edit rng, chamber, 4), scenes: [each(pinned, flat)] }
   fit = Fit.at(problem, chamber) else panic("it doesn't overflow")
   expect not is_exact(problem, roomy, fit)

@@ -1,5 +1,5 @@
 import random
-import ./made_up { untidy_sheet }
+import ./testing/untidy_csv { untidy_sheet }
 
 const header = "scene,point,east,north,look_east,look_north,look_up,move,sigma\n"
 const sound = "{header}S,A,0,0,0,0,1,1,1\n"

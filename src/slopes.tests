@@ -1,6 +1,10 @@
 import random
-import ./made_up { any_source, chamber, exact_survey, network, noisy_survey, nudged, plain_misfit }
 import ./measurement { Reading }
+import ./testing/drawn { any_source, noisy_scenes, noisy_survey }
+import ./testing/made_up {
+  chamber, exact_scene, exact_survey, is_close, network, nudged, scene_alone, with_readings,
+}
+import ./testing/plain_model { plain_misfit }
 
 const nudges = [0.01, 0.01, 0.01, 10.0]
 
@@ -16,7 +20,7 @@ test "the derivatives match finite differences for scenes, whose offsets follow 
 ) {
   var rng = random.new(seed)
   truth = any_source(edit rng)
-  problem = made_up.noisy_scenes(edit rng, truth, 5)
+  problem = noisy_scenes(edit rng, truth, 5)
   expect_finite_differences(problem, any_source(edit rng))
 }
 
@@ -39,19 +43,19 @@ fn expect_finite_differences(problem: Problem, source: Source) {
 test "at an exact fit, the information is the whole Hessian" {
   slopes = Slopes.at(exact_survey(chamber, network), chamber)
   (row, column) = (each(0..4), each(0..4))
-  expect made_up.is_close(slopes.information[row][column], slopes.hessian[row][column], 1e-10)
+  expect is_close(slopes.information[row][column], slopes.hessian[row][column], 1e-10)
 }
 
 test "once a benchmark's sigma is tiny, making it tinier changes nothing" {
-  scene = made_up.exact_scene(chamber, network)
+  scene = exact_scene(chamber, network)
   [usual, tiniest] = [1e-10, each(1e-30, 1e-200)].map(uncertainty => {
-    pinned = made_up.with_readings(scene, (at, reading) => {
+    pinned = with_readings(scene, (at, reading) => {
       if at == 2 { Reading { ..reading, uncertainty } } else { reading }
     })
 
-    Slopes.at(made_up.scene_alone(pinned), nudged(chamber, 2, 900.0))
+    Slopes.at(scene_alone(pinned), nudged(chamber, 2, 900.0))
   }) else panic("there are two")
 
   (row, column) = (each(0..4), each(0..4))
-  expect made_up.is_close(tiniest.hessian[row][column], usual.hessian[row][column], 1e-10)
+  expect is_close(tiniest.hessian[row][column], usual.hessian[row][column], 1e-10)
 }

@@ -1,4 +1,4 @@
-import ./made_up { chamber, exact_survey, fit_at, network, nudged, roomy, span }
+import ./testing/made_up { chamber, exact_survey, fit_at, network, nudged, roomy, span }
 
 test "each parameter alone can make two fits distinct" {
   fit = fit_at(0.0, 1.0)

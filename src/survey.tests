@@ -1,5 +1,5 @@
 import random
-import ./made_up { untidy_sheet }
+import ./testing/untidy_csv { untidy_sheet }
 
 const header = "station,east,north,move_east,move_north,move_up,sigma_east,sigma_north,sigma_up\n"
 

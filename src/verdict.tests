@@ -1,10 +1,12 @@
 import random
 import ./bounds { Bounds, Interval }
 import ./descent { descend }
-import ./made_up { any_source, chamber, fit_at, is_close, noisy_survey, plain_misfit, roomy, span }
 import ./measurement { Station }
 import ./model { Problem, Source }
 import ./multistart { Effort, default_effort, search_all }
+import ./testing/drawn { any_source, noisy_survey }
+import ./testing/made_up { chamber, fit_at, is_close, roomy, span }
+import ./testing/plain_model { plain_misfit }
 
 fn once(fit: Fit) -> Solution { Solution { fit, searches: 1 } }
 

@@ -2,12 +2,13 @@
 import random
 import server/scenarios { CommandResult, run_command, write_file }
 import ../bounds { Bounds }
-import ../made_up { any_bounds, roomy, span }
 import ../main
 import ../measurement { Station }
 import ../model { Problem }
 import ../multistart { Effort, default_effort }
 import ../scene { Scene }
+import ../testing/drawn { any_bounds }
+import ../testing/made_up { roomy, span }
 import ./samples { header, scene_header }
 
 pub fn with_tool(scene: fn()) { scenarios.run(main.main, autostart: false, files: [], scene) }

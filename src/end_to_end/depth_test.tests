@@ -2,9 +2,11 @@
 import random
 import server/scenarios
 import ../bounds { Bounds }
-import ../made_up { any_source, plain_misfit, span }
 import ../model { Problem }
 import ../multistart { search_all }
+import ../testing/drawn { any_source, weak_problem }
+import ../testing/made_up { span }
+import ../testing/plain_model { plain_misfit }
 import ../verdict
 import ./command { few_starts, invert, invert_problem, likely_bounds, with_tool }
 import ./printed { accepted, is_refused_for_its_depth, refused }
@@ -239,7 +241,7 @@ test "a source with no covariance is never accepted if half or twice its depth f
   with_tool(() => {
     var rng = random.new(seed)
     truth = any_source(edit rng)
-    problem = made_up.weak_problem(edit rng, truth)
+    problem = weak_problem(edit rng, truth)
     bounds = likely_bounds(edit rng)
     margin = [0.1, 4.0, 100.0][rng.below(3)]
     searches = search_all(problem, bounds, few_starts)

@@ -1,8 +1,10 @@
 // The printed table of fits, checked against the plain model.
 import random
 import server/scenarios
-import ../made_up { any_source, noisy_survey, plain_misfit, roomy }
 import ../model { Problem, Source }
+import ../testing/drawn { any_source, noisy_scenes, noisy_survey }
+import ../testing/made_up { roomy }
+import ../testing/plain_model { plain_misfit, plain_movement }
 import ./command { StationCount, invert, invert_problem, likely_bounds, with_tool }
 import ./printed { is_refused_for_its_depth, shown_fits }
 import ./samples { caldera }
@@ -13,7 +15,7 @@ import ./samples { caldera }
 fn shift_from_rounding(problem: Problem, source: Source) -> F64 {
   var total = 0.0
   for station in problem.stations {
-    movement = made_up.plain_movement(source, station.east, station.north)
+    movement = plain_movement(source, station.east, station.north)
     [a, b, c] = station.readings
     sigma = min(a.uncertainty, min(b.uncertainty, c.uncertainty))
     total += movement.sum(part => (2e-4 * part / sigma).powi(2))
@@ -21,7 +23,7 @@ fn shift_from_rounding(problem: Problem, source: Source) -> F64 {
 
   for scene in problem.scenes {
     for point in scene.points {
-      movement = made_up.plain_movement(source, point.east, point.north)
+      movement = plain_movement(source, point.east, point.north)
       total += movement.sum(part => (2e-4 * part / point.reading.uncertainty).powi(2))
     }
   }
@@ -77,7 +79,7 @@ test "with scenes too, what's shown is in bounds, within the margin, and has the
   with_tool(() => {
     var rng = random.new(seed)
     truth = any_source(edit rng)
-    problem = made_up.noisy_scenes(edit rng, truth)
+    problem = noisy_scenes(edit rng, truth)
     expect_true_table_for(edit rng, problem)
   })
 }

@@ -1,8 +1,9 @@
 // README.md's examples and advice.
 import server/scenarios
-import ../made_up { roomy }
 import ../model { Problem }
 import ../scene { Scene }
+import ../testing/made_up { chamber, exact_scene, network, roomy, shifted }
+import ../testing/plain_model
 import ./command { invert, invert_problem, with_tool }
 import ./printed { accepted, shown_fits }
 import ./samples { caldera, radar }
@@ -72,13 +73,13 @@ test "three scenes undo a shift that all the stations share" with scenarios {
       ("north", [0.0, 1.0, 0.0], 0.005),
       ("up", [0.0, 0.0, 1.0], 0.008),
     ].map(((name, look, shift)) => {
-      exact = made_up.exact_scene(made_up.chamber, made_up.network, look)
-      Scene(name, made_up.shifted(exact, shift).points)
+      exact = exact_scene(chamber, network, look)
+      Scene(name, shifted(exact, shift).points)
     })
 
-    run = invert_problem(Problem { stations: [], scenes, elastic: made_up.elastic }, roomy, 4.0)
+    run = invert_problem(Problem { stations: [], scenes, elastic: plain_model.elastic }, roomy, 4.0)
     expect run.exit_code == 0
-    expect shown_fits(run.stdout, roomy)[0].source == made_up.chamber
+    expect shown_fits(run.stdout, roomy)[0].source == chamber
     expect run.stdout.contains("east        6  -0.003")
     expect run.stdout.contains("north       6   0.005")
     expect run.stdout.contains("up          6   0.008")

@@ -1,8 +1,9 @@
 // What --rescale changes, and what it leaves alone.
 import random
 import server/scenarios
-import ../made_up { any_source, noisy_survey }
 import ../survey
+import ../testing/drawn { any_source, noisy_scenes, noisy_survey }
+import ../testing/made_up { chamber, with_sigmas_times }
 import ./command { StationCount, invert, invert_problem, likely_bounds, with_tool }
 import ./printed { accepted, refused, split_off_covariance, undetermined }
 import ./samples { ascending, caldera, header, narrow, scene_header, twin_peaks }
@@ -158,10 +159,10 @@ test "--rescale changes nothing but an accepted fit's covariance" (
     drawn = if rng.chance(0.5) {
       noisy_survey(edit rng, truth, stations)
     } else {
-      made_up.noisy_scenes(edit rng, truth)
+      noisy_scenes(edit rng, truth)
     }
 
-    problem = made_up.with_sigmas_times(drawn, 10.0.pow(4.0 * rng.float() - 2.0))
+    problem = with_sigmas_times(drawn, 10.0.pow(4.0 * rng.float() - 2.0))
     bounds = likely_bounds(edit rng)
     effort = "--max-steps {[500, 500, 12, 2][rng.below(4)]}"
     usual = invert_problem(problem, bounds, 4.0, effort)
@@ -243,7 +244,7 @@ test "an exact fit is still called exact with 1e7 added to every move" with scen
     for constant in [0.0, 1e7] {
       var levels = "{scene_header}"
       for station in survey.parse(caldera) {
-        move = made_up.chamber.movement_at(station.place(), 0.2387)[2] + constant
+        move = chamber.movement_at(station.place(), 0.2387)[2] + constant
         levels += "levels,{station.name},{station.east},{station.north},0,0,1,{move},0.001\n"
       }
 

@@ -1,9 +1,10 @@
 // Radar scenes and levelling, each with its unknown offset.
 import random
 import server/scenarios
-import ../made_up { any_source, roomy }
 import ../measurement { Reading }
 import ../survey
+import ../testing/drawn { any_source, noisy_scenes }
+import ../testing/made_up { chamber, exact_scene, roomy, scene_alone, shifted, with_readings }
 import ./command { invert, invert_problem, likely_bounds, with_tool }
 import ./printed { accepted }
 import ./samples { ascending, descending, narrow, scene_header, three_stations }
@@ -156,15 +157,15 @@ test "a constant added to a scene's moves changes nothing but its offset" (seed:
   with_tool(() => {
     var rng = random.new(seed)
     truth = any_source(edit rng)
-    var problem = made_up.noisy_scenes(edit rng, truth)
+    var problem = noisy_scenes(edit rng, truth)
     bounds = likely_bounds(edit rng)
-    problem.scenes[0] = made_up.with_readings(problem.scenes[0], (_, reading) => {
+    problem.scenes[0] = with_readings(problem.scenes[0], (_, reading) => {
       Reading { ..reading, movement: (reading.movement * 1048576.0).round() / 1048576.0 }
     })
 
     usual = invert_problem(problem, bounds, 4.0)
     constant = [0.0078125, -3.0, 4096.0, -1e6][rng.below(4)]
-    problem.scenes[0] = made_up.shifted(problem.scenes[0], constant)
+    problem.scenes[0] = shifted(problem.scenes[0], constant)
     moved = invert_problem(problem, bounds, 4.0)
     (usual_words, usual_offset) = split_off_offset(usual.stdout)
     (moved_words, moved_offset) = split_off_offset(moved.stdout)
@@ -235,7 +236,7 @@ test "a station, or a place off the middle, settles what a ring of levels can't"
 test "a straight line of levels can't tell a deep source from one to the side" with scenarios {
   with_tool(() => {
     line = List.filled_by(9, at => (1500.0 * F64(at - 4), 1000.0))
-    problem = made_up.scene_alone(made_up.exact_scene(made_up.chamber, line))
+    problem = scene_alone(exact_scene(chamber, line))
     expect invert_problem(problem, roomy, 0.0).exit_code == 3
   })
 }
