@@ -4,7 +4,7 @@ import ./descent { descend }
 import ./fit { Misfit }
 import ./measurement { Reading }
 import ./multistart { Effort, default_effort, search_all }
-import ./testing/drawn { any_source, noisy_scenes, noisy_survey }
+import ./testing/drawn { Drawn, any_scenes, any_source, any_survey, noisy_scenes, noisy_survey }
 import ./testing/made_up {
   chamber, exact_scene, exact_survey, is_close, network, nudged, roomy, scene_alone, span,
   with_readings, with_sigmas_times,
@@ -173,8 +173,7 @@ test "the covariance matches a plain version, with uneven sigmas and any part of
   seed: u32,
 ) {
   var rng = random.new(seed)
-  source = any_source(edit rng)
-  problem = noisy_survey(edit rng, source, 5)
+  Drawn { truth: source, problem } = any_survey(edit rng, 5)
   var bounds = roomy, unknown_place = List<Parameter>()
   if each(false, true) {
     bounds.east = span(source.east, source.east)
@@ -193,8 +192,8 @@ test "the covariance matches a plain version, with uneven sigmas and any part of
 
 test "with scenes, the covariance matches a plain version" (seed: u32) {
   var rng = random.new(seed)
-  source = any_source(edit rng)
-  expect_plain_answer(noisy_scenes(edit rng, source, 7), roomy, source, [:east, :north])
+  Drawn { truth, problem } = any_scenes(edit rng, 7)
+  expect_plain_answer(problem, roomy, truth, [:east, :north])
 }
 
 test "an offset uses up a point, so four can't give a covariance however precise they are" {

@@ -1,7 +1,9 @@
 import random
 import ./bounds { Interval }
 import ./measurement { Reading, Station }
-import ./testing/drawn { any_bounds, any_source, noisy_scenes, noisy_survey }
+import ./testing/drawn {
+  StationCount, any_bounds, any_scenes, any_source, any_survey, noisy_survey,
+}
 import ./testing/made_up {
   chamber, exact_scene, exact_survey, is_close, network, nudged, roomy, scene_alone, span,
   with_readings,
@@ -66,12 +68,9 @@ test "a search hasn't finished partway along a nearly flat valley" {
   expect descend(problem, roomy, Source { ..chamber, depth: 2525.0 }, 0) is :out_of_steps(_)
 }
 
-type StationCount = Int where 1 <= it <= 8
-
 fn expect_no_better_small_move(seed: u32, stations: StationCount, volume: Interval?) {
   var rng = random.new(seed)
-  truth = any_source(edit rng)
-  problem = noisy_survey(edit rng, truth, stations)
+  problem = any_survey(edit rng, stations).problem
   expect_finish_at_minimum(edit rng, problem, volume)
 }
 
@@ -98,8 +97,7 @@ test "a search finishes where no small move fits better" (seed: u32, stations: S
 
 test "a search of scenes finishes where no small move fits better" (seed: u32) {
   var rng = random.new(seed)
-  truth = any_source(edit rng)
-  problem = noisy_scenes(edit rng, truth, 5)
+  problem = any_scenes(edit rng, 5).problem
   expect_finish_at_minimum(edit rng, problem, each(none, span(0.0, 5e6), span(-5e6, 0.0)))
 }
 
@@ -116,8 +114,7 @@ test "a search finds a source that helps just beside its start" (
   stations: StationCount,
 ) {
   var rng = random.new(seed)
-  truth = any_source(edit rng)
-  problem = noisy_survey(edit rng, truth, stations)
+  problem = any_survey(edit rng, stations).problem
   bounds = Bounds { ..roomy, volume: each(span(0.0, 1e8), span(-1e8, 0.0)) }
   places = List.filled_by(20, _ => any_source(edit rng))
   var helpful = places.first_where(place => is_foothold(problem, bounds, place)) else return

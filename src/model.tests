@@ -1,7 +1,7 @@
 import random
 import ./measurement { Reading }
 import ./numbers { Finite }
-import ./testing/drawn { any_source, noisy_scene, noisy_scenes, noisy_survey }
+import ./testing/drawn { any_scenes, any_source, any_survey, noisy_scene }
 import ./testing/made_up {
   chamber, exact_scene, exact_survey, is_close, network, scene_alone, shifted, with_readings,
 }
@@ -27,16 +27,14 @@ test "a station's misfit matches a case worked by hand" {
 
 test "the misfit matches the plain version" (seed: u32) {
   var rng = random.new(seed)
-  truth = any_source(edit rng)
-  problem = noisy_survey(edit rng, truth, 7)
+  problem = any_survey(edit rng, 7).problem
   guess = any_source(edit rng)
   expect is_close(problem.misfit(guess), plain_misfit(problem, guess), 1e-11)
 }
 
 test "no other volume change fits as well as the best" (seed: u32) {
   var rng = random.new(seed)
-  truth = any_source(edit rng)
-  problem = noisy_survey(edit rng, truth, 7)
+  problem = any_survey(edit rng, 7).problem
   guess = any_source(edit rng)
   volume = problem.best_volume(guess) else panic("these numbers are ordinary")
   expect plain_misfit(problem, Source { ..guess, volume })
@@ -65,8 +63,7 @@ test "with scenes, the misfit matches the plain version, and no other offset or 
   seed: u32,
 ) {
   var rng = random.new(seed)
-  truth = any_source(edit rng)
-  problem = noisy_scenes(edit rng, truth, 3)
+  problem = any_scenes(edit rng, 3).problem
   guess = any_source(edit rng)
   for source in [guess, Source { ..guess, volume: 0.0 }] {
     expect is_close(problem.misfit(source), plain_misfit(problem, source), 1e-10)

@@ -1,6 +1,6 @@
 import ./fit { Fit }
 import ./measurement { Reading }
-import ./testing/drawn { any_bounds, any_source, noisy_scenes, noisy_survey }
+import ./testing/drawn { Drawn, StationCount, any_bounds, any_scenes, any_source, any_survey }
 import ./testing/made_up {
   chamber, exact_scene, exact_survey, network, roomy, scene_alone, shifted, span, with_readings,
 }
@@ -61,12 +61,9 @@ test "more starts repeat the earlier searches, and another seed doesn't" {
   expect search_all(problem, roomy, Effort { ..effort, seed: 2 }) != few
 }
 
-type StationCount = Int where 1 <= it <= 8
-
 test "some search fits as well as the true source" (seed: u32, stations: StationCount) {
   var rng = random.new(seed)
-  truth = any_source(edit rng)
-  problem = noisy_survey(edit rng, truth, stations)
+  Drawn { truth, problem } = any_survey(edit rng, stations)
   target = plain_misfit(problem, truth)
   searches = search_all(problem, roomy, Effort { ..default_effort, starts: 32 })
   expect searches.any(search => search is :finished(fit) and fit.misfit <= target)
@@ -74,8 +71,7 @@ test "some search fits as well as the true source" (seed: u32, stations: Station
 
 test "some search fits scenes as well as the true source" (seed: u32) {
   var rng = random.new(seed)
-  truth = any_source(edit rng)
-  problem = noisy_scenes(edit rng, truth, 5)
+  Drawn { truth, problem } = any_scenes(edit rng, 5)
   target = plain_misfit(problem, truth)
   searches = search_all(problem, roomy, Effort { ..default_effort, starts: 32 })
   expect searches.any(search => search is :finished(fit) and fit.misfit <= target)
@@ -166,8 +162,7 @@ test "a lone search only finishes with no source if a small one helps nowhere" (
   stations: StationCount,
 ) {
   var rng = random.new(seed)
-  truth = any_source(edit rng)
-  problem = noisy_survey(edit rng, truth, stations)
+  problem = any_survey(edit rng, stations).problem
   sign = each(-1.0, 1.0)
   volume = span(min(0.0, sign * 1e8), max(0.0, sign * 1e8))
   bounds = Bounds { ..any_bounds(edit rng), volume }

@@ -1,12 +1,10 @@
 import random
 import ./measurement { Reading }
-import ./testing/drawn { noisy_scenes, noisy_survey }
+import ./testing/drawn { StationCount, noisy_scenes, noisy_survey }
 import ./testing/made_up {
   chamber, exact_scene, exact_survey, network, roomy, scene_alone, span, with_readings,
   with_sigmas_times,
 }
-
-type StationCount = Int where 1 <= it <= 6
 
 fn left_out(edit rng: random.Rng) -> Reading {
   Reading {

@@ -1,6 +1,6 @@
 import random
 import ./measurement { Reading }
-import ./testing/drawn { any_source, noisy_scenes, noisy_survey }
+import ./testing/drawn { any_scenes, any_source, any_survey }
 import ./testing/made_up {
   chamber, exact_scene, exact_survey, is_close, network, nudged, scene_alone, with_readings,
 }
@@ -10,8 +10,7 @@ const nudges = [0.01, 0.01, 0.01, 10.0]
 
 test "the derivatives match finite differences, far from any fit" (seed: u32) {
   var rng = random.new(seed)
-  truth = any_source(edit rng)
-  problem = noisy_survey(edit rng, truth, 5)
+  problem = any_survey(edit rng, 5).problem
   expect_finite_differences(problem, any_source(edit rng))
 }
 
@@ -19,8 +18,7 @@ test "the derivatives match finite differences for scenes, whose offsets follow 
   seed: u32,
 ) {
   var rng = random.new(seed)
-  truth = any_source(edit rng)
-  problem = noisy_scenes(edit rng, truth, 5)
+  problem = any_scenes(edit rng, 5).problem
   expect_finite_differences(problem, any_source(edit rng))
 }
 

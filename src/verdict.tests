@@ -4,7 +4,7 @@ import ./descent { descend }
 import ./measurement { Station }
 import ./model { Problem, Source }
 import ./multistart { Effort, default_effort, search_all }
-import ./testing/drawn { any_source, noisy_survey }
+import ./testing/drawn { any_survey, noisy_survey }
 import ./testing/made_up { chamber, fit_at, is_close, roomy, span }
 import ./testing/plain_model { plain_misfit }
 
@@ -88,8 +88,7 @@ fn ridge(problem: Problem, from: Source, to: Source) -> F64 {
 // This doesn't use the test for distinctness. Two stops in one hollow have no ridge between them.
 fn expect_ridges_between_rivals(seed: u32, volume: Interval) {
   var rng = random.new(seed)
-  truth = any_source(edit rng)
-  problem = noisy_survey(edit rng, truth, 4)
+  problem = any_survey(edit rng, 4).problem
   bounds = Bounds { ..roomy, volume }
   fits = all_solutions(problem, bounds).map(solution => solution.fit)
   expect fits.count(fit => fit.source.volume == 0.0) <= 1
@@ -112,8 +111,7 @@ test "a rival may be behind a very low ridge" {
 
 // Whatever a source predicts here, its mirror image across east = 0 fits exactly as well.
 fn mirrored_survey(edit rng: random.Rng, pairs: Int) -> Problem {
-  truth = any_source(edit rng)
-  var problem = noisy_survey(edit rng, truth, pairs)
+  var problem = any_survey(edit rng, pairs).problem
   for station in copy problem.stations {
     var image = Station { ..station, east: -station.east }
     image.readings[0].movement *= -1.0

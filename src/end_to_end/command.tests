@@ -75,8 +75,6 @@ fn scenes_text(scenes: [Scene]) -> Text {
   text
 }
 
-pub type StationCount = Int where 1 <= it <= 6
-
 pub fn likely_bounds(edit rng: random.Rng) -> Bounds {
   var bounds = if rng.chance(0.5) { roomy } else { any_bounds(edit rng) }
   bounds.volume = [bounds.volume, span(0.0, 1e8), span(-1e8, 0.0)][rng.below(3)]

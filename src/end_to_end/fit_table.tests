@@ -2,10 +2,10 @@
 import random
 import server/scenarios
 import ../model { Problem, Source }
-import ../testing/drawn { any_source, noisy_scenes, noisy_survey }
+import ../testing/drawn { StationCount, any_scenes, any_survey }
 import ../testing/made_up { roomy }
 import ../testing/plain_model { plain_misfit, plain_movement }
-import ./command { StationCount, invert, invert_problem, likely_bounds, with_tool }
+import ./command { invert, invert_problem, likely_bounds, with_tool }
 import ./printed { is_refused_for_its_depth, shown_fits }
 import ./samples { caldera }
 
@@ -57,8 +57,7 @@ fn expect_true_table_for(edit rng: random.Rng, problem: Problem) {
 
 fn expect_true_table(seed: u32, stations: StationCount) {
   var rng = random.new(seed)
-  truth = any_source(edit rng)
-  problem = noisy_survey(edit rng, truth, stations)
+  problem = any_survey(edit rng, stations).problem
   expect_true_table_for(edit rng, problem)
 }
 
@@ -78,8 +77,7 @@ test "with scenes too, what's shown is in bounds, within the margin, and has the
 ) with scenarios {
   with_tool(() => {
     var rng = random.new(seed)
-    truth = any_source(edit rng)
-    problem = noisy_scenes(edit rng, truth)
+    problem = any_scenes(edit rng).problem
     expect_true_table_for(edit rng, problem)
   })
 }

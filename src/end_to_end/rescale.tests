@@ -2,9 +2,9 @@
 import random
 import server/scenarios
 import ../survey
-import ../testing/drawn { any_source, noisy_scenes, noisy_survey }
+import ../testing/drawn { StationCount, any_scenes, any_survey }
 import ../testing/made_up { chamber, with_sigmas_times }
-import ./command { StationCount, invert, invert_problem, likely_bounds, with_tool }
+import ./command { invert, invert_problem, likely_bounds, with_tool }
 import ./printed { accepted, refused, split_off_covariance, undetermined }
 import ./samples { ascending, caldera, header, narrow, scene_header, twin_peaks }
 
@@ -155,14 +155,8 @@ test "--rescale changes nothing but an accepted fit's covariance" (
 ) with scenarios {
   with_tool(() => {
     var rng = random.new(seed)
-    truth = any_source(edit rng)
-    drawn = if rng.chance(0.5) {
-      noisy_survey(edit rng, truth, stations)
-    } else {
-      noisy_scenes(edit rng, truth)
-    }
-
-    problem = with_sigmas_times(drawn, 10.0.pow(4.0 * rng.float() - 2.0))
+    drawn = if rng.chance(0.5) { any_survey(edit rng, stations) } else { any_scenes(edit rng) }
+    problem = with_sigmas_times(drawn.problem, 10.0.pow(4.0 * rng.float() - 2.0))
     bounds = likely_bounds(edit rng)
     effort = "--max-steps {[500, 500, 12, 2][rng.below(4)]}"
     usual = invert_problem(problem, bounds, 4.0, effort)

@@ -3,7 +3,7 @@ import random
 import server/scenarios
 import ../measurement { Reading }
 import ../survey
-import ../testing/drawn { any_source, noisy_scenes }
+import ../testing/drawn { any_scenes }
 import ../testing/made_up { chamber, exact_scene, roomy, scene_alone, shifted, with_readings }
 import ./command { invert, invert_problem, likely_bounds, with_tool }
 import ./printed { accepted }
@@ -156,8 +156,7 @@ test "a constant added to a scene's moves changes nothing but its offset" (seed:
     with scenarios {
   with_tool(() => {
     var rng = random.new(seed)
-    truth = any_source(edit rng)
-    var problem = noisy_scenes(edit rng, truth)
+    var problem = any_scenes(edit rng).problem
     bounds = likely_bounds(edit rng)
     problem.scenes[0] = with_readings(problem.scenes[0], (_, reading) => {
       Reading { ..reading, movement: (reading.movement * 1048576.0).round() / 1048576.0 }

@@ -83,6 +83,21 @@ pub fn noisy_scenes(edit rng: random.Rng, source: Source, least_points: Int = 2)
   Problem { stations, scenes, elastic }
 }
 
+// A drawn source, and noisy measurements of it.
+pub data Drawn { truth: Source, problem: Problem }
+
+pub type StationCount = Int where 1 <= it <= 8
+
+pub fn any_survey(edit rng: random.Rng, station_count: Int) -> Drawn {
+  truth = any_source(edit rng)
+  Drawn { truth, problem: noisy_survey(edit rng, truth, station_count) }
+}
+
+pub fn any_scenes(edit rng: random.Rng, least_points: Int = 2) -> Drawn {
+  truth = any_source(edit rng)
+  Drawn { truth, problem: noisy_scenes(edit rng, truth, least_points) }
+}
+
 // Returns data that says little about this source's depth: a line or a ring of levels, one site
 // with two marks, or stations whose sigmas drown the signal. Places are rounded to the meter.
 pub fn weak_problem(edit rng: random.Rng, source: Source) -> Problem {
