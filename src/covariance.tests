@@ -4,9 +4,11 @@ import ./descent { descend }
 import ./fit { Misfit }
 import ./measurement { Reading }
 import ./multistart { Effort, default_effort, search_all }
-import ./testing/drawn { Drawn, any_scenes, any_source, any_survey, noisy_scenes, noisy_survey }
+import ./testing/drawn {
+  Drawn, any_scenes, any_source, any_survey, noisy_scenes, noisy_survey, with_noise,
+}
 import ./testing/made_up {
-  chamber, exact_scene, exact_survey, is_close, network, nudged, roomy, scene_alone, span,
+  chamber, exact_scene, exact_survey, is_close, network, nudged, roomy, scene_alone, shifted, span,
   with_readings, with_sigmas_times,
 }
 import ./testing/plain_model { plain_errors, plain_misfit }
@@ -24,14 +26,7 @@ test "the covariance matches the scatter of fits to many noisy repeats of a surv
   var rng = random.new(7), depth_total = 0.0, volume_total = 0.0, joint_total = 0.0
   repeats = 4000
   for _ in 0..repeats {
-    var problem = copy exact
-    for edit station in problem.stations {
-      for edit reading in station.readings {
-        reading.movement += reading.uncertainty * rng.normal()
-      }
-    }
-
-    found = refit(problem, roomy)
+    found = refit(with_noise(edit rng, exact), roomy)
     (depth_error, volume_error) = (found.depth - chamber.depth, found.volume - chamber.volume)
     depth_total += depth_error * depth_error
     volume_total += volume_error * volume_error
@@ -55,14 +50,7 @@ test "the covariance matches the scatter of fits to many noisy repeats of a scen
   var rng = random.new(7)
   found = List.filled_by(4000, _ => {
     offset = rng.normal()
-    scene = with_readings(exact, (_, reading) => {
-      Reading {
-        ..reading,
-        movement: reading.movement + offset + reading.uncertainty * rng.normal(),
-      }
-    })
-
-    source = refit(scene_alone(scene), roomy)
+    source = refit(with_noise(edit rng, scene_alone(shifted(exact, offset))), roomy)
     (source.depth - chamber.depth, source.volume - chamber.volume)
   })
 
@@ -84,6 +72,20 @@ test "one standard deviation deeper costs a misfit of one, and the stated volume
   expect is_close(extra_volume, covariance.correlation() * covariance.volume_deviation(), 1e-3)
 }
 
+fn with_sideways_sigmas(take problem: Problem, sigma: F64) -> Problem {
+  for edit station in problem.stations {
+    for axis in 0..2 { station.readings[axis].uncertainty = sigma }
+  }
+
+  problem
+}
+
+// Returns a line of stations over `chamber`. Each step makes their sideways sigmas 20% larger.
+fn line_of_stations(step: Int) -> Problem {
+  places = List.filled_by(7, at => (2000.0 * F64(at - 3), chamber.north))
+  with_sideways_sigmas(exact_survey(chamber, places), 0.005 * 1.2.powi(step))
+}
+
 // Returns an exact survey of `chamber` from stations that may be all but in a line, and whose
 // sideways movements may be all but unmeasured.
 fn lopsided_survey(edit rng: random.Rng) -> Problem {
@@ -97,13 +99,8 @@ fn lopsided_survey(edit rng: random.Rng) -> Problem {
     )
   })
 
-  var problem = exact_survey(chamber, places, 0.0002)
   sideways = 0.0002 * 10.0.pow(4.0 * rng.float())
-  for edit station in problem.stations {
-    for axis in 0..2 { station.readings[axis].uncertainty = sideways }
-  }
-
-  problem
+  with_sideways_sigmas(exact_survey(chamber, places, 0.0002), sideways)
 }
 
 // This searches the misfit itself, so it doesn't share the linear estimate's blind spots.
@@ -210,14 +207,7 @@ test "an offset uses up a point, so four can't give a covariance however precise
 }
 
 test "under a line of stations, there's a covariance until sideways movements are too uncertain" {
-  places = List.filled_by(7, at => (2000.0 * F64(at - 3), chamber.north))
-  var problem = exact_survey(chamber, places)
-  sideways = 0.005 * 1.2.powi(each(0..20))
-  for edit station in problem.stations {
-    for axis in 0..2 { station.readings[axis].uncertainty = sideways }
-  }
-
-  expect_plain_answer(problem, roomy, chamber, [:east, :north])
+  expect_plain_answer(line_of_stations(each(0..20)), roomy, chamber, [:east, :north])
 }
 
 // The plain version scales no covariance. It's just given the sigmas that the scatter implies.
@@ -320,13 +310,7 @@ test "the scaled variances decide whether the depth is resolved" {
 }
 
 test "the scaled variances decide whether the place is resolved" {
-  places = List.filled_by(7, at => (2000.0 * F64(at - 3), chamber.north))
-  var right = exact_survey(chamber, places)
-  sideways = 0.005 * 1.2.powi(each(0..20))
-  for edit station in right.stations {
-    for axis in 0..2 { station.readings[axis].uncertainty = sideways }
-  }
-
+  right = line_of_stations(each(0..20))
   factor = each(0.1, 10.0)
   stated = with_sigmas_times(right, 1.0 / factor)
   scatter = scatter_of(17.0 * factor * factor, 17)

@@ -1,3 +1,4 @@
+import ./bounds { Interval }
 import ./fit { Fit }
 import ./measurement { Reading }
 import ./testing/drawn { Drawn, StationCount, any_bounds, any_scenes, any_source, any_survey }
@@ -122,31 +123,33 @@ test "one station that rose in a wide sinking area isn't answered with no source
   expect finish_alone(two_source_survey(-4e6, shallow), bounds, 1).source.volume > 0.0
 }
 
-test "there's a source if one helps under any station of a large survey" (seed: u8) {
+// Returns bounds on the volume change that allow just this sign.
+fn one_sided(sign: F64) -> Interval { span(min(0.0, sign * 1e8), max(0.0, sign * 1e8)) }
+
+// Draws a shallow source of this sign under one station of a grid, over a deep source of the other.
+// `measure` turns that survey into the problem to fit.
+fn expect_source_if_one_helps(seed: u8, sign: F64, measure: fn(Problem) -> Problem) {
   var rng = random.new(seed)
-  sign = each(-1.0, 1.0)
   (east, north) = (600.0 * F64(rng.below(13) - 6), 600.0 * F64(rng.below(13) - 6))
   shallow = Source { east, north, depth: 200.0, volume: sign * between(edit rng, 2e4, 5e4) }
-  problem = two_source_survey(-sign * 4e6, shallow)
-  bounds = Bounds { ..middle, volume: span(min(0.0, sign * 1e8), max(0.0, sign * 1e8)) }
+  problem = measure(two_source_survey(-sign * 4e6, shallow))
+  bounds = Bounds { ..middle, volume: one_sided(sign) }
   faint = Source { ..shallow, volume: sign }
   helps = plain_misfit(problem, faint) < plain_misfit(problem, Source { ..faint, volume: 0.0 })
   expect not helps or finish_alone(problem, bounds, seed).source.volume != 0.0
 }
 
+test "there's a source if one helps under any station of a large survey" (seed: u8) {
+  expect_source_if_one_helps(seed, each(-1.0, 1.0), survey => survey)
+}
+
 test "there's a source if one helps under any point of a large scene" (seed: u8) {
-  var rng = random.new(seed)
   sign = each(-1.0, 1.0)
-  (east, north) = (600.0 * F64(rng.below(13) - 6), 600.0 * F64(rng.below(13) - 6))
-  shallow = Source { east, north, depth: 200.0, volume: sign * between(edit rng, 2e4, 5e4) }
-  stations = two_source_survey(-sign * 4e6, shallow).stations
-  grid = exact_scene(shallow, stations.map(station => (station.east, station.north)))
-  levels = with_readings(grid, (at, _) => stations[at].readings[2])
-  problem = scene_alone(shifted(levels, -sign))
-  bounds = Bounds { ..middle, volume: span(min(0.0, sign * 1e8), max(0.0, sign * 1e8)) }
-  faint = Source { ..shallow, volume: sign }
-  helps = plain_misfit(problem, faint) < plain_misfit(problem, Source { ..faint, volume: 0.0 })
-  expect not helps or finish_alone(problem, bounds, seed).source.volume != 0.0
+  expect_source_if_one_helps(seed, sign, survey => {
+    grid = exact_scene(chamber, survey.stations.map(station => (station.east, station.north)))
+    levels = with_readings(grid, (at, _) => survey.stations[at].readings[2])
+    scene_alone(shifted(levels, -sign))
+  })
 }
 
 test "there's no source if the bounds allow none that helps" (seed: u8) {
@@ -164,8 +167,7 @@ test "a lone search only finishes with no source if a small one helps nowhere" (
   var rng = random.new(seed)
   problem = any_survey(edit rng, stations).problem
   sign = each(-1.0, 1.0)
-  volume = span(min(0.0, sign * 1e8), max(0.0, sign * 1e8))
-  bounds = Bounds { ..any_bounds(edit rng), volume }
+  bounds = Bounds { ..any_bounds(edit rng), volume: one_sided(sign) }
   fit = finish_alone(problem, bounds, seed)
   if fit.source.volume != 0.0 { return }
   for _ in 0..50 {

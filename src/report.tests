@@ -3,6 +3,7 @@ import ./fit { Misfit }
 import ./measurement { Reading }
 import ./multistart { Effort, default_effort }
 import ./scene { Point, Scene }
+import ./testing/drawn { with_noise }
 import ./testing/made_up {
   chamber, exact_scene, exact_survey, fit_at, network, roomy, scene_alone, with_readings,
 }
@@ -155,14 +156,9 @@ fn covers_true_depth(report: Report, best: Fit) -> Bool {
 // Theory gives 49.5% as stated, and 94.1% rescaled, by Student's t with 20 degrees of freedom.
 test "sigmas that are a third of the noise mislead half the time, unless rescaled" {
   var rng = random.new(7), as_stated = 0, rescaled = 0
+  exact = exact_survey(chamber, network + [(-5200.0, -4100.0), (300.0, 3600.0)], 0.0005)
   for _ in 0..2000 {
-    var problem = exact_survey(chamber, network + [(-5200.0, -4100.0), (300.0, 3600.0)], 0.0005)
-    for edit station in problem.stations {
-      for edit reading in station.readings {
-        reading.movement += 3.0 * reading.uncertainty * rng.normal()
-      }
-    }
-
+    problem = with_noise(edit rng, exact, sigmas: 3.0)
     :finished(best) = descent.descend(problem, roomy, chamber, 200) else panic("it didn't finish")
     report = report_on(problem, :accepted(Solution { fit: best, searches: 1 }, none), [])
     as_stated += Int(covers_true_depth(report, best))

@@ -31,8 +31,21 @@ pub fn any_bounds(edit rng: random.Rng) -> Bounds {
   }
 }
 
-fn with_noise(edit rng: random.Rng, reading: Reading) -> Reading {
-  Reading { ..reading, movement: reading.movement + reading.uncertainty * rng.normal() }
+fn noisy_reading(edit rng: random.Rng, reading: Reading, sigmas: F64) -> Reading {
+  Reading { ..reading, movement: reading.movement + sigmas * reading.uncertainty * rng.normal() }
+}
+
+// Adds noise to every reading. Its standard deviation is this many of the reading's own sigmas.
+pub fn with_noise(edit rng: random.Rng, take problem: Problem, sigmas: F64 = 1.0) -> Problem {
+  for edit station in problem.stations {
+    for edit reading in station.readings { reading = noisy_reading(edit rng, reading, sigmas) }
+  }
+
+  for edit scene in problem.scenes {
+    scene = with_readings(scene, (_, reading) => noisy_reading(edit rng, reading, sigmas))
+  }
+
+  problem
 }
 
 // Returns a survey of this source with scattered stations, uneven uncertainties and noise.
@@ -45,7 +58,7 @@ pub fn noisy_survey(edit rng: random.Rng, source: Source, station_count: Int) ->
   for edit station in problem.stations {
     for edit reading in station.readings {
       reading.uncertainty = between(edit rng, 0.001, 0.008)
-      reading.movement += reading.uncertainty * rng.normal()
+      reading = noisy_reading(edit rng, reading, 1.0)
     }
   }
 
@@ -102,22 +115,14 @@ pub fn any_scenes(edit rng: random.Rng, least_points: Int = 2) -> Drawn {
 // with two marks, or stations whose sigmas drown the signal. Places are rounded to the meter.
 pub fn weak_problem(edit rng: random.Rng, source: Source) -> Problem {
   heading = between(edit rng, 0.0, 6.0)
-  var problem = match rng.below(4) {
+  exact = match rng.below(4) {
     0 => levels(source, List.filled_by(8, at => polar(1500.0 * F64(at - 4), heading)))
     1 => levels(source, List.filled_by(9, at => polar(3000.0, heading + 0.7 * F64(at))))
     2 => exact_survey(source, [polar(1000.0, heading), polar(1005.0, heading)])
     else => return with_sigmas_times(noisy_survey(edit rng, source, 6), 20.0)
   }
 
-  for edit station in problem.stations {
-    for edit reading in station.readings { reading = with_noise(edit rng, reading) }
-  }
-
-  for edit scene in problem.scenes {
-    scene = with_readings(scene, (_, reading) => with_noise(edit rng, reading))
-  }
-
-  problem
+  with_noise(edit rng, exact)
 }
 
 fn levels(source: Source, places: [(F64, F64)]) -> Problem {
