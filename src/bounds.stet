@@ -1,5 +1,5 @@
 // The box of sources that the user allows.
-import ./model { Parameter, Source }
+import ./model { Source }
 
 // Both ends are allowed. If they're equal, the parameter is fixed.
 pub data Interval { low: F64, high: F64 } where low <= high and (high - low).is_finite()

@@ -13,7 +13,7 @@ import ./noise_figure { largest_likely_misfit, noise_figure }
 import ./scatter { Scatter }
 import ./scene { Scene }
 import ./solutions { Solution, is_same }
-import ./verdict { Verdict, is_within_margin }
+import ./verdict { is_within_margin }
 
 pub data Report { inversion: Inversion, findings: Findings, rescale: Bool = false }
 

@@ -7,6 +7,7 @@ import ./testing/drawn { with_noise }
 import ./testing/made_up {
   chamber, exact_scene, exact_survey, fit_at, network, roomy, scene_alone, with_readings,
 }
+import ./verdict { Verdict }
 
 fn report_on(take problem: Problem, take verdict: Verdict, take searches: List<Search>) -> Report {
   Report {

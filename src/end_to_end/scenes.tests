@@ -2,7 +2,6 @@
 import random
 import server/scenarios
 import ../measurement { Reading }
-import ../survey
 import ../testing/drawn { any_scenes }
 import ../testing/made_up { chamber, exact_scene, roomy, scene_alone, shifted, with_readings }
 import ./command { invert, invert_problem, likely_bounds, with_tool }
