@@ -13,17 +13,7 @@ import ./printed { accepted, is_refused_for_its_depth, refused }
 import ./samples { caldera, header, huddle, narrow, scene_header }
 
 // These were made from 3e6 at (1000, -1000), 2500 deep. Only rounding bends the line.
-const line_of_levels = scene_header + """
-  line,B1,-5438,-2536,0,0,1,0.005,0.001
-  line,B2,-4078,-1902,0,0,1,0.01,0.001
-  line,B3,-2719,-1268,0,0,1,0.02,0.001
-  line,B4,-1359,-634,0,0,1,0.043,0.001
-  line,B5,0,0,0,0,1,0.076,0.001
-  line,B6,1359,634,0,0,1,0.066,0.001
-  line,B7,2719,1268,0,0,1,0.033,0.001
-  line,B8,4078,1902,0,0,1,0.015,0.001
-
-  """
+const line_of_levels: Str = embed "../../surveys/line-of-levels.csv"
 
 // This is what a user would do to check a depth: fix it, and compare the misfits.
 fn fits_at_depth(problem: Problem, bounds: Bounds, depth: F64, ceiling: F64) -> Bool {

@@ -1,5 +1,5 @@
 // README.md's examples and advice.
-import server/scenarios
+import server/scenarios { run_command, write_file }
 import ../model { Problem }
 import ../scene { Scene }
 import ../testing/made_up { chamber, exact_scene, network, roomy, shifted }
@@ -7,6 +7,32 @@ import ../testing/plain_model
 import ./command { invert, invert_problem, with_tool }
 import ./printed { accepted, shown_fits }
 import ./samples { caldera, radar }
+
+const readme: Str = embed "../../README.md"
+const surveys = embed "../../surveys/"
+
+// Returns each indented block of the page, without its indent.
+fn examples() -> List<Text> {
+  readme.lines()
+    .split_where(line => not line.is_empty() and not line.starts_with("    "))
+    .map(block => "{block.map(line => line.trim_prefix("    ")).join("\n").trim()}")
+    .filter(block => not block.is_empty())
+}
+
+test "each command in README.md prints the block that follows it" with scenarios {
+  with_tool(() => {
+    for (name, contents) in surveys { write_file("surveys/{name}", contents) }
+    var command_count = 0
+    blocks = examples()
+    for at, block in blocks {
+      arguments = block.strip_prefix("tmp/main ") else continue
+      expect run_command(arguments.replace("\\\n", "")).stdout.contains(blocks[at + 1])
+      command_count += 1
+    }
+
+    expect command_count == 5
+  })
+}
 
 test "README.md's example prints what it says" with scenarios {
   with_tool(() => {

@@ -9,7 +9,7 @@ import ./printed { accepted, refused, split_off_covariance, undetermined }
 import ./samples { ascending, caldera, header, narrow, scene_header, twin_peaks }
 
 // The sigmas are 0.4 of the noise that the survey was made with.
-const overconfident = caldera.replace("0.002,0.002,0.005", "0.0008,0.0008,0.002")
+const overconfident: Str = embed "../../surveys/overconfident.csv"
 
 const rescaled_report = """
   Accepted: no other solution was found within 4 of the best misfit.
